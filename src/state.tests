@@ -1,0 +1,45 @@
+// These tests break each rule in `State.rules` on purpose. The routes never do, so nothing else
+// would notice if a rule were weakened or removed.
+
+fn at(seconds: u8) -> Moment { Moment.from_seconds(seconds) }
+
+const text_field = Field { kind: :text }
+
+// Returns whether the rules let someone in this role make the edit. The State that it starts from
+// has a row from second 5 in each table, and is sealed through second 10. The edit seals second 20.
+fn is_allowed(role: Role, make_edit: fn(edit State)) -> Bool {
+  var before = State { sealed_through: at(10) }
+  before.fields.put(("desk", at(5)), text_field)
+
+  var after = copy before, tx = saved_state.fake_tx("someone", at(20), role.rank)
+  after.sealed_through = at(20)
+  make_edit(edit after)
+  saved_state.run_rules(before, after, edit tx)
+  tx.broken_rule is none
+}
+
+test "a time that is sealed stays sealed" {
+  expect is_allowed(:auditor, state => state.sealed_through = at(10))
+  expect not is_allowed(:administrator, state => state.sealed_through = at(9))
+}
+
+test "what was known of the fields never changes" {
+  expect is_allowed(:administrator, state => state.fields.put(("desk", at(20)), text_field))
+  expect not is_allowed(:administrator, state => state.fields.put(("desk", at(10)), text_field))
+  expect not is_allowed(:administrator, state => state.fields.put(("desk", at(21)), text_field))
+  expect not is_allowed(:administrator, state => state.fields.remove(("desk", at(5))))
+  expect not is_allowed(:administrator, state => state.fields.put(("desk", at(5)), Field {
+    kind: :date,
+  }))
+}
+
+test "only an administrator defines fields" {
+  expect not is_allowed(:clerk, state => state.fields.put(("desk", at(20)), text_field))
+}
+
+test "each stamp is later than the last, whatever the clock says" {
+  var state = State {}
+  expect state.next_stamp(at(10)) == at(10)
+  expect state.next_stamp(at(10)) == at(10) + 1us
+  expect state.next_stamp(at(3)) == at(10) + 2us
+}
