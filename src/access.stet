@@ -13,3 +13,7 @@ pub Role is Json
 
 // main.stet sets the rank that counts as staff.
 pub type Administrator = http.Staff<Text>
+
+pub fn Role.of_rank(rank: Int) -> Role {
+  Role.all.first_where(role => role.rank == rank) else panic("every account has one of the roles")
+}

@@ -1,11 +1,11 @@
 import server/scenarios { anonymous, kill, start }
-import ./office { log_in, with_server }
+import ./office { signed_in, with_server }
 
 with scenarios
 
 test "a field is defined once, and survives a crash" {
   with_server(() => {
-    admin = log_in("admin")
+    admin = signed_in("admin")
     salary = `{"name":"salary","kind":"number"}`
     expect anonymous().post("/fields", salary).status() == 401
     expect admin.post("/fields", salary).status() == 201
@@ -18,7 +18,7 @@ test "a field is defined once, and survives a crash" {
 
 test "a field needs a plain name and a known kind" {
   with_server(() => {
-    admin = log_in("admin")
+    admin = signed_in("admin")
     for body in [
       `{"name":"","kind":"text"}`,
       `{"name":"Desk","kind":"text"}`,
