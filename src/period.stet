@@ -1,0 +1,16 @@
+// Days, and runs of them.
+import time { Date }
+
+// A day is kept as a number, so that the days next to it are one more and one less.
+pub type Day = time.DayNumber
+
+pub const first_day: Day = -719_528  // 0000-01-01
+pub const last_day: Day = 2_932_896  // 9999-12-31, which stands for "no end"
+
+// The days from one through another, with both included.
+pub data Period { from: Day, through: Day } where from <= through
+
+pub fn Period.has(self, day: Day) -> Bool { @from <= day <= @through }
+
+expect Date.from_day_number(first_day).text() == "0000-01-01"
+expect Date.from_day_number(last_day).text() == "9999-12-31"
