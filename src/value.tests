@@ -1,0 +1,33 @@
+// Returns the JSON that a client gets back after sending this, or none if it's refused.
+fn echo(kind: Kind, sent: Str) -> Text? {
+  raw = RawJson.read_json(sent) else panic("the test sends JSON")
+  Value.from_json(kind, raw)?.to_json().json()
+}
+
+test "each kind reads back what was sent" {
+  expect echo(:text, `" Zoë \"Z\" "`) == `" Zoë \"Z\" "`
+  expect echo(:date, `"2028-02-29"`) == `"2028-02-29"`
+  expect echo(:boolean, "false") == "false"
+  expect echo(:person, `"E-17"`) == `"E-17"`
+
+  number = each("0", "52000", "-0.0001", "1234.5", "99999999999999.9999", "-99999999999999.9999")
+  expect echo(:number, number) == number
+}
+
+test "a number is exact, however it's written" {
+  expect echo(:number, each("1500.00", "1.5e3", "1500.000000")) == "1500"
+  expect echo(:number, each("0.00001", "100000000000000", "-100000000000000", "1e999")) is none
+}
+
+test "a value of another kind is refused" {
+  expect echo(:text, each("1", "true", `["a"]`)) is none
+  expect echo(:number, each(`"1"`, "true")) is none
+  expect echo(:date, each(`"2027-02-29"`, `"1/3/27"`, "20270301")) is none
+  expect echo(:boolean, each(`"true"`, "1")) is none
+  expect echo(:person, each(`""`, `"a b"`, "17")) is none
+}
+
+test "a text is neither blank nor over 1,000 bytes" {
+  expect echo(:text, json.quote("a".repeat(1_000))) is not none
+  expect echo(:text, each(json.quote("a".repeat(1_001)), `""`, `" \t"`, `"\u00a0"`)) is none
+}
