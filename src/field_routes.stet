@@ -14,7 +14,7 @@ data NewField is Json { name: FieldName, kind: Kind }
 
 fn define(caller: Administrator, request: Request, new: NewField) -> Response {
   database.write(request, caller, (state, tx) => {
-    recorded_at = state.define_field(tx, new.name, Field { kind: new.kind })
+    recorded_at = state.define_field(tx.now, new.name, Field { kind: new.kind })
     Created(FieldReply { name: new.name, kind: new.kind, recorded_at }).respond()
   })
 }

@@ -10,12 +10,16 @@ import server/members
 import server/saved_state
 import ./access { Role }
 import ./accounts
+import ./change_routes
 import ./field_routes
+import ./record_routes
 import ./state { database }
 
 fn add_routes(edit router: http.Router<Text>) {
   accounts.add_routes(edit router)
   field_routes.add_routes(edit router)
+  change_routes.add_routes(edit router)
+  record_routes.add_routes(edit router)
   router.health("/healthz", () => true)
 }
 

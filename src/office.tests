@@ -1,7 +1,7 @@
 // Helpers for tests that run the real server on a simulated network, disk and clock. The clock
 // starts on 2027-03-01, just after 09:00.
 import json
-import server/scenarios { TestClient, anonymous, as_user }
+import server/scenarios { Reply, TestClient, anonymous, as_user }
 import ./main
 
 pub fn with_server(scene: fn()) {
@@ -18,4 +18,44 @@ pub fn new_account(name: Str, role: Str) -> TestClient {
   body = json.object().put("name", name).put("password", "{name} password").put("role", role)
   expect signed_in("admin").post("/accounts", body.finish()).status() == 201
   signed_in(name)
+}
+
+// Returns an administrator's client, after defining these fields, each a name and a kind, and
+// adding empty records for ann, bo and cy.
+pub fn open_office(fields: [(Str, Str)]) -> TestClient {
+  admin = signed_in("admin")
+  for (name, kind) in fields { define(admin, name, kind) }
+  expect hire(admin, ["ann", "bo", "cy"], []).status() == 201
+  admin
+}
+
+fn define(admin: TestClient, name: Str, kind: Str) {
+  body = json.object().put("name", name).put("kind", kind).finish()
+  expect admin.post("/fields", body).status() == 201
+}
+
+// Returns the JSON of an edit. `days` is "FROM..THROUGH", or "FROM.." for no end, and `value` is
+// JSON.
+pub fn set(person: Str, field: Str, days: Str, value: Str) -> Text {
+  (from, rest) = days.cut_text("..")
+  through = if rest is some(last) and not last.is_empty() { json.quote(last) } else { "null" }
+  about = "\"person\":{json.quote(person)},\"field\":{json.quote(field)}"
+  "\{{about},\"from\":{json.quote(from)},\"through\":{through},\"value\":{value}}"
+}
+
+pub fn hire(clerk: TestClient, new_people: [Text], edits: [Text]) -> Reply {
+  clerk.post(
+    "/changes",
+    "\{\"new_people\":{json.encode(copy new_people)},\"edits\":[{edits.join(",")}]}",
+  )
+}
+
+pub fn enter(clerk: TestClient, edits: [Text]) -> Reply { hire(clerk, [], edits) }
+
+// Returns the periods in a timeline's reply, each as "FROM..THROUGH VALUE".
+pub fn periods(reply: Reply) -> List<Text> {
+  List.filled_by(reply.int_at("periods.size"), at => {
+    (from, through) = (reply.text_at("periods.{at}.from"), reply.json_at("periods.{at}.through"))
+    "{from}..{if through == "null" { "" } else { through.trim_chars(`"`) }} {reply.json_at("periods.{at}.value")}"
+  })
 }

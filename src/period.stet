@@ -12,5 +12,12 @@ pub data Period { from: Day, through: Day } where from <= through
 
 pub fn Period.has(self, day: Day) -> Bool { @from <= day <= @through }
 
+pub fn Period.first_date(self) -> Date { Date.from_day_number(@from) }
+
+// Returns none if the period has no end.
+pub fn Period.last_date(self) -> Date? {
+  if @through == last_day { none } else { Date.from_day_number(@through) }
+}
+
 expect Date.from_day_number(first_day).text() == "0000-01-01"
 expect Date.from_day_number(last_day).text() == "9999-12-31"

@@ -6,7 +6,19 @@ import error
 import server/saved_state { Tx }
 import server/store
 import ./access { Role }
+import ./change { Change }
 import ./field { Field }
+import ./period { Period }
+import ./timeline { Timeline }
+import ./value { Value }
+
+// Who entered a change, and why.
+pub data Entry { by: Text, reason: Text? }
+
+// An edit's person and field, the time of its change, and its position in that change. So the edits
+// to one field of one person are next to each other, in the order in which they apply.
+type EditKey = (Text, Text, Moment, Int)
+data SavedEdit { period: Period, value: Value? }
 
 pub type State {
   // Whatever is recorded from now on gets a later time than this.
@@ -14,6 +26,10 @@ pub type State {
 
   // Each version of each field, by its name and the time when that version was recorded.
   fields: store.Table<(Text, Moment), Field> = store.Table(),
+
+  people: store.Table<Text, Moment> = store.Table(),  // when each record was added, by its id
+  entries: store.Table<Moment, Entry> = store.Table(),
+  edits: store.Table<EditKey, SavedEdit> = store.Table(),
 }
 
 pub State is store.Tables
@@ -26,6 +42,20 @@ pub fn State.field(self, name: Str) -> Field? {
   none
 }
 
+pub fn State.has_person(self, id: Str) -> Bool { @people.has(id) }
+
+// Works out the values of a person's field from its edits. No timeline is stored, so none can
+// disagree with the history.
+pub fn State.timeline(self, person: Str, field_name: Str) -> Timeline {
+  var values = Timeline()
+  for row in @edits.all().under((person, field_name)) {
+    saved = row.value()
+    values.set(saved.period, saved.value)
+  }
+
+  values
+}
+
 // Returns the time at which to record a change. Each is later than the last, even if the clock
 // stands still or is set back.
 fn State.next_stamp(edit self, now: Moment) -> Moment {
@@ -36,13 +66,26 @@ fn State.next_stamp(edit self, now: Moment) -> Moment {
 }
 
 // Adds a field, and returns the time at which that was recorded.
-pub fn State.define_field(edit self, tx: Tx, name: Str, take field: Field) -> Moment {
+pub fn State.define_field(edit self, now: Moment, name: Str, take field: Field) -> Moment {
   if @field(name) is not none {
     fail error.conflict("that field exists", code: "field_exists")
   }
 
-  recorded_at = @next_stamp(tx.now)
+  recorded_at = @next_stamp(now)
   @fields.insert((name, recorded_at), field)
+  recorded_at
+}
+
+// Adds a clerk's change, and returns the time at which it was recorded.
+pub fn State.record(edit self, now: Moment, by: Str, change: Change) -> Moment {
+  recorded_at = @next_stamp(now)
+  @entries.insert(recorded_at, Entry { by, reason: change.reason })
+  for id in change.new_people { @people.insert(id, recorded_at) }
+  for position, made in change.edits {
+    key = (made.person, made.field, recorded_at, position)
+    @edits.insert(key, SavedEdit { period: made.period, value: made.value })
+  }
+
   recorded_at
 }
 
@@ -51,21 +94,45 @@ pub State is saved_state.Stored {
 
   // This runs after every change, whichever route made it. If a rule is broken, nothing is saved.
   fn rules(before: State, after: State, edit tx: Tx) {
-    State { sealed_through, fields } = after  // A new table won't compile until it's listed here.
+    // A new table won't compile until it's listed here.
+    State { sealed_through, fields, people, entries, edits } = after
 
     stays_sealed = before.sealed_through <= sealed_through
     kept_seal = tx.keeps_rule("a time that is sealed stays sealed", stays_sealed)
     proved require kept_seal
 
-    fields_only_added = fields.all_changes(before.fields, ((_, recorded_at), was, _) => {
-      was is none and before.sealed_through < recorded_at <= sealed_through
-    })
+    // No row is edited or removed, and none is added at a time that was already sealed.
+    only_added = fields.all_changes(
+      before.fields,
+      ((_, at), was, _) => was is none and seals(before, after, at),
+    )
+      and people.all_changes(before.people, (_, was, added) => {
+        was is none and added is some(at) and seals(before, after, at)
+      })
+      and entries.all_changes(
+        before.entries,
+        (at, was, _) => was is none and seals(before, after, at),
+      )
+      and edits.all_changes(
+        before.edits,
+        ((_, _, at, _), was, _) => was is none and seals(before, after, at),
+      )
+    kept_history = tx.keeps_rule("what was known earlier never changes", only_added)
+    proved require kept_history
 
-    kept_fields = tx.keeps_rule("what was known of the fields never changes", fields_only_added)
-    proved require kept_fields
-
-    by_administrator =
-      fields.all_changes(before.fields, (_, _, _) => tx.role >= Role.administrator.rank)
+    is_administrator = tx.role >= Role.administrator.rank
+    by_administrator = fields.all_changes(before.fields, (_, _, _) => is_administrator)
     tx.guard_rule("only an administrator defines fields", by_administrator)
+
+    is_clerk = tx.role >= Role.clerk.rank
+    by_clerk = people.all_changes(before.people, (_, _, _) => is_clerk)
+      and entries.all_changes(before.entries, (_, _, _) => is_clerk)
+      and edits.all_changes(before.edits, (_, _, _) => is_clerk)
+    tx.guard_rule("only a clerk or an administrator enters changes", by_clerk)
   }
+}
+
+// Returns whether the change from `before` to `after` is the one that seals this time.
+fn seals(before: State, after: State, at: Moment) -> Bool {
+  before.sealed_through < at <= after.sealed_through
 }

@@ -5,11 +5,24 @@ fn at(seconds: u8) -> Moment { Moment.from_seconds(seconds) }
 
 const text_field = Field { kind: :text }
 
+const no_value = SavedEdit { period: Period { from: 0, through: 0 }, value: none }
+
+type ClerksTable = people | entries | edits
+
+fn add_row(edit state: State, table_of: ClerksTable, id: Str, recorded_at: Moment) {
+  match table_of {
+    :people => state.people.put(id, recorded_at)
+    :entries => state.entries.put(recorded_at, Entry { by: id, reason: none })
+    :edits => state.edits.put((id, "desk", recorded_at, 0), no_value)
+  }
+}
+
 // Returns whether the rules let someone in this role make the edit. The State that it starts from
 // has a row from second 5 in each table, and is sealed through second 10. The edit seals second 20.
 fn is_allowed(role: Role, make_edit: fn(edit State)) -> Bool {
   var before = State { sealed_through: at(10) }
   before.fields.put(("desk", at(5)), text_field)
+  for table_of in ClerksTable.all { add_row(edit before, table_of, "ann", at(5)) }
 
   var after = copy before, tx = saved_state.fake_tx("someone", at(20), role.rank)
   after.sealed_through = at(20)
@@ -35,6 +48,31 @@ test "what was known of the fields never changes" {
 
 test "only an administrator defines fields" {
   expect not is_allowed(:clerk, state => state.fields.put(("desk", at(20)), text_field))
+}
+
+test "nothing is entered at a sealed time, or left unsealed" {
+  table_of = each(ClerksTable.all)
+  expect is_allowed(:clerk, state => add_row(edit state, table_of, "bo", at(20)))
+  expect not is_allowed(:clerk, state => add_row(edit state, table_of, "bo", at(10)))
+  expect not is_allowed(:clerk, state => add_row(edit state, table_of, "bo", at(21)))
+}
+
+test "nothing that was entered is edited or removed" {
+  key = ("ann", "desk", at(5), 0)
+  expect not is_allowed(:clerk, state => state.people.remove("ann"))
+  expect not is_allowed(:clerk, state => state.people.put("ann", at(20)))
+  expect not is_allowed(:clerk, state => state.entries.remove(at(5)))
+  expect not is_allowed(:clerk, state => add_row(edit state, :entries, "bo", at(5)))
+  expect not is_allowed(:clerk, state => state.edits.remove(key))
+  expect not is_allowed(:clerk, state => state.edits.put(key, SavedEdit {
+    ..no_value,
+    value: :text("a"),
+  }))
+}
+
+test "an auditor enters nothing" {
+  table_of = each(ClerksTable.all)
+  expect not is_allowed(:auditor, state => add_row(edit state, table_of, "bo", at(20)))
 }
 
 test "each stamp is later than the last, whatever the clock says" {

@@ -1,0 +1,78 @@
+import server/scenarios { anonymous }
+import ./office { hire, new_account, open_office, periods, set, with_server }
+
+with scenarios
+
+test "changes can be entered early and late, and each alters only its own days" {
+  with_server(() => {
+    admin = open_office([("salary", "number")])
+    for made in [
+      set("ann", "salary", "2026-01-01..", "50000"),
+      set("ann", "salary", "2028-01-01..", "60000"),
+      set("ann", "salary", "2026-03-01..2027-12-31", "55000.5"),
+      set("ann", "salary", "2026-08-01..2026-08-01", "null"),
+    ] {
+      expect office.enter(admin, [made]).status() == 201
+    }
+
+    expect periods(admin.get("/people/ann/fields/salary")) == [
+      "2026-01-01..2026-02-28 50000",
+      "2026-03-01..2026-07-31 55000.5",
+      "2026-08-02..2027-12-31 55000.5",
+      "2028-01-01.. 60000",
+    ]
+    expect periods(admin.get("/people/bo/fields/salary")).is_empty()
+    expect admin.get("/people/di/fields/salary").status() == 404
+    expect admin.get("/people/ann/fields/desk").status() == 404
+  })
+}
+
+test "a change's edits apply in order, and can name the people that it adds" {
+  with_server(() => {
+    admin = open_office([("buddy", "person")])
+    edits = [
+      set("di", "buddy", "2027-01-01..", `"ed"`),
+      set("di", "buddy", "2027-02-01..", `"ann"`),
+    ]
+    expect hire(admin, ["di", "ed"], edits).status() == 201
+    expect periods(admin.get("/people/di/fields/buddy"))
+      == [`2027-01-01..2027-01-31 "ed"`, `2027-02-01.. "ann"`]
+  })
+}
+
+test "one bad edit refuses the whole change, and the reply says which" {
+  with_server(() => {
+    admin = open_office([("buddy", "person")])
+    good = set("di", "buddy", "2027-01-01..", `"ann"`)
+    for (bad, part) in [
+      (set("zed", "buddy", "2027-01-01..", `"bo"`), "person"),
+      (set("ann", "desk", "2027-01-01..", `"bo"`), "field"),
+      (set("ann", "buddy", "2027-02-30..", `"bo"`), "from"),
+      (set("ann", "buddy", "2027-01-02..2027-01-01", `"bo"`), "through"),
+      (set("ann", "buddy", "2027-01-01..", `"zed"`), "value"),
+      (set("ann", "buddy", "2027-01-01..", "7"), "value"),
+      (`{"person":"ann","field":"buddy","from":"2027-01-01"}`, "value"),
+    ] {
+      reply = hire(admin, ["di"], [good, bad])
+      expect reply.status() == 400 and reply.text_at("field") == "edits[1].{part}"
+    }
+
+    expect admin.get("/people/di/fields/buddy").status() == 404
+    expect office.enter(admin, []).status() == 400
+    expect hire(admin, ["ann"], []).text_at("error") == "person_exists"
+    expect hire(admin, ["di", "di"], []).text_at("error") == "person_exists"
+  })
+}
+
+test "a clerk enters changes, an auditor only reads, and a stranger does neither" {
+  with_server(() => {
+    _ = open_office([("desk", "text")])
+    (clerk, auditor) = (new_account("cleo", "clerk"), new_account("aldo", "auditor"))
+    edits = [set("ann", "desk", "2027-01-01..", `"A1"`)]
+    expect [anonymous(), auditor, clerk].map(client => office.enter(client, edits).status())
+      == [401, 403, 201]
+    expect [anonymous(), auditor, clerk].map(
+      client => client.get("/people/ann/fields/desk").status()
+    ) == [401, 200, 200]
+  })
+}
