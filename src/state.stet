@@ -3,14 +3,19 @@
 // Rows are only ever added, and each is stamped with the time at which it was recorded. So what the
 // office knew at some time is just the rows that were recorded by then.
 import error
+import server/http
 import server/saved_state { Tx }
-import server/store
+import server/store { Page }
 import ./access { Role }
 import ./change { Change }
 import ./field { Field }
-import ./period { Period }
+import ./period { Day, Period }
 import ./timeline { Timeline }
 import ./value { Value }
+
+// Which page of a list a client wants. `cursor` is the `next` of the page before it.
+type PageSize = Int where 1 <= it <= 200
+pub data Paging is http.Query { cursor: Text = "", limit: PageSize = 50 }
 
 // Who entered a change, and why.
 pub data Entry { by: Text, reason: Text? }
@@ -54,6 +59,25 @@ pub fn State.timeline(self, person: Str, field_name: Str) -> Timeline {
   }
 
   values
+}
+
+// Returns the values that a person has on a day, in the order of their fields' names.
+pub fn State.values_on(self, person: Str, day: Day) -> Map<Text, Value> {
+  var values = Map<Text, Value>()
+  for name in Set.of(@edits.all().under(person).map(row => row.key().1)) {
+    if @timeline(person, name).value_on(day) is some(value) { values[name] = value }
+  }
+
+  values
+}
+
+// Returns a page of the staff records, in the order of their ids.
+pub fn State.people_page<Item: Owned>(
+  self,
+  paging: Paging,
+  to_item: fn(Str) -> Item,
+) -> Page<Item> {
+  @people.all().page(paging.cursor, paging.limit, (id, _) => some(to_item(id)))
 }
 
 // Returns the time at which to record a change. Each is later than the last, even if the clock
