@@ -8,7 +8,7 @@ import ./access { Clerk }
 import ./change { Change, Edit }
 import ./field { FieldName }
 import ./period { last_day, Period }
-import ./state { database, State }
+import ./state { database, Snapshot }
 import ./value { PersonId, Value, Words }
 
 const max_edits = 1_000
@@ -36,16 +36,16 @@ fn enter(clerk: Clerk, request: Request, new: NewChange) -> Response {
   error.check(new.edits.size + new.new_people.size > 0, "a change needs an edit or a new person")
   database.write(request, clerk.caller, (state, tx) => {
     author = tx.members.get(tx.user_id) else panic("a caller has an account")
-    recorded_at = state.record(tx.now, author.name, new.to_change(state))
+    recorded_at = state.record(tx.now, author.name, new.to_change(state.latest()))
     Created(Recorded { recorded_at }).respond()
   })
 }
 
 // Fails unless each edit is about a person and a field that exist, with a value of the right kind.
-fn NewChange.to_change(self, state: State) -> Change {
+fn NewChange.to_change(self, latest: Snapshot) -> Change {
   var joining = Set<Text>()
   for id in @new_people {
-    if state.has_person(id) or not joining.add(id) {
+    if latest.has_person(id) or not joining.add(id) {
       fail error.with_field(
         error.conflict("has an id that's in use", code: "person_exists"),
         "new_people",
@@ -55,12 +55,12 @@ fn NewChange.to_change(self, state: State) -> Change {
 
   var edits = List<Edit>()
   for at, sent in @edits {
-    parsed = sent.to_edit(state, "edits[{at}]")
-    if not state.has_person(parsed.person) and not joining.has(parsed.person) {
+    parsed = sent.to_edit(latest, "edits[{at}]")
+    if not latest.has_person(parsed.person) and not joining.has(parsed.person) {
       fail bad_input("edits[{at}].person", "isn't a known person")
     }
 
-    if parsed.value is some(:person(id)) and not state.has_person(id) and not joining.has(id) {
+    if parsed.value is some(:person(id)) and not latest.has_person(id) and not joining.has(id) {
       fail bad_input("edits[{at}].value", "isn't a known person")
     }
 
@@ -71,8 +71,8 @@ fn NewChange.to_change(self, state: State) -> Change {
 }
 
 // `path` is where this edit is in the request's body.
-fn NewEdit.to_edit(self, state: State, path: Str) -> Edit {
-  kind = state.field(@field)?.kind else fail bad_input("{path}.field", "isn't a known field")
+fn NewEdit.to_edit(self, latest: Snapshot, path: Str) -> Edit {
+  kind = latest.field(@field)?.kind else fail bad_input("{path}.field", "isn't a known field")
   given: Value? = if @value.text() == "null" {
     none
   } else {

@@ -5,61 +5,85 @@ import time { Date }
 import server/http { Request }
 import server/verbs { Verbs }
 import ./access { Auditor }
-import ./state { database, Paging, State }
+import ./knowledge { Known }
+import ./state { database, Paging, Snapshot }
 
+// These are added with `write` because of `Known.seal`.
 pub fn add_routes(edit router: http.Router<Text>) {
-  router.read("GET /people", list_records)
-  router.read("GET /people/:id", show_record)
-  router.read("GET /people/:id/fields/:name", show_timeline)
+  router.write("GET /people", list_records)
+  router.write("GET /people/:id", show_record)
+  router.write("GET /people/:id/fields/:name", show_timeline)
 }
 
 data OnDay is http.Query { on: Date? }
 
 fn OnDay.date(self) -> Date { @on else time.date(Clock.now()) }
 
-fn values_json(state: State, id: Str, on: Date) -> Map<Text, RawJson> {
-  Map.of_pairs(
-    state.values_on(id, on.day_number()).map((name, value) => (copy name, value.to_json()))
-  )
+fn values_json(snapshot: Snapshot, id: Str, on: Date) -> Map<Text, RawJson> {
+  values = snapshot.values_on(id, on.day_number())
+  Map.of_pairs(values.map((name, value) => (copy name, value.to_json())))
 }
 
-data RecordReply is Json { id: Text, on: Date, values: Map<Text, RawJson> }
+data RecordReply is Json { id: Text, on: Date, known_at: Moment, values: Map<Text, RawJson> }
 
-fn show_record(_: Auditor, request: Request, id: Str, day: OnDay) -> RecordReply {
-  on = day.date()
+fn show_record(
+  caller: Auditor,
+  request: Request,
+  id: Str,
+  day: OnDay,
+  known: Known,
+) -> RecordReply {
+  (on, known_at) = (day.date(), known.seal(caller))
   database.read(request, state => {
-    if not state.has_person(id) { fail error.not_found() }
-    RecordReply { id, on, values: values_json(state, id, on) }
+    snapshot = state.as_known_at(known_at)
+    if not snapshot.has_person(id) { fail error.not_found() }
+    RecordReply { id, on, known_at, values: values_json(snapshot, id, on) }
   })
 }
 
 data ListedRecord { id: Text, values: Map<Text, RawJson> }
-data RecordsReply { on: Date, people: List<ListedRecord>, next: Text? }
+data RecordsReply { on: Date, known_at: Moment, people: List<ListedRecord>, next: Text? }
 RecordsReply is Json { writes_null = true }
 
-fn list_records(_: Auditor, request: Request, day: OnDay, paging: Paging) -> RecordsReply {
-  on = day.date()
+fn list_records(
+  caller: Auditor,
+  request: Request,
+  day: OnDay,
+  known: Known,
+  paging: Paging,
+) -> RecordsReply {
+  (on, known_at) = (day.date(), known.seal(caller))
   database.read(request, state => {
-    page = state.people_page(paging, id => ListedRecord { id, values: values_json(state, id, on) })
-    RecordsReply { on, people: page.items, next: page.next }
+    snapshot = state.as_known_at(known_at)
+    page =
+      snapshot.people_page(paging, id => ListedRecord { id, values: values_json(snapshot, id, on) })
+    RecordsReply { on, known_at, people: page.items, next: page.next }
   })
 }
 
 data StretchReply { from: Date, through: Date?, value: RawJson }
-data TimelineReply { periods: List<StretchReply> }
-TimelineReply is Json
 StretchReply is Json { writes_null = true }
 
-fn show_timeline(_: Auditor, request: Request, id: Str, name: Str) -> TimelineReply {
-  database.read(request, state => {
-    if not state.has_person(id) or state.field(name) is none { fail error.not_found() }
+data TimelineReply is Json { known_at: Moment, periods: List<StretchReply> }
 
-    periods = state.timeline(id, name).stretches().map(stretch => StretchReply {
+fn show_timeline(
+  caller: Auditor,
+  request: Request,
+  id: Str,
+  name: Str,
+  known: Known,
+) -> TimelineReply {
+  known_at = known.seal(caller)
+  database.read(request, state => {
+    snapshot = state.as_known_at(known_at)
+    if not snapshot.has_person(id) or snapshot.field(name) is none { fail error.not_found() }
+
+    periods = snapshot.timeline(id, name).stretches().map(stretch => StretchReply {
       from: stretch.period.first_date(),
       through: stretch.period.last_date(),
       value: stretch.value.to_json(),
     })
 
-    TimelineReply { periods }
+    TimelineReply { known_at, periods }
   })
 }

@@ -2,6 +2,8 @@
 //
 // Rows are only ever added, and each is stamped with the time at which it was recorded. So what the
 // office knew at some time is just the rows that were recorded by then.
+part snapshot
+
 import error
 import server/http
 import server/saved_state { Tx }
@@ -12,10 +14,6 @@ import ./field { Field }
 import ./period { Day, Period }
 import ./timeline { Timeline }
 import ./value { Value }
-
-// Which page of a list a client wants. `cursor` is the `next` of the page before it.
-type PageSize = Int where 1 <= it <= 200
-pub data Paging is http.Query { cursor: Text = "", limit: PageSize = 50 }
 
 // Who entered a change, and why.
 pub data Entry { by: Text, reason: Text? }
@@ -41,43 +39,8 @@ pub State is store.Tables
 
 pub const database = saved_state.Database<State>.new()
 
-// Returns the field as it's defined now.
-pub fn State.field(self, name: Str) -> Field? {
-  for row in @fields.all().under(name).reversed() { return row.value() }
-  none
-}
-
-pub fn State.has_person(self, id: Str) -> Bool { @people.has(id) }
-
-// Works out the values of a person's field from its edits. No timeline is stored, so none can
-// disagree with the history.
-pub fn State.timeline(self, person: Str, field_name: Str) -> Timeline {
-  var values = Timeline()
-  for row in @edits.all().under((person, field_name)) {
-    saved = row.value()
-    values.set(saved.period, saved.value)
-  }
-
-  values
-}
-
-// Returns the values that a person has on a day, in the order of their fields' names.
-pub fn State.values_on(self, person: Str, day: Day) -> Map<Text, Value> {
-  var values = Map<Text, Value>()
-  for name in Set.of(@edits.all().under(person).map(row => row.key().1)) {
-    if @timeline(person, name).value_on(day) is some(value) { values[name] = value }
-  }
-
-  values
-}
-
-// Returns a page of the staff records, in the order of their ids.
-pub fn State.people_page<Item: Owned>(
-  self,
-  paging: Paging,
-  to_item: fn(Str) -> Item,
-) -> Page<Item> {
-  @people.all().page(paging.cursor, paging.limit, (id, _) => some(to_item(id)))
+pub fn State.seal_through(edit self, moment: Moment) {
+  @sealed_through = max(@sealed_through, moment)
 }
 
 // Returns the time at which to record a change. Each is later than the last, even if the clock
@@ -91,7 +54,7 @@ fn State.next_stamp(edit self, now: Moment) -> Moment {
 
 // Adds a field, and returns the time at which that was recorded.
 pub fn State.define_field(edit self, now: Moment, name: Str, take field: Field) -> Moment {
-  if @field(name) is not none {
+  if @latest().field(name) is not none {
     fail error.conflict("that field exists", code: "field_exists")
   }
 
