@@ -11,3 +11,7 @@ pub type Kind = text | number | date | boolean | person
 pub Kind is Json
 
 pub data Field { kind: Kind }
+
+// Every office has this field, which says on which days a person is employed.
+pub const employed = "employed"
+pub const employed_field = Field { kind: :boolean }

@@ -30,3 +30,20 @@ test "a field needs a plain name and a known kind" {
     }
   })
 }
+
+test "fields are listed as they were known, and `employed` is always one" {
+  with_server(() => {
+    admin = signed_in("admin")
+    earlier = admin.post("/fields", `{"name":"salary","kind":"number"}`).text_at("recorded_at")
+    _ = admin.post("/fields", `{"name":"desk","kind":"text"}`)
+    expect admin.post("/fields", `{"name":"employed","kind":"text"}`).status() == 409
+
+    expect names(admin.get("/fields")) == ["employed", "desk", "salary"]
+    expect names(admin.get("/fields?known_at={earlier}")) == ["employed", "salary"]
+    expect admin.get("/fields").text_at("fields.0.kind") == "boolean"
+  })
+}
+
+fn names(reply: scenarios.Reply) -> List<Text> {
+  List.filled_by(reply.int_at("fields.size"), at => reply.text_at("fields.{at}.name"))
+}

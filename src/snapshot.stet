@@ -14,11 +14,25 @@ pub fn State.as_known_at(self, known_at: Moment) -> Snapshot {
 pub fn State.latest(self) -> Snapshot { @as_known_at(@sealed_through) }
 
 pub fn Snapshot.field(self, name: Str) -> Field? {
+  if name == field.employed { return field.employed_field }
+
   for row in @state.fields.all().under(name).through((name, @known_at)).reversed() {
     return row.value()
   }
 
   none
+}
+
+// Returns every field by its name, with `employed` first and the rest in order.
+pub fn Snapshot.fields(self) -> Map<Text, Field> {
+  var found = Map<Text, Field>()
+  found[field.employed] = field.employed_field
+  for row in @state.fields.all() {
+    (name, recorded_at) = row.key()
+    if recorded_at <= @known_at { found[name] = row.value() }
+  }
+
+  found
 }
 
 pub fn Snapshot.has_person(self, id: Str) -> Bool {

@@ -52,14 +52,21 @@ fn State.next_stamp(edit self, now: Moment) -> Moment {
   stamp
 }
 
+// This bounds the size of a record, and of the list of fields.
+const max_fields = 1_000
+
 // Adds a field, and returns the time at which that was recorded.
-pub fn State.define_field(edit self, now: Moment, name: Str, take field: Field) -> Moment {
+pub fn State.define_field(edit self, now: Moment, name: Str, take defined: Field) -> Moment {
   if @latest().field(name) is not none {
     fail error.conflict("that field exists", code: "field_exists")
   }
 
+  if @latest().fields().size >= max_fields {
+    fail error.conflict("an office has at most {max_fields} fields", code: "too_many_fields")
+  }
+
   recorded_at = @next_stamp(now)
-  @fields.insert((name, recorded_at), field)
+  @fields.insert((name, recorded_at), defined)
   recorded_at
 }
 

@@ -81,3 +81,10 @@ test "each stamp is later than the last, whatever the clock says" {
   expect state.next_stamp(at(10)) == at(10) + 1us
   expect state.next_stamp(at(3)) == at(10) + 2us
 }
+
+test "an office has at most 1,000 fields, counting `employed`" {
+  var state = State { sealed_through: at(5) }
+  for number in 0..998 { state.fields.put(("f{number}", at(5)), text_field) }
+  _ = state.define_field(at(6), "last", text_field)
+  expect state.define_field(at(7), "extra", text_field) fails error.Error { status: 409, .. }
+}
