@@ -10,6 +10,7 @@ import ./field { FieldName }
 import ./period { last_day, Period }
 import ./state { database, Snapshot }
 import ./value { PersonId, Value, Words }
+import ./violation { Violation }
 
 const max_edits = 1_000
 
@@ -36,7 +37,14 @@ fn enter(clerk: Clerk, request: Request, new: NewChange) -> Response {
   error.check(new.edits.size + new.new_people.size > 0, "a change needs an edit or a new person")
   database.write(request, clerk.caller, (state, tx) => {
     author = tx.members.get(tx.user_id) else panic("a caller has an account")
-    recorded_at = state.record(tx.now, author.name, new.to_change(state.latest()))
+    recorded_at = state.record(
+      tx.now,
+      author.name,
+      new.to_change(state.latest()),
+    ) catch Violation(broken) {
+      return broken.to_response()
+    }
+
     Created(Recorded { recorded_at }).respond()
   })
 }

@@ -1,4 +1,5 @@
 // The routes that define and list fields.
+import error
 import json { Json }
 import server/http { Created, Reply, Request, Response }
 import server/verbs { Verbs }
@@ -6,17 +7,19 @@ import ./access { Administrator, Auditor }
 import ./field { Field, FieldName, Kind }
 import ./knowledge { Known }
 import ./state { database }
+import ./violation { Violation }
 
 pub fn add_routes(edit router: http.Router<Text>) {
   router.write("GET /fields", list)  // It's a `write` because of `Known.seal`.
   router.write("POST /fields", define)
+  router.write("PATCH /fields/:name", mark)
 }
 
 // `recorded_at` is only in the reply to a write.
-data FieldReply is Json { name: Text, kind: Kind, recorded_at: Moment? }
+data FieldReply is Json { name: Text, kind: Kind, required: Bool, recorded_at: Moment? }
 
 fn FieldReply.new(name: Str, defined: Field, recorded_at: Moment? = none) -> FieldReply {
-  FieldReply { name, kind: defined.kind, recorded_at }
+  FieldReply { name, kind: defined.kind, required: defined.required, recorded_at }
 }
 
 data FieldsReply is Json { known_at: Moment, fields: List<FieldReply> }
@@ -29,12 +32,31 @@ fn list(caller: Auditor, request: Request, known: Known) -> FieldsReply {
   })
 }
 
-data NewField is Json { name: FieldName, kind: Kind }
+data NewField is Json { name: FieldName, kind: Kind, required: Bool = false }
 
 fn define(caller: Administrator, request: Request, new: NewField) -> Response {
   database.write(request, caller, (state, tx) => {
-    defined = Field { kind: new.kind }
-    recorded_at = state.define_field(tx.now, new.name, defined)
+    defined = Field { kind: new.kind, required: new.required }
+    recorded_at = state.define_field(tx.now, new.name, defined) catch Violation(broken) {
+      return broken.to_response()
+    }
+
     Created(FieldReply(new.name, defined, recorded_at)).respond()
+  })
+}
+
+// A mark that's left out stays as it is.
+data Marks { required: Bool? }
+Marks is Json { null_is_none = false }
+
+fn mark(caller: Administrator, request: Request, name: Str, marks: Marks) -> Response {
+  database.write(request, caller, (state, tx) => {
+    was = error.found(state.latest().field(name))
+    marked = Field { kind: was.kind, required: marks.required else was.required }
+    recorded_at = state.mark_field(tx.now, name, marked) catch Violation(broken) {
+      return broken.to_response()
+    }
+
+    http.json_of(200, FieldReply(name, marked, recorded_at))
   })
 }

@@ -59,3 +59,12 @@ pub fn periods(reply: Reply) -> List<Text> {
     "{from}..{if through == "null" { "" } else { through.trim_chars(`"`) }} {reply.json_at("periods.{at}.value")}"
   })
 }
+
+// Returns "ok" for a write that was accepted, or else "ERROR FIELD DAY PEOPLE" for a broken rule.
+pub fn outcome(reply: Reply) -> Text {
+  if reply.status() is 200 | 201 { return "ok" }
+
+  expect reply.status() == 409
+  people = List.filled_by(reply.int_at("people.size"), at => reply.text_at("people.{at}"))
+  "{reply.text_at("error")} {reply.text_at("field_name")} {reply.text_at("on")} {people.join(",")}"
+}

@@ -39,6 +39,10 @@ pub fn Snapshot.has_person(self, id: Str) -> Bool {
   @state.people.get(id) is some(added_at) and added_at <= @known_at
 }
 
+pub fn Snapshot.people(self) -> List<Text> {
+  @state.people.all().keys().filter(id => @has_person(id))
+}
+
 // Works out the values of a person's field from its edits. No timeline is stored, so none can
 // disagree with the history.
 pub fn Snapshot.timeline(self, person: Str, name: Str) -> Timeline {

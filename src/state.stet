@@ -10,6 +10,7 @@ import server/saved_state { Tx }
 import server/store { Page }
 import ./access { Role }
 import ./change { Change }
+import ./checks
 import ./field { Field }
 import ./period { Day, Period }
 import ./timeline { Timeline }
@@ -55,8 +56,10 @@ fn State.next_stamp(edit self, now: Moment) -> Moment {
 // This bounds the size of a record, and of the list of fields.
 const max_fields = 1_000
 
-// Adds a field, and returns the time at which that was recorded.
-pub fn State.define_field(edit self, now: Moment, name: Str, take defined: Field) -> Moment {
+// Each of the next three returns the time at which its change was recorded. If that would break one
+// of a field's rules, it fails with a Violation and changes nothing.
+
+pub fn State.define_field(edit self, now: Moment, name: Str, defined: Field) -> Moment {
   if @latest().field(name) is not none {
     fail error.conflict("that field exists", code: "field_exists")
   }
@@ -65,21 +68,52 @@ pub fn State.define_field(edit self, now: Moment, name: Str, take defined: Field
     fail error.conflict("an office has at most {max_fields} fields", code: "too_many_fields")
   }
 
-  recorded_at = @next_stamp(now)
-  @fields.insert((name, recorded_at), defined)
+  @add_field_version(now, name, defined)
+}
+
+// Changes a field's rules. They apply to all days, so every record has to obey them already.
+pub fn State.mark_field(edit self, now: Moment, name: Str, marked: Field) -> Moment {
+  require @latest().field(name)?.kind == marked.kind
+
+  if name == field.employed {
+    fail error.conflict("that field is built in", code: "built_in")
+  }
+
+  @add_field_version(now, name, marked)
+}
+
+pub fn State.record(edit self, now: Moment, by: Str, entered: Change) -> Moment {
+  var next = copy self  // This shares the tables' rows, so it's cheap.
+  recorded_at = next.next_stamp(now)
+  next.entries.insert(recorded_at, Entry { by, reason: entered.reason })
+  for id in entered.new_people {
+    invariant every key: Text {
+      next.people.row(key) == @people.row(key)
+        or (@people.row(key) is none and next.people.row(key) == some(recorded_at))
+    }
+
+    next.people.insert(id, recorded_at)
+  }
+
+  for position, made in entered.edits {
+    invariant every other: EditKey {
+      next.edits.row(other) == @edits.row(other)
+        or (@edits.row(other) is none and other.2 == recorded_at)
+    }
+
+    key = (made.person, made.field, recorded_at, position)
+    next.edits.insert(key, SavedEdit { period: made.period, value: made.value })
+  }
+
+  checks.check_change(next.latest(), entered)
+  self = next
   recorded_at
 }
 
-// Adds a clerk's change, and returns the time at which it was recorded.
-pub fn State.record(edit self, now: Moment, by: Str, change: Change) -> Moment {
+fn State.add_field_version(edit self, now: Moment, name: Str, version: Field) -> Moment {
+  checks.check_field(@latest(), name, version, @latest().people())
   recorded_at = @next_stamp(now)
-  @entries.insert(recorded_at, Entry { by, reason: change.reason })
-  for id in change.new_people { @people.insert(id, recorded_at) }
-  for position, made in change.edits {
-    key = (made.person, made.field, recorded_at, position)
-    @edits.insert(key, SavedEdit { period: made.period, value: made.value })
-  }
-
+  @fields.insert((name, recorded_at), version)
   recorded_at
 }
 

@@ -1,0 +1,41 @@
+// Finds the timelines that a change affects, and has each rule's own module judge them.
+//
+// A timeline is checked over all of its days, and not just the ones that were edited. Working it
+// out takes about as long as that does, and so no rule has to reason about the edges of an edit.
+import ./change { Change }
+import ./field { employed, Field }
+import ./required
+import ./state { Snapshot }
+import ./violation { Violation }
+
+// Fails with a Violation if the change, which `after` includes, has broken a rule.
+pub fn check_change(after: Snapshot, change: Change) {
+  var edited = Map<Text, Set<Text>>()  // the people whose values were edited, by field
+  for made in change.edits { edited.get_or_insert(made.field, Set()).add(made.person) }
+
+  for name, people in edited {
+    defined = after.field(name) else panic("an edit's field exists")
+    check_field(after, name, defined, people.keys())
+  }
+
+  // More days of employment need more values, in fields that the change may not mention.
+  if edited.get(employed) is some(people) {
+    for name, defined in after.fields() {
+      if defined.required { check_required(after, name, people.keys()) }
+    }
+  }
+}
+
+// Fails with a Violation if any of these people break one of the field's rules.
+pub fn check_field(after: Snapshot, name: Str, defined: Field, people: [Text]) {
+  if defined.required { check_required(after, name, people) }
+}
+
+fn check_required(after: Snapshot, name: Str, people: [Text]) {
+  for person in people {
+    if required.first_gap(after.timeline(person, employed), after.timeline(person, name))
+        is some(on) {
+      fail Violation { problem: :missing_value, field: name, on, people: [copy person] }
+    }
+  }
+}

@@ -1,0 +1,30 @@
+// The rule for a required field: a person has a value on every day that they're employed.
+import ./period { Day, first_day, last_day }
+import ./timeline { Timeline }
+
+spec fn is_missing(employment: Timeline, values: Timeline, day: Day) -> Bool {
+  employment.value_on(day) is some(:boolean(true)) and values.value_on(day) is none
+}
+
+// Returns the first day on which the person is employed and has no value, if there is one.
+pub fn first_gap(employment: Timeline, values: Timeline) -> Day? {
+  claim if result is some(day) { is_missing(employment, values, day) }
+  claim every day: Day {
+    if is_missing(employment, values, day) { result is some(first) and first <= day }
+  }
+
+  var day: Day = first_day
+  loop {
+    invariant every earlier: Day {
+      if earlier < day { not is_missing(employment, values, earlier) }
+    }
+
+    if employment.value_on(day) == some(:boolean(true)) and values.value_on(day) is none {
+      return day
+    }
+
+    through = min(employment.steady_through(day), values.steady_through(day))
+    if through == last_day { return none }
+    day = through + 1
+  }
+}
