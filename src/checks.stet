@@ -6,6 +6,7 @@ import ./change { Change }
 import ./field { employed, Field }
 import ./required
 import ./state { Snapshot }
+import ./uniqueness
 import ./violation { Violation }
 
 // Fails with a Violation if the change, which `after` includes, has broken a rule.
@@ -29,6 +30,7 @@ pub fn check_change(after: Snapshot, change: Change) {
 // Fails with a Violation if any of these people break one of the field's rules.
 pub fn check_field(after: Snapshot, name: Str, defined: Field, people: [Text]) {
   if defined.required { check_required(after, name, people) }
+  if defined.unique { check_unique(after, name, people) }
 }
 
 fn check_required(after: Snapshot, name: Str, people: [Text]) {
@@ -37,5 +39,21 @@ fn check_required(after: Snapshot, name: Str, people: [Text]) {
         is some(on) {
       fail Violation { problem: :missing_value, field: name, on, people: [copy person] }
     }
+  }
+}
+
+// Compares these people with each other, and with anyone who may have one of their values.
+fn check_unique(after: Snapshot, name: Str, people: [Text]) {
+  var value_keys = Set<Text>(), involved = Set.of(people)
+  for person in people {
+    for stretch in after.timeline(person, name).stretches() { value_keys.add(stretch.value.key()) }
+  }
+
+  for key in value_keys { involved.extend(after.people_given(name, key)) }
+
+  ids = involved.keys()
+  if uniqueness.find_clash(ids.map(id => after.timeline(id, name))) is some(clash) {
+    pair = [ids[clash.one], ids[clash.other]]
+    fail Violation { problem: :duplicate_value, field: name, on: clash.on, people: pair.sorted() }
   }
 }

@@ -16,10 +16,22 @@ pub fn add_routes(edit router: http.Router<Text>) {
 }
 
 // `recorded_at` is only in the reply to a write.
-data FieldReply is Json { name: Text, kind: Kind, required: Bool, recorded_at: Moment? }
+data FieldReply is Json {
+  name: Text,
+  kind: Kind,
+  required: Bool,
+  unique: Bool,
+  recorded_at: Moment?,
+}
 
 fn FieldReply.new(name: Str, defined: Field, recorded_at: Moment? = none) -> FieldReply {
-  FieldReply { name, kind: defined.kind, required: defined.required, recorded_at }
+  FieldReply {
+    name,
+    kind: defined.kind,
+    required: defined.required,
+    unique: defined.unique,
+    recorded_at,
+  }
 }
 
 data FieldsReply is Json { known_at: Moment, fields: List<FieldReply> }
@@ -32,11 +44,11 @@ fn list(caller: Auditor, request: Request, known: Known) -> FieldsReply {
   })
 }
 
-data NewField is Json { name: FieldName, kind: Kind, required: Bool = false }
+data NewField is Json { name: FieldName, kind: Kind, required: Bool = false, unique: Bool = false }
 
 fn define(caller: Administrator, request: Request, new: NewField) -> Response {
   database.write(request, caller, (state, tx) => {
-    defined = Field { kind: new.kind, required: new.required }
+    defined = Field { kind: new.kind, required: new.required, unique: new.unique }
     recorded_at = state.define_field(tx.now, new.name, defined) catch Violation(broken) {
       return broken.to_response()
     }
@@ -46,13 +58,18 @@ fn define(caller: Administrator, request: Request, new: NewField) -> Response {
 }
 
 // A mark that's left out stays as it is.
-data Marks { required: Bool? }
+data Marks { required: Bool?, unique: Bool? }
 Marks is Json { null_is_none = false }
 
 fn mark(caller: Administrator, request: Request, name: Str, marks: Marks) -> Response {
   database.write(request, caller, (state, tx) => {
     was = error.found(state.latest().field(name))
-    marked = Field { kind: was.kind, required: marks.required else was.required }
+    marked = Field {
+      kind: was.kind,
+      required: marks.required else was.required,
+      unique: marks.unique else was.unique,
+    }
+
     recorded_at = state.mark_field(tx.now, name, marked) catch Violation(broken) {
       return broken.to_response()
     }

@@ -55,6 +55,12 @@ pub fn Snapshot.timeline(self, person: Str, name: Str) -> Timeline {
   values
 }
 
+// Returns everyone who was ever given a value with this key, even if that was later corrected.
+pub fn Snapshot.people_given(self, name: Str, value_key: Str) -> List<Text> {
+  keys = @state.edits.all_with_key(it => it.field_and_value, (name, value_key)).keys()
+  keys.filter(key => key.2 <= @known_at).map(key => key.0)
+}
+
 // Returns the values that a person has on a day, in the order of their fields' names.
 pub fn Snapshot.values_on(self, person: Str, day: Day) -> Map<Text, Value> {
   var values = Map<Text, Value>()

@@ -24,6 +24,15 @@ pub data Entry { by: Text, reason: Text? }
 type EditKey = (Text, Text, Moment, Int)
 data SavedEdit { period: Period, value: Value? }
 
+// This covers every field, since any of them may be marked as unique later.
+data EditIndexes { field_and_value: store.Index<(Text, Text)> }
+
+EditIndexes is store.Indexes<EditKey, SavedEdit> {
+  fn add_keys(edit self, key: EditKey, saved: SavedEdit) {
+    if saved.value is some(given) { @field_and_value.add((key.1, given.key())) }
+  }
+}
+
 pub type State {
   // Whatever is recorded from now on gets a later time than this.
   pub readonly sealed_through: Moment = Moment.epoch(),
@@ -33,7 +42,7 @@ pub type State {
 
   people: store.Table<Text, Moment> = store.Table(),  // when each record was added, by its id
   entries: store.Table<Moment, Entry> = store.Table(),
-  edits: store.Table<EditKey, SavedEdit> = store.Table(),
+  edits: store.Table<EditKey, SavedEdit, store.InMemory, EditIndexes> = store.Table(),
 }
 
 pub State is store.Tables

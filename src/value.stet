@@ -51,3 +51,14 @@ pub fn Value.to_json(self) -> RawJson {
     :boolean(flag) => json.encode_raw(flag)
   }
 }
+
+// Two values of one kind are duplicates if their keys are equal.
+pub fn Value.key(self) -> Text {
+  match self {
+    :text(text) => unicode.name_key(text)
+    :number(number) => number.text()
+    :date(date) => date.text()
+    :boolean(flag) => "{flag}"
+    :person(id) => id
+  }
+}
