@@ -4,8 +4,10 @@
 // out takes about as long as that does, and so no rule has to reason about the edges of an edit.
 import ./change { Change }
 import ./field { employed, Field }
+import ./reporting { Lines }
 import ./required
 import ./state { Snapshot }
+import ./timeline { Timeline }
 import ./uniqueness
 import ./violation { Violation }
 
@@ -31,6 +33,7 @@ pub fn check_change(after: Snapshot, change: Change) {
 pub fn check_field(after: Snapshot, name: Str, defined: Field, people: [Text]) {
   if defined.required { check_required(after, name, people) }
   if defined.unique { check_unique(after, name, people) }
+  if defined.reporting_line { check_reporting_line(after, name, people) }
 }
 
 fn check_required(after: Snapshot, name: Str, people: [Text]) {
@@ -56,4 +59,31 @@ fn check_unique(after: Snapshot, name: Str, people: [Text]) {
     pair = [ids[clash.one], ids[clash.other]]
     fail Violation { problem: :duplicate_value, field: name, on: clash.on, people: pair.sorted() }
   }
+}
+
+// A new loop has to pass through someone whose line was edited.
+fn check_reporting_line(after: Snapshot, name: Str, people: [Text]) {
+  lines = lines_above(after, name, people)
+  for person in people {
+    if reporting.find_loop(lines, person) is some(found) {
+      fail Violation { problem: :reporting_loop, field: name, on: found.on, people: found.people }
+    }
+  }
+}
+
+// Returns the timelines of these people, of everyone that they ever report to, and so on up.
+fn lines_above(after: Snapshot, name: Str, people: [Text]) -> Lines {
+  var lines = Map<Text, Timeline>(), waiting: List<Text> = copy people
+  while waiting.pop() is some(person) {
+    if lines.has(person) { continue }
+
+    line = after.timeline(person, name)
+    for stretch in line.stretches() {
+      if stretch.value is :person(manager) { waiting.push(manager) }
+    }
+
+    lines[person] = line
+  }
+
+  lines
 }

@@ -10,7 +10,12 @@ pub type FieldName = Text
 pub type Kind = text | number | date | boolean | person
 pub Kind is Json
 
-pub data Field { kind: Kind, required: Bool = false, unique: Bool = false }
+pub data Field {
+  kind: Kind,
+  required: Bool = false,
+  unique: Bool = false,
+  reporting_line: Bool = false,
+}
 
 // Every office has this field, which says on which days a person is employed.
 pub const employed = "employed"

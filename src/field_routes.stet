@@ -21,6 +21,7 @@ data FieldReply is Json {
   kind: Kind,
   required: Bool,
   unique: Bool,
+  reporting_line: Bool,
   recorded_at: Moment?,
 }
 
@@ -30,6 +31,7 @@ fn FieldReply.new(name: Str, defined: Field, recorded_at: Moment? = none) -> Fie
     kind: defined.kind,
     required: defined.required,
     unique: defined.unique,
+    reporting_line: defined.reporting_line,
     recorded_at,
   }
 }
@@ -44,11 +46,23 @@ fn list(caller: Auditor, request: Request, known: Known) -> FieldsReply {
   })
 }
 
-data NewField is Json { name: FieldName, kind: Kind, required: Bool = false, unique: Bool = false }
+data NewField is Json {
+  name: FieldName,
+  kind: Kind,
+  required: Bool = false,
+  unique: Bool = false,
+  reporting_line: Bool = false,
+}
 
 fn define(caller: Administrator, request: Request, new: NewField) -> Response {
   database.write(request, caller, (state, tx) => {
-    defined = Field { kind: new.kind, required: new.required, unique: new.unique }
+    defined = Field {
+      kind: new.kind,
+      required: new.required,
+      unique: new.unique,
+      reporting_line: new.reporting_line,
+    }
+
     recorded_at = state.define_field(tx.now, new.name, defined) catch Violation(broken) {
       return broken.to_response()
     }
@@ -58,7 +72,7 @@ fn define(caller: Administrator, request: Request, new: NewField) -> Response {
 }
 
 // A mark that's left out stays as it is.
-data Marks { required: Bool?, unique: Bool? }
+data Marks { required: Bool?, unique: Bool?, reporting_line: Bool? }
 Marks is Json { null_is_none = false }
 
 fn mark(caller: Administrator, request: Request, name: Str, marks: Marks) -> Response {
@@ -68,6 +82,7 @@ fn mark(caller: Administrator, request: Request, name: Str, marks: Marks) -> Res
       kind: was.kind,
       required: marks.required else was.required,
       unique: marks.unique else was.unique,
+      reporting_line: marks.reporting_line else was.reporting_line,
     }
 
     recorded_at = state.mark_field(tx.now, name, marked) catch Violation(broken) {

@@ -120,6 +120,10 @@ pub fn State.record(edit self, now: Moment, by: Str, entered: Change) -> Moment 
 }
 
 fn State.add_field_version(edit self, now: Moment, name: Str, version: Field) -> Moment {
+  error.check(
+    version.kind == :person or not version.reporting_line,
+    "only a field of people can be a reporting line",
+  )
   checks.check_field(@latest(), name, version, @latest().people())
   recorded_at = @next_stamp(now)
   @fields.insert((name, recorded_at), version)
