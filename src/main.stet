@@ -12,6 +12,7 @@ import ./access { Role }
 import ./accounts
 import ./change_routes
 import ./field_routes
+import ./history_routes
 import ./record_routes
 import ./state { database }
 
@@ -20,6 +21,7 @@ fn add_routes(edit router: http.Router<Text>) {
   field_routes.add_routes(edit router)
   change_routes.add_routes(edit router)
   record_routes.add_routes(edit router)
+  history_routes.add_routes(edit router)
   router.health("/healthz", () => true)
 }
 

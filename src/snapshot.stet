@@ -85,3 +85,24 @@ pub fn Snapshot.people_page<Item: Owned>(
     if added_at <= @known_at { to_item(id) } else { none }
   })
 }
+
+pub data RecordedEdit { recorded_at: Moment, entry: Entry, made: Edit }
+
+// Returns a page of all the edits, in the order in which they were recorded.
+pub fn Snapshot.history(self, paging: Paging) -> Page<RecordedEdit> {
+  rows = @state.edits.all_by(it => it.recorded_order).through(@known_at)
+  rows.page(paging.cursor, paging.limit, (key, saved) => some(@recorded_edit(key, saved)))
+}
+
+// The same, for one field of one person.
+pub fn Snapshot.field_history(self, person: Str, name: Str, paging: Paging) -> Page<RecordedEdit> {
+  rows = @state.edits.all().under((person, name)).through((person, name, @known_at))
+  rows.page(paging.cursor, paging.limit, (key, saved) => some(@recorded_edit(key, saved)))
+}
+
+fn Snapshot.recorded_edit(self, key: EditKey, saved: SavedEdit) -> RecordedEdit {
+  (person, name, recorded_at, _) = key
+  entry = @state.entries.get(recorded_at) else panic("an edit is saved with its change's entry")
+  made = Edit { person, field: name, period: saved.period, value: saved.value }
+  RecordedEdit { recorded_at, entry, made }
+}

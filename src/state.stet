@@ -9,7 +9,7 @@ import server/http
 import server/saved_state { Tx }
 import server/store { Page }
 import ./access { Role }
-import ./change { Change }
+import ./change { Change, Edit }
 import ./checks
 import ./field { Field }
 import ./period { Day, Period }
@@ -24,12 +24,18 @@ pub data Entry { by: Text, reason: Text? }
 type EditKey = (Text, Text, Moment, Int)
 data SavedEdit { period: Period, value: Value? }
 
-// This covers every field, since any of them may be marked as unique later.
-data EditIndexes { field_and_value: store.Index<(Text, Text)> }
+data EditIndexes {
+  recorded_order: store.Index<(Moment, Int)>,
+
+  // This covers every field, since any of them may be marked as unique later.
+  field_and_value: store.Index<(Text, Text)>,
+}
 
 EditIndexes is store.Indexes<EditKey, SavedEdit> {
   fn add_keys(edit self, key: EditKey, saved: SavedEdit) {
-    if saved.value is some(given) { @field_and_value.add((key.1, given.key())) }
+    (_, name, recorded_at, position) = key
+    @recorded_order.add((recorded_at, position))
+    if saved.value is some(given) { @field_and_value.add((name, given.key())) }
   }
 }
 
