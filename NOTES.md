@@ -9,7 +9,7 @@ SPEC.md is silent on these. Each has the answer that the service gives today.
 - **Does leaving end a person's other values?** No. A leaver keeps a unique value, such as a desk,
   until a clerk ends it, and may still be named as someone's manager.
 - **Does a change with no end replace changes that are scheduled after it?** Yes, since it covers
-  every later day.
+  every later day. A clerk who wants to keep them sends `until_next_change`.
 - **When are two texts duplicates?** When they differ only in case, in spaces at either end, or in
   how an accent was typed.
 - **Which time zone is the office in?** UTC, for "today" and for the end of a day of knowledge.

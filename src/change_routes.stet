@@ -9,6 +9,7 @@ import ./change { Change, Edit }
 import ./field { FieldName }
 import ./period { last_day, Period }
 import ./state { database, Snapshot }
+import ./timeline { Timeline }
 import ./value { PersonId, Value, Words }
 import ./violation { Violation }
 
@@ -24,6 +25,7 @@ data NewEdit is Json {
   field: FieldName,
   from: Date,
   through: Date?,
+  until_next_change: Bool = false,
   value: RawJson,
 }
 
@@ -61,9 +63,14 @@ fn NewChange.to_change(self, latest: Snapshot) -> Change {
     }
   }
 
-  var edits = List<Edit>()
+  var edits = List<Edit>(), timelines = Map<(Text, Text), Timeline>()
   for at, sent in @edits {
-    parsed = sent.to_edit(latest, "edits[{at}]")
+    // This includes the earlier edits of this change.
+    edit so_far = timelines.get_or_insert_by(
+      (sent.person, sent.field),
+      () => latest.timeline(sent.person, sent.field),
+    )
+    parsed = sent.to_edit(latest, so_far, "edits[{at}]")
     if not latest.has_person(parsed.person) and not joining.has(parsed.person) {
       fail bad_input("edits[{at}].person", "isn't a known person")
     }
@@ -72,6 +79,7 @@ fn NewChange.to_change(self, latest: Snapshot) -> Change {
       fail bad_input("edits[{at}].value", "isn't a known person")
     }
 
+    so_far.set(parsed.period, parsed.value)
     edits.push(parsed)
   }
 
@@ -79,7 +87,7 @@ fn NewChange.to_change(self, latest: Snapshot) -> Change {
 }
 
 // `path` is where this edit is in the request's body.
-fn NewEdit.to_edit(self, latest: Snapshot, path: Str) -> Edit {
+fn NewEdit.to_edit(self, latest: Snapshot, so_far: Timeline, path: Str) -> Edit {
   kind = latest.field(@field)?.kind else fail bad_input("{path}.field", "isn't a known field")
   given: Value? = if @value.text() == "null" {
     none
@@ -87,10 +95,22 @@ fn NewEdit.to_edit(self, latest: Snapshot, path: Str) -> Edit {
     Value.from_json(kind, @value) else fail bad_input("{path}.value", value.expected_json(kind))
   }
 
-  (from, through) = (@from.day_number(), @through?.day_number() else last_day)
-  if through < from { fail bad_input("{path}.through", "can't be before `from`") }
+  Edit { person: @person, field: @field, period: @to_period(so_far, path), value: given }
+}
 
-  Edit { person: @person, field: @field, period: Period { from, through }, value: given }
+fn NewEdit.to_period(self, so_far: Timeline, path: Str) -> Period {
+  from = @from.day_number()
+  if @until_next_change {
+    if @through is not none {
+      fail bad_input("{path}.through", "can't go with `until_next_change`")
+    }
+
+    return Period { from, through: so_far.steady_through(from) }
+  }
+
+  through = @through?.day_number() else last_day
+  if through < from { fail bad_input("{path}.through", "can't be before `from`") }
+  Period { from, through }
 }
 
 fn bad_input(path: Str, problem: Literal) -> error.Error {

@@ -76,3 +76,35 @@ test "a clerk enters changes, an auditor only reads, and a stranger does neither
     ) == [401, 200, 200]
   })
 }
+
+fn until_next_change(from: Str, salary: Int) -> Text {
+  set("ann", "salary", "{from}..", "{salary}").replace(`"through":null`, `"until_next_change":true`)
+}
+
+test "a backdated edit replaces what's scheduled, unless it stops at the next change" {
+  with_server(() => {
+    admin = open_office([("salary", "number")])
+    changes: [[Text]] = [
+      [until_next_change("2026-01-01", 50)],
+      [set("ann", "salary", "2028-01-01..", "60")],
+      [until_next_change("2027-03-01", 55)],
+      [set("ann", "salary", "2025-06-01..2025-06-30", "45"), until_next_change("2025-01-01", 40)],
+    ]
+    for edits in changes { expect office.enter(admin, edits).status() == 201 }
+
+    expect periods(admin.get("/people/ann/fields/salary")) == [
+      "2025-01-01..2025-05-31 40",
+      "2025-06-01..2025-06-30 45",
+      "2026-01-01..2027-02-28 50",
+      "2027-03-01..2027-12-31 55",
+      "2028-01-01.. 60",
+    ]
+
+    _ = office.enter(admin, [set("ann", "salary", "2025-06-01..", "40")])
+    expect periods(admin.get("/people/ann/fields/salary")) == ["2025-01-01.. 40"]
+
+    both_ends =
+      until_next_change("2027-01-01", 1).replace(`"until`, `"through":"2027-02-01","until`)
+    expect office.enter(admin, [both_ends]).text_at("field") == "edits[0].through"
+  })
+}
