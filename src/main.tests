@@ -1,8 +1,12 @@
 // Tests of the server as a whole. Each feature's own are beside its module.
+import json
 import random
-import server/scenarios
+import tasks
+import server/access_test { Customer }
+import server/request_search
+import server/scenarios { Reply, TestClient }
 import ./model { Action, Mark, Model }
-import ./office { open_office, with_server }
+import ./office { hire, new_account, open_office, set, with_server }
 
 with scenarios
 
@@ -22,4 +26,70 @@ test "the server agrees with the model, now and as known at each earlier time" {
     expected.expect_records(admin, "")
     for (recorded_at, was) in versions { was.expect_records(admin, "&known_at={recorded_at}") }
   })
+}
+
+fn hire_with_desk(clerk: TestClient, id: Str) -> Reply {
+  days = "2027-04-01.."
+  edits = [set(id, "employed", days, "true"), set(id, "desk", days, json.quote(id))]
+  hire(clerk.with_header("idempotency-key", id), [id], edits)
+}
+
+// This runs many times, each with a different fault inside `simulate`: a crash, a power loss, a
+// full disk or a failed sync, at each write and sync in turn.
+test "whatever fails, a change is whole, is kept if acknowledged, and isn't repeated by a retry" {
+  with_server(() => {
+    admin = open_office([("desk", "text")])
+    ids = ["di", "ed"]
+    replies = simulate(() => tasks.map_index(2, at => hire_with_desk(admin, ids[at])))
+
+    for at, id in ids {
+      record = admin.get("/people/{id}?on=2027-04-01")
+      if replies[at].end is :status(201) or record.status() != 404 {
+        expect record.json_at("values") == "\{\"desk\":\"{id}\",\"employed\":true}"
+      }
+    }
+
+    for id in ids { expect hire_with_desk(admin, id).status() == 201 }
+    expect admin.get("/history").int_at("edits.size") == 4
+  })
+}
+
+// Everyone works for the one office, so these "customers" share its data. The next two tests find
+// each route by themselves. If they can't make a request work, send that route one here.
+fn set_up_customer(name: Str) -> Customer {
+  admin = new_account("{name}-admin", "administrator")
+  clerk = new_account("{name}-clerk", "clerk")
+  auditor = new_account("{name}-auditor", "auditor")
+  (field, boss) = ("{name}_manager", "{name}-boss")
+
+  _ = admin.patch("/accounts/{name}-clerk", `{"role":"clerk"}`)
+  marked = json.object().put("required", true).put("reporting_line", true)
+  _ = admin.post("/fields", marked.put("name", field).put("kind", "person").finish())
+  _ = admin.patch("/fields/{field}", `{"unique":true,"required":false}`)
+  _ = hire(clerk, [name, boss], [set(name, field, "2027-01-01..", json.quote(boss))])
+  away = set(name, "employed", "2027-01-01..", "false")
+    .replace(`"through":null`, `"until_next_change":true`)
+  _ = clerk.post("/changes", "\{\"reason\":\"{name} is away\",\"edits\":[{away}]}")
+  for path in ["", "/fields/{field}", "/fields/{field}/history"] {
+    _ = auditor.get("/people/{name}{path}")
+  }
+
+  Customer {
+    people: [admin, clerk, auditor],
+    refused: [
+      (clerk, "POST PATCH /* except /changes /login /logout /password"),
+      (auditor, "POST PATCH /* except /login /logout /password"),
+    ],
+  }
+}
+
+test "each route refuses strangers, and roles that may not use it" {
+  set_time_limit(5m)
+  access_test.run(with_server, set_up_customer, [:shared("/*")])
+}
+
+// This sends thousands of generated requests, and fails if one breaks a rule in state.stet, causes
+// a panic or gets a 500.
+test "no sequence of requests breaks a rule" (seed: request_search.Seed) {
+  request_search.run(with_server, seed, set_up_customer)
 }
