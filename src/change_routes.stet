@@ -16,7 +16,9 @@ import ./violation { Violation }
 const max_edits = 1_000
 
 pub fn add_routes(edit router: http.Router<Text>) {
-  router.with(http.Options { max_body: 2_000_000 }, group => group.write("POST /changes", enter))
+  // There's room for the most edits, each with the longest text, and time to check them.
+  limits = http.Options { max_body: 2_000_000, cpu: 5s }
+  router.with(limits, group => group.write("POST /changes", enter))
 }
 
 // `value` can't be left out, so that a value is only ever cleared by an explicit null.

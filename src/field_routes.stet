@@ -11,8 +11,12 @@ import ./violation { Violation }
 
 pub fn add_routes(edit router: http.Router<Text>) {
   router.write("GET /fields", list)  // It's a `write` because of `Known.seal`.
-  router.write("POST /fields", define)
-  router.write("PATCH /fields/:name", mark)
+
+  // These check every record in one change, which the caller can't split into smaller ones.
+  router.with(http.Options { cpu: 20s }, group => {
+    group.write("POST /fields", define)
+    group.write("PATCH /fields/:name", mark)
+  })
 }
 
 // `recorded_at` is only in the reply to a write.
