@@ -1,4 +1,11 @@
 // A service for staff records whose values have effective dates. NOTES.md lists its rules.
+//
+// - period, value, field and change are the vocabulary.
+// - timeline holds the values of one person's field over all days. required, uniqueness and
+//   reporting each judge timelines by one rule, and checks finds the ones that they have to see.
+// - state stores every edit, and never alters one. Its part snapshot reads them as they were known
+//   at some time, and knowledge makes sure that such a time is settled.
+// - accounts and the *_routes modules are the API, and access has its roles.
 
 import cores
 import settings

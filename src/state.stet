@@ -149,21 +149,23 @@ pub State is saved_state.Stored {
     proved require kept_seal
 
     // No row is edited or removed, and none is added at a time that was already sealed.
-    only_added = fields.all_changes(
-      before.fields,
-      ((_, at), was, _) => was is none and seals(before, after, at),
-    )
-      and people.all_changes(before.people, (_, was, added) => {
-        was is none and added is some(at) and seals(before, after, at)
-      })
-      and entries.all_changes(
-        before.entries,
-        (at, was, _) => was is none and seals(before, after, at),
-      )
-      and edits.all_changes(
-        before.edits,
-        ((_, _, at, _), was, _) => was is none and seals(before, after, at),
-      )
+    fields_added = fields.all_changes(before.fields, ((_, at), was, _) => {
+      was is none and seals(before, after, at)
+    })
+
+    people_added = people.all_changes(before.people, (_, was, added) => {
+      was is none and added is some(at) and seals(before, after, at)
+    })
+
+    entries_added = entries.all_changes(before.entries, (at, was, _) => {
+      was is none and seals(before, after, at)
+    })
+
+    edits_added = edits.all_changes(before.edits, ((_, _, at, _), was, _) => {
+      was is none and seals(before, after, at)
+    })
+
+    only_added = fields_added and people_added and entries_added and edits_added
     kept_history = tx.keeps_rule("what was known earlier never changes", only_added)
     proved require kept_history
 
