@@ -66,7 +66,12 @@ fn set_up_customer(name: Str) -> Customer {
   marked = json.object().put("required", true).put("reporting_line", true)
   _ = admin.post("/fields", marked.put("name", field).put("kind", "person").finish())
   _ = admin.patch("/fields/{field}", `{"unique":true,"required":false}`)
-  _ = hire(clerk, [name, boss], [set(name, field, "2027-01-01..", json.quote(boss))])
+  for kind in ["number", "date", "boolean"] {
+    plain = json.object().put("required", false).put("unique", true)
+    _ = admin.post("/fields", plain.put("name", "{name}_{kind}").put("kind", kind).finish())
+  }
+
+  _ = hire(clerk, [name, boss], [set(name, field, "2027-01-01..2027-12-31", json.quote(boss))])
   away = set(name, "employed", "2027-01-01..", "false")
     .replace(`"through":null`, `"until_next_change":true`)
   _ = clerk.post("/changes", "\{\"reason\":\"{name} is away\",\"edits\":[{away}]}")
