@@ -33,12 +33,6 @@ pub fn find_loop(lines: Lines, person: Str) -> Loop? {
 
   var day: Day = first_day
   loop {
-    invariant every earlier: Day {
-      every people: List<Text> {
-        not (earlier < day and is_loop(lines, people, earlier) and people.has(person))
-      }
-    }
-
     match climb(lines, person, day) {
       :looped(people) => return Loop { on: day, people }
       :reached_top(through) => {
@@ -101,6 +95,7 @@ proof fn loops_have_no_top(lines: Lines, person: Str) {
     }
   } by {
     if people.find(person) is some(at) {
+      // That's the next person in the list, or for the last one, the first.
       prove reports_to(lines, person, people[if at + 1 < people.size { at + 1 } else { 0 }], day)
     }
   }

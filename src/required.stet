@@ -15,10 +15,6 @@ pub fn first_gap(employment: Timeline, values: Timeline) -> Day? {
 
   var day: Day = first_day
   loop {
-    invariant every earlier: Day {
-      if earlier < day { not is_missing(employment, values, earlier) }
-    }
-
     if employment.value_on(day) == some(:boolean(true)) and values.value_on(day) is none {
       return day
     }

@@ -68,10 +68,9 @@ fn holdings_in(timelines: [Timeline]) -> List<Holding> {
 
   var holdings = List<Holding>()
   for holder, values in timelines {
-    invariant each_holder_in_order(holdings) and holdings.all(held => held.holder < holder)
-
     stretches = values.stretches()
     for at, stretch in stretches {
+      // A person's stretches come in order, so each begins after their earlier holdings end.
       invariant each_holder_in_order(holdings)
       invariant every held in holdings {
         held.holder < holder
@@ -103,6 +102,7 @@ fn find_overlap(holdings: [Holding]) -> Int? {
   claim if result is none { are_apart(holdings, holdings.size) }
 
   for at in 1..holdings.size {
+    // So of the holdings so far with a key, the last ends latest, and only it needs comparing.
     invariant are_apart(holdings, at)
 
     (earlier, later) = (holdings[at - 1], holdings[at])
