@@ -88,8 +88,7 @@ pub fn State.define_field(edit self, now: Moment, name: Str, defined: Field) -> 
 
 // Changes a field's rules. They apply to all days, so every record has to obey them already.
 pub fn State.mark_field(edit self, now: Moment, name: Str, marked: Field) -> Moment {
-  require @latest().field(name)?.kind == marked.kind
-
+  if @latest().field(name)?.kind != marked.kind { panic("a field keeps its kind") }
   if name == field.employed {
     fail error.conflict("that field is built in", code: "built_in")
   }
