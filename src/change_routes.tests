@@ -108,3 +108,14 @@ test "a backdated edit replaces what's scheduled, unless it stops at the next ch
     expect office.enter(admin, [both_ends]).text_at("field") == "edits[0].through"
   })
 }
+
+test "a change has at most 1,000 edits and 1,000 new people" {
+  with_server(() => {
+    admin = open_office([])
+    ids = List.filled_by(1_001, number => "p{number}")
+    edits = ids.map(id => set(id, "employed", "2027-01-01..", "true"))
+    expect hire(admin, ids, []).text_at("field") == "new_people"
+    expect hire(admin, ids[..1_000], edits).text_at("field") == "edits"
+    expect hire(admin, ids[..1_000], edits[..1_000]).status() == 201
+  })
+}
