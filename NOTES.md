@@ -25,3 +25,26 @@ SPEC.md is silent on these. Each has the answer that the service gives today.
 6. A change is saved whole or not at all, and one that was acknowledged is never lost.
 7. Only administrators define fields, only clerks and administrators enter changes, and nobody
    reads a record without signing in.
+
+## Other rules
+- A field's name is 1 to 64 lower-case letters, digits or underscores. An office has at most 1,000
+  fields. A field can't be removed, renamed or given another kind, and `employed` can't be marked.
+- A mark can be taken off again, and the list of fields shows the marks as they were known.
+- A person's id is 1 to 64 letters, digits, hyphens or underscores, and its case counts. A record
+  can't be removed or renamed.
+- A `person` value has to name a record that exists, or that the same change adds.
+- A text or a reason has at most 1,000 bytes, and isn't blank. A number has at most 14 digits before
+  the point and 4 after it, and one with more is refused instead of rounded.
+- Dates run from 0000-01-01 to 9999-12-31. A period through that last day is shown as having no end.
+- A change has at most 1,000 edits and 1,000 new people, in 2 MB, and at least one of either.
+- A record leaves out the fields that have no value on the day. Neighboring periods with the same
+  value are shown as one, and `until_next_change` treats them as one.
+- The rules for unique fields and reporting lines apply on all days, whether or not someone is
+  employed. Each reporting line is checked by itself.
+- Every change gets a later `recorded_at` than the last, and than any time that a read has asked
+  about. So after the clock is set back, those times run ahead of it until it catches up.
+- A change whose checks take over 5 s of CPU, or a mark's over 20 s, gets 422 and saves nothing.
+  Other writes wait meanwhile.
+- Everyone who is signed in can read every field of every record.
+- An administrator chooses an account's first password, and can't reset it. They can disable any
+  account, or change its role, except their own. Accounts are never removed or renamed.
