@@ -10,6 +10,10 @@ pub type Timeline { steps: List<Step> = [] }
   claim every later in 0..@steps.size {
     every earlier in 0..later { @steps[earlier].from < @steps[later].from }
   }
+  // Each step changes the value, so equal neighbors are always merged.
+  claim every at, step in @steps {
+    step.value != if at == 0 { none } else { @steps[at - 1].value }
+  }
 
 pub fn Timeline.new() -> Timeline {
   claim every day: Day { result.value_on(day) is none }
@@ -45,6 +49,8 @@ pub fn Timeline.steady_through(self, day: Day) -> Day {
   claim every later: Day {
     if day <= later <= result { @value_on(later) == @value_on(day) }
   }
+
+  claim result == last_day or @value_on(result + 1) != @value_on(day)
 
   @day_before(@begun_by(day))
 }
@@ -91,6 +97,15 @@ pub fn Timeline.stretches(self) -> List<Stretch> {
     }
   }
 
+  // Each is as long as it can be.
+  claim every stretch in result {
+    every day: Day {
+      if day == stretch.period.from - 1 or day == stretch.period.through + 1 {
+        @value_on(day) != some(stretch.value)
+      }
+    }
+  }
+
   var found = List<Stretch>()
   for at, step in @steps {
     invariant every day: Day {
@@ -104,4 +119,15 @@ pub fn Timeline.stretches(self) -> List<Stretch> {
   }
 
   found
+}
+
+// There's only one way to hold given values, so how a timeline was arrived at never shows.
+pub proof fn same_values_same_timeline(one: Timeline, other: Timeline) {
+  require every day: Day { one.value_on(day) == other.value_on(day) }
+  claim identical(one, other)
+
+  // The first step that differed would give them different values on the day that it begins.
+  prove every step in one.steps { one.value_on(step.from) == other.value_on(step.from) }
+  prove every step in other.steps { one.value_on(step.from) == other.value_on(step.from) }
+  prove every at in 0..min(one.steps.size, other.steps.size) { one.steps[at] == other.steps[at] }
 }

@@ -29,7 +29,6 @@ test "a value can reach both ends of the calendar" {
 type FewDays = Int where 0 <= it < 8
 data Stroke { one_end: FewDays, other_end: FewDays, value: Bool? }
 
-// The claims don't say that equal neighbors merge, or that `steady_through` goes as far as it can.
 test "a timeline agrees with a list of days, and its stretches are as long as they can be" (
   strokes: List<Stroke>,
 ) {
