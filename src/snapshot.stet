@@ -14,6 +14,8 @@ pub fn State.as_known_at(self, known_at: Moment) -> Snapshot {
 pub fn State.latest(self) -> Snapshot { @as_known_at(@sealed_through) }
 
 pub fn Snapshot.field(self, name: Str) -> Field? {
+  claim result == @definition(name)
+
   if name == field.employed { return field.employed_field }
 
   for row in @state.fields.all().under(name).through((name, @known_at)).reversed() {
@@ -25,31 +27,79 @@ pub fn Snapshot.field(self, name: Str) -> Field? {
 
 // Returns every field by its name, with `employed` first and the rest in order.
 pub fn Snapshot.fields(self) -> Map<Text, Field> {
+  claim every name: Text { result.get(name) == @definition(name) }
+
   var found = Map<Text, Field>()
   found[field.employed] = field.employed_field
+  spec var last: (Text, Moment)? = none
   for row in @state.fields.all() {
+    invariant every key: (Text, Moment) {
+      _rest.rows_left().has(key)
+        == (@state.fields.row(key) is not none
+          and if last is some(done) { done < key } else { true })
+    }
+
+    invariant every name: Text {
+      (name != field.employed and @last_version(name) is some(key) and _rest.rows_left().has(key))
+        or found.get(name) == @definition(name)
+    }
+
+    spec last = some(row.key())
     (name, recorded_at) = row.key()
-    if recorded_at <= @known_at { found[name] = row.value() }
+    if recorded_at <= @known_at and name != field.employed { found[name] = row.value() }
   }
 
   found
 }
 
 pub fn Snapshot.has_person(self, id: Str) -> Bool {
+  claim result == @knows_person(id)
+
   @state.people.get(id) is some(added_at) and added_at <= @known_at
 }
 
 pub fn Snapshot.people(self) -> List<Text> {
+  claim every id: Text { result.has(id) == @knows_person(id) }
+
   @state.people.all().keys().filter(id => @has_person(id))
 }
 
 // Works out the values of a person's field from its edits. No timeline is stored, so none can
 // disagree with the history.
 pub fn Snapshot.timeline(self, person: Str, name: Str) -> Timeline {
+  claim every day: Day { result.value_on(day) == @value(person, name, day) }
+
   var values = Timeline()
-  for row in @state.edits.all().under((person, name)).through((person, name, @known_at)) {
+  spec var last: EditKey? = none
+  for row in @state.edits.all().under((person, name)) {
+    // The edits that are left are those after the last one that was replayed.
+    invariant every key: EditKey {
+      _rest.rows_left().has(key)
+        == (key.0 == person
+          and key.1 == name
+          and @state.edits.row(key) is not none
+          and if last is some(done) { done < key } else { true })
+    }
+
+    invariant if last is some(done) { done.0 == person and done.1 == name and done.2 <= @known_at }
+
+    // A day has its value once the edit that decides it has been replayed.
+    invariant every day: Day {
+      if @deciding_edit(person, name, day) is some(key) {
+        _rest.rows_left().has(key) or values.value_on(day) == @value(person, name, day)
+      } else {
+        values.value_on(day) is none
+      }
+    }
+
+    at = row.key()
+    prove at.0 == person and at.1 == name
+    prove @state.edits.row(at) == some(row.value())
+    if at.2 > @known_at { break }  // A proof can't follow `through` to a key's third part.
+
     saved = row.value()
     values.set(saved.period, saved.value)
+    spec last = some(at)
   }
 
   values
@@ -57,14 +107,28 @@ pub fn Snapshot.timeline(self, person: Str, name: Str) -> Timeline {
 
 // Returns everyone who was ever given a value with this key, even if that was later corrected.
 pub fn Snapshot.people_given(self, name: Str, value_key: Str) -> List<Text> {
+  claim every person: Text {
+    every day: Day {
+      if @value(person, name, day) is some(held) and held.key() == value_key { result.has(person) }
+    }
+  }
+
   keys = @state.edits.all_with_key(it => it.field_and_value, (name, value_key)).keys()
   keys.filter(key => key.2 <= @known_at).map(key => key.0)
 }
 
 // Returns the values that a person has on a day, in the order of their fields' names.
 pub fn Snapshot.values_on(self, person: Str, day: Day) -> Map<Text, Value> {
+  claim every name: Text { result.get(name) == @value(person, name, day) }
+
   var values = Map<Text, Value>()
-  for name in Set.of(@state.edits.all().under(person).map(row => row.key().1)) {
+  edited = Set.of(@state.edits.all().under(person).keys().map(key => key.1))
+  prove every name: Text { edited.has(name) or @value(person, name, day) is none }
+  for name in edited {
+    invariant every other: Text {
+      values.get(other) == if _rest.has(other) { none } else { @value(person, other, day) }
+    }
+
     if @timeline(person, name).value_on(day) is some(value) { values[name] = value }
   }
 
@@ -81,6 +145,10 @@ pub fn Snapshot.people_page<Item: Owned>(
   paging: Paging,
   to_item: fn(Str) -> Item,
 ) -> Page<Item> {
+  claim every item in result.items {
+    any id: Text { @knows_person(id) and identical(item, to_item(id)) }
+  }
+
   @state.people.all().page<Item>(paging.cursor, paging.limit, (id, added_at) => {
     if added_at <= @known_at { to_item(id) } else { none }
   })
@@ -90,18 +158,39 @@ pub data RecordedEdit { recorded_at: Moment, entry: Entry, made: Edit }
 
 // Returns a page of all the edits, in the order in which they were recorded.
 pub fn Snapshot.history(self, paging: Paging) -> Page<RecordedEdit> {
+  claim every shown in result.items { @knows_edit(shown) }
+
   rows = @state.edits.all_by(it => it.recorded_order).through(@known_at)
-  rows.page(paging.cursor, paging.limit, (key, saved) => some(@recorded_edit(key, saved)))
+  rows.page(paging.cursor, paging.limit, (key, saved) => @recorded_edit(key, saved))
 }
 
 // The same, for one field of one person.
 pub fn Snapshot.field_history(self, person: Str, name: Str, paging: Paging) -> Page<RecordedEdit> {
+  claim every shown in result.items {
+    @knows_edit(shown) and shown.made.person == person and shown.made.field == name
+  }
+
   rows = @state.edits.all().under((person, name)).through((person, name, @known_at))
-  rows.page(paging.cursor, paging.limit, (key, saved) => some(@recorded_edit(key, saved)))
+  prove every key: EditKey {
+    if rows.plan.rows.get(key) is some(saved) {
+      key.0 == person and key.1 == name and @state.edits.row(key) == some(saved)
+    }
+  }
+
+  rows.page(paging.cursor, paging.limit, (key, saved) => @recorded_edit(key, saved))
 }
 
-fn Snapshot.recorded_edit(self, key: EditKey, saved: SavedEdit) -> RecordedEdit {
+// Returns none if the edit wasn't known yet. The walks above stop before those, but only for speed.
+fn Snapshot.recorded_edit(self, key: EditKey, saved: SavedEdit) -> RecordedEdit? {
+  claim if result is some(shown) {
+    shown.made.person == key.0
+      and shown.made.field == key.1
+      and if @state.edits.row(key) == some(saved) { @knows_edit(shown) }
+  }
+
   (person, name, recorded_at, _) = key
+  if recorded_at > @known_at { return none }
+
   entry = @state.entries.get(recorded_at) else panic("an edit is saved with its change's entry")
   made = Edit { person, field: name, period: saved.period, value: saved.value }
   RecordedEdit { recorded_at, entry, made }

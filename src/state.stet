@@ -2,7 +2,7 @@
 //
 // Rows are only ever added, and each is stamped with the time at which it was recorded. So what the
 // office knew at some time is just the rows that were recorded by then.
-part snapshot
+part meaning, snapshot
 
 import error
 import server/http

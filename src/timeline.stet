@@ -128,6 +128,5 @@ pub proof fn same_values_same_timeline(one: Timeline, other: Timeline) {
 
   // The first step that differed would give them different values on the day that it begins.
   prove every step in one.steps { one.value_on(step.from) == other.value_on(step.from) }
-  prove every step in other.steps { one.value_on(step.from) == other.value_on(step.from) }
   prove every at in 0..min(one.steps.size, other.steps.size) { one.steps[at] == other.steps[at] }
 }
