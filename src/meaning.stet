@@ -66,3 +66,59 @@ spec fn Snapshot.knows_edit(self, shown: RecordedEdit) -> Bool {
       and @known_edit(key) == some(SavedEdit { period: made.period, value: made.value })
   }
 }
+
+// Whether this state is `earlier` with more history: no time has been unsealed, and the rows that
+// were recorded by then are just the same.
+spec fn State.continues(self, earlier: State) -> Bool {
+  sealed = earlier.sealed_through
+  sealed <= @sealed_through
+    and (every key: (Text, Moment) {
+      if key.1 <= sealed { @fields.row(key) == earlier.fields.row(key) }
+    })
+    and (every at: Moment {
+      if at <= sealed { @entries.row(at) == earlier.entries.row(at) }
+    })
+    and (every key: EditKey {
+      if key.2 <= sealed { @edits.row(key) == earlier.edits.row(key) }
+    })
+    and every id: Text {
+      if (@people.row(id) is some(at) and at <= sealed)
+          or (earlier.people.row(id) is some(at) and at <= sealed) {
+        @people.row(id) == earlier.people.row(id)
+      }
+    }
+}
+
+// `State.rules` proves that each change continues the state before it. So any number of them do.
+pub proof fn changes_add_up(first: State, second: State, third: State) {
+  require second.continues(first), third.continues(second)
+  claim third.continues(first)
+}
+
+// Rule 5: a question about a sealed time gets the same answer from every later state.
+pub proof fn answers_never_change(
+  earlier: State,
+  later: State,
+  known_at: Moment,
+  person: Text,
+  name: Text,
+  day: Day,
+) {
+  require known_at <= earlier.sealed_through, later.continues(earlier)
+
+  spec then = earlier.as_known_at(known_at)
+  spec now = later.as_known_at(known_at)
+
+  claim now.has_person(person) == then.has_person(person)
+  claim now.field(name) == then.field(name)
+  claim now.fields().get(name) == then.fields().get(name)
+  claim now.values_on(person, day).get(name) == then.values_on(person, day).get(name)
+  claim now.timeline(person, name).stretches() == then.timeline(person, name).stretches()
+  claim every shown: RecordedEdit { now.knows_edit(shown) == then.knows_edit(shown) }
+
+  prove every other: Day {
+    now.value(person, name, other) == then.value(person, name, other)
+  }
+
+  timeline.same_values_same_timeline(now.timeline(person, name), then.timeline(person, name))
+}

@@ -168,6 +168,11 @@ pub State is saved_state.Stored {
     kept_history = tx.keeps_rule("what was known earlier never changes", only_added)
     proved require kept_history
 
+    // So no answer changes, by `answers_never_change`.
+    if not tx.skips_proof {
+      proved require after.continues(before)
+    }
+
     is_administrator = tx.role >= Role.administrator.rank
     by_administrator = fields.all_changes(before.fields, (_, _, _) => is_administrator)
     tx.guard_rule("only an administrator defines fields", by_administrator)
