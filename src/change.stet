@@ -1,5 +1,5 @@
 // What a clerk enters.
-import ./period { Period }
+import ./period { Day, Period }
 import ./value { Value }
 
 // Gives a person's field this value, or none, on each day of the period.
@@ -7,3 +7,15 @@ pub data Edit { person: Text, field: Text, period: Period, value: Value? }
 
 // Edits that are recorded together or not at all. They apply in order.
 pub data Change { new_people: List<Text> = [], edits: List<Edit>, reason: Text? = none }
+
+pub spec fn Edit.is_about(self, id: Str, name: Str) -> Bool { @person == id and @field == name }
+
+// The value of a person's field on a day after these edits, if it `was` this before them.
+pub spec fn applied(edits: [Edit], person: Str, name: Str, day: Day, was: Value?) -> Value? {
+  // Days that no edit names are left alone.
+  claim result == was or any made in edits { made.is_about(person, name) and made.period.has(day) }
+
+  last = edits.last() else return was
+  if last.is_about(person, name) and last.period.has(day) { return last.value }
+  applied(edits[..edits.size - 1], person, name, day, was)
+}

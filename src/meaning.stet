@@ -122,3 +122,86 @@ pub proof fn answers_never_change(
 
   timeline.same_values_same_timeline(now.timeline(person, name), then.timeline(person, name))
 }
+
+// Whether no row has a time that isn't sealed yet, so that `latest` sees them all.
+pub spec fn State.is_all_known(self) -> Bool {
+  (every key: (Text, Moment) { @fields.row(key) is none or key.1 <= @sealed_through })
+    and (every id: Text {
+      if @people.row(id) is some(at) { at <= @sealed_through }
+    })
+    and every key: EditKey { @edits.row(key) is none or key.2 <= @sealed_through }
+}
+
+// Whether this is `before` with all of the change made, and nothing else.
+pub spec fn Snapshot.follows_from(self, before: Snapshot, entered: Change) -> Bool {
+  (every name: Text { @definition(name) == before.definition(name) })
+    and (every id: Text {
+      @knows_person(id) == (before.knows_person(id) or entered.new_people.has(id))
+    })
+    and every person: Text {
+      every name: Text {
+        every day: Day {
+          @value(person, name, day)
+            == change.applied(entered.edits, person, name, day, before.value(person, name, day))
+        }
+      }
+    }
+}
+
+// Whether the rows at this time are just these edits, each under its position.
+spec fn has_just(state: State, at: Moment, edits: [Edit]) -> Bool {
+  (every position, made in edits {
+    state.edits.row((made.person, made.field, at, position))
+      == some(SavedEdit { period: made.period, value: made.value })
+  })
+    and every key: EditKey {
+      if key.2 == at and state.edits.row(key) is not none {
+        0 <= key.3 < edits.size and edits[key.3].is_about(key.0, key.1)
+      }
+    }
+}
+
+proof fn last_edit_decides(edits: [Edit], person: Str, name: Str, day: Day, was: Value?, at: Int) {
+  require 0 <= at < edits.size, edits[at].is_about(person, name), edits[at].period.has(day)
+  require every later in at + 1..edits.size {
+    not (edits[later].is_about(person, name) and edits[later].period.has(day))
+  }
+
+  claim change.applied(edits, person, name, day, was) == edits[at].value
+
+  if at < edits.size - 1 {
+    last_edit_decides(edits[..edits.size - 1], person, name, day, was, at)
+  }
+}
+
+proof fn new_edits_decide(
+  before: State,
+  after: State,
+  edits: [Edit],
+  person: Text,
+  name: Text,
+  day: Day,
+) {
+  require before.is_all_known(), before.sealed_through < after.sealed_through
+  require has_just(after, after.sealed_through, edits)
+  require every key: EditKey {
+    key.2 == after.sealed_through or after.edits.row(key) == before.edits.row(key)
+  }
+
+  spec was = before.latest().value(person, name, day)
+  claim after.latest().value(person, name, day) == change.applied(edits, person, name, day, was)
+
+  prove every position, made in edits {
+    if made.is_about(person, name) and made.period.has(day) {
+      after.latest()
+        .covers((made.person, made.field, after.sealed_through, position), person, name, day)
+    }
+  }
+
+  if after.latest().deciding_edit(person, name, day) is some(key)
+      and key.2 == after.sealed_through {
+    last_edit_decides(edits, person, name, day, was, key.3)
+  } else {
+    prove after.latest().value(person, name, day) == was
+  }
+}

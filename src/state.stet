@@ -97,13 +97,40 @@ pub fn State.mark_field(edit self, now: Moment, name: Str, marked: Field) -> Mom
 }
 
 pub fn State.record(edit self, now: Moment, by: Str, entered: Change) -> Moment {
+  claim if fails { identical(self, old self) }
+  claim if succeeds {
+    @entries.row(result) is some(entry) and entry.by == by and entry.reason == entered.reason
+  }
+
+  claim if succeeds and (old self).is_all_known() {
+    result == @sealed_through and @latest().follows_from((old self).latest(), entered)
+  }
+
+  next = @with_change(now, by, entered)
+  checks.check_change(next.latest(), entered)
+  self = next
+  @sealed_through
+}
+
+// Returns the state that the change would make, whether or not it's allowed.
+fn State.with_change(self, now: Moment, by: Str, entered: Change) -> State {
+  claim result.entries.row(result.sealed_through) is some(entry)
+    and entry.by == by
+    and entry.reason == entered.reason
+  claim if @is_all_known() {
+    result.is_all_known() and result.latest().follows_from(@latest(), entered)
+  }
+
   var next = copy self  // This shares the tables' rows, so it's cheap.
   recorded_at = next.next_stamp(now)
   next.entries.insert(recorded_at, Entry { by, reason: entered.reason })
-  for id in entered.new_people {
+  for done, id in entered.new_people {
     invariant every key: Text {
-      next.people.row(key) == @people.row(key)
-        or (@people.row(key) is none and next.people.row(key) == some(recorded_at))
+      if entered.new_people[..done].has(key) {
+        @people.row(key) is none and next.people.row(key) == some(recorded_at)
+      } else {
+        next.people.row(key) == @people.row(key)
+      }
     }
 
     next.people.insert(id, recorded_at)
@@ -115,13 +142,30 @@ pub fn State.record(edit self, now: Moment, by: Str, entered: Change) -> Moment 
         or (@edits.row(other) is none and other.2 == recorded_at)
     }
 
+    invariant if @is_all_known() { has_just(next, recorded_at, entered.edits[..position]) }
+
     key = (made.person, made.field, recorded_at, position)
     next.edits.insert(key, SavedEdit { period: made.period, value: made.value })
   }
 
-  checks.check_change(next.latest(), entered)
-  self = next
-  recorded_at
+  prove every person: Text {
+    every name: Text {
+      every day: Day {
+        if @is_all_known() {
+          next.latest().value(person, name, day)
+            == change.applied(entered.edits, person, name, day, @latest().value(person, name, day))
+        }
+      }
+    }
+  } by {
+    new_edits_decide(self, next, entered.edits, person, name, day)
+  }
+
+  prove if @is_all_known() {
+    every name: Text { next.latest().definition(name) == @latest().definition(name) }
+  }
+
+  next
 }
 
 fn State.add_field_version(edit self, now: Moment, name: Str, version: Field) -> Moment {
