@@ -4,6 +4,11 @@
 // out takes about as long as that does, and so no rule has to reason about the edges of an edit.
 import ./change { Change }
 import ./field { employed, Field }
+import ./field_rules {
+  forbids, form_loop, is_real, lacks_value, never_lacks, never_loops, never_shares, obeys,
+  share_value,
+}
+import ./period { Day }
 import ./reporting { Lines }
 import ./required
 import ./state { Snapshot }
@@ -13,17 +18,58 @@ import ./violation { Violation }
 
 // Fails with a Violation if the change, which `after` includes, has broken a rule.
 pub fn check_change(after: Snapshot, change: Change) {
+  claim if succeeds {
+    every made in change.edits {
+      after.definition(made.field) is some(marks) and obeys(after, made.field, marks, made.person)
+    }
+  }
+
+  claim if succeeds {
+    every made in change.edits {
+      every name: Text {
+        if made.field == employed and after.definition(name) is some(marks) and marks.required {
+          never_lacks(after, name, made.person)
+        }
+      }
+    }
+  }
+
+  claim if fails Violation(refusal) {
+    after.definition(refusal.field) is some(marks)
+      and forbids(marks, refusal.problem)
+      and is_real(after, refusal)
+  }
+
   var edited = Map<Text, Set<Text>>()  // the people whose values were edited, by field
-  for made in change.edits { edited.get_or_insert(made.field, Set()).add(made.person) }
+  for done, made in change.edits {
+    invariant every earlier in change.edits[..done] {
+      edited.get(earlier.field) is some(people) and people.has(earlier.person)
+    }
+
+    edited.get_or_insert(made.field, Set()).add(made.person)
+  }
 
   for name, people in edited {
+    invariant every made in change.edits {
+      _rest.has(made.field)
+        or (after.definition(made.field) is some(marks)
+          and obeys(after, made.field, marks, made.person))
+    }
+
     defined = after.field(name) else panic("an edit's field exists")
     check_field(after, name, defined, people.keys())
   }
 
   // More days of employment need more values, in fields that the change may not mention.
   if edited.get(employed) is some(people) {
-    for name, defined in after.fields() {
+    fields = after.fields()
+    for name, defined in fields {
+      invariant every done: Text {
+        if not _rest.has(done) and after.definition(done) is some(marks) and marks.required {
+          every person in people { never_lacks(after, done, person) }
+        }
+      }
+
       if defined.required { check_required(after, name, people.keys()) }
     }
   }
@@ -31,12 +77,28 @@ pub fn check_change(after: Snapshot, change: Change) {
 
 // Fails with a Violation if any of these people break one of the field's rules.
 pub fn check_field(after: Snapshot, name: Str, defined: Field, people: [Text]) {
+  claim if succeeds {
+    every person in people { obeys(after, name, defined, person) }
+  }
+
+  claim if fails Violation(refusal) {
+    refusal.field == name and forbids(defined, refusal.problem) and is_real(after, refusal)
+  }
+
   if defined.required { check_required(after, name, people) }
   if defined.unique { check_unique(after, name, people) }
   if defined.reporting_line { check_reporting_line(after, name, people) }
 }
 
 fn check_required(after: Snapshot, name: Str, people: [Text]) {
+  claim if succeeds {
+    every person in people { never_lacks(after, name, person) }
+  }
+
+  claim if fails Violation(refusal) {
+    refusal.field == name and refusal.problem == :missing_value and is_real(after, refusal)
+  }
+
   for person in people {
     if required.first_gap(after.timeline(person, employed), after.timeline(person, name))
         is some(on) {
@@ -47,43 +109,163 @@ fn check_required(after: Snapshot, name: Str, people: [Text]) {
 
 // Compares these people with each other, and with anyone who may have one of their values.
 fn check_unique(after: Snapshot, name: Str, people: [Text]) {
-  var value_keys = Set<Text>(), involved = Set.of(people)
-  for person in people {
-    for stretch in after.timeline(person, name).stretches() { value_keys.add(stretch.value.key()) }
+  claim if succeeds {
+    every person in people { never_shares(after, name, person) }
   }
 
-  for key in value_keys { involved.extend(after.people_given(name, key)) }
+  claim if fails Violation(refusal) {
+    refusal.field == name and refusal.problem == :duplicate_value and is_real(after, refusal)
+  }
 
-  ids = involved.keys()
-  if uniqueness.find_clash(ids.map(id => after.timeline(id, name))) is some(clash) {
+  ids = possible_sharers(after, name, people).keys()
+  timelines = ids.map(id => after.timeline(id, name))
+  if uniqueness.find_clash(timelines) is some(clash) {
     pair = [ids[clash.one], ids[clash.other]]
     fail Violation { problem: :duplicate_value, field: name, on: clash.on, people: pair.sorted() }
   }
+
+  prove every one, person in ids {
+    every other, sharer in ids {
+      every day: Day { not share_value(after, name, person, sharer, day) }
+    }
+  } by {
+    prove not uniqueness.is_clash(timelines, one, other, day)
+  }
+}
+
+// Returns these people, and anyone who was ever given one of their values.
+fn possible_sharers(after: Snapshot, name: Str, people: [Text]) -> Set<Text> {
+  claim every person in people { result.has(person) }
+  claim every person in people {
+    every other: Text {
+      every day: Day {
+        if share_value(after, name, person, other, day) { result.has(other) }
+      }
+    }
+  }
+
+  var value_keys = Set<Text>(), involved = Set.of(people)
+  for done, person in people {
+    invariant every earlier in people[..done] {
+      every day: Day {
+        if after.value(earlier, name, day) is some(held) { value_keys.has(held.key()) }
+      }
+    }
+
+    stretches = after.timeline(person, name).stretches()
+    value_keys.extend(stretches.map(stretch => stretch.value.key()))
+  }
+
+  for key in value_keys {
+    invariant every person in people { involved.has(person) }
+    invariant every other: Text {
+      every day: Day {
+        if after.value(other, name, day) is some(held) and value_keys.has(held.key()) {
+          _rest.has(held.key()) or involved.has(other)
+        }
+      }
+    }
+
+    involved.extend(after.people_given(name, key))
+  }
+
+  involved
 }
 
 // A new loop has to pass through someone whose line was edited.
 fn check_reporting_line(after: Snapshot, name: Str, people: [Text]) {
+  claim if succeeds {
+    every person in people { never_loops(after, name, person) }
+  }
+
+  claim if fails Violation(refusal) {
+    refusal.field == name and refusal.problem == :reporting_loop and is_real(after, refusal)
+  }
+
   lines = lines_above(after, name, people)
   for person in people {
     if reporting.find_loop(lines, person) is some(found) {
       fail Violation { problem: :reporting_loop, field: name, on: found.on, people: found.people }
+    }
+
+    prove every ring: List<Text> {
+      every day: Day {
+        if ring.has(person) and form_loop(after, name, ring, day) {
+          reporting.is_loop(lines, ring, day)
+        }
+      }
+    } by {
+      loop_is_in_lines(after, name, lines, person, ring, day)
     }
   }
 }
 
 // Returns the timelines of these people, of everyone that they ever report to, and so on up.
 fn lines_above(after: Snapshot, name: Str, people: [Text]) -> Lines {
+  claim every person in people { result.has(person) }
+  claim are_true_lines(after, name, result, [])
+
   var lines = Map<Text, Timeline>(), waiting: List<Text> = copy people
   while waiting.pop() is some(person) {
+    invariant every id in people { lines.has(id) or waiting.has(id) }
+    invariant are_true_lines(after, name, lines, waiting)
+
     if lines.has(person) { continue }
 
     line = after.timeline(person, name)
-    for stretch in line.stretches() {
-      if stretch.value is :person(manager) { waiting.push(manager) }
-    }
-
+    waiting.append(managers_in(line))
     lines[person] = line
   }
 
   lines
+}
+
+fn managers_in(line: Timeline) -> List<Text> {
+  claim every day: Day {
+    if line.value_on(day) is some(:person(manager)) { result.has(manager) }
+  }
+
+  var managers = List<Text>()
+  stretches = line.stretches()
+  for done, stretch in stretches {
+    invariant every at in 0..done {
+      if stretches[at].value is :person(manager) { managers.has(manager) }
+    }
+
+    if stretch.value is :person(manager) { managers.push(manager) }
+  }
+
+  managers
+}
+
+// Whether each line has its person's values, and each of their managers has a line or is waiting.
+spec fn are_true_lines(after: Snapshot, name: Str, lines: Lines, waiting: [Text]) -> Bool {
+  every person, line in lines {
+    every day: Day {
+      line.value_on(day) == after.value(person, name, day)
+        and if line.value_on(day) is some(:person(manager)) {
+          lines.has(manager) or waiting.has(manager)
+        }
+    }
+  }
+}
+
+// A loop that passes through one of the lines stays among them.
+proof fn loop_is_in_lines(
+  after: Snapshot,
+  name: Str,
+  lines: Lines,
+  person: Text,
+  people: [Text],
+  day: Day,
+) {
+  require are_true_lines(after, name, lines, []), lines.has(person)
+  require people.has(person), form_loop(after, name, people, day)
+  claim reporting.is_loop(lines, people, day)
+
+  if people.find(person) is some(start) {
+    prove every at in start..people.size { lines.has(people[at]) }
+    prove lines.has(people[people.size - 1])
+    prove every at in 0..people.size { lines.has(people[at]) }
+  }
 }

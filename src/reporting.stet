@@ -16,7 +16,7 @@ spec fn is_chain(lines: Lines, people: [Text], day: Day) -> Bool {
   every at in 1..people.size { reports_to(lines, people[at - 1], people[at], day) }
 }
 
-spec fn is_loop(lines: Lines, people: [Text], day: Day) -> Bool {
+pub spec fn is_loop(lines: Lines, people: [Text], day: Day) -> Bool {
   people.size > 0
     and is_chain(lines, people, day)
     and reports_to(lines, people[people.size - 1], people[0], day)

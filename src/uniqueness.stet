@@ -5,7 +5,7 @@ import ./timeline { Timeline }
 // Two people, by their positions in a list of timelines, and a day on which they share a value.
 pub data Clash { one: Size, other: Size, on: Day }
 
-spec fn is_clash(timelines: [Timeline], one: Int, other: Int, day: Day) -> Bool {
+pub spec fn is_clash(timelines: [Timeline], one: Int, other: Int, day: Day) -> Bool {
   0 <= one < timelines.size
     and 0 <= other < timelines.size
     and one != other

@@ -1,0 +1,80 @@
+// Rules 2, 3 and 4 of NOTES.md, as they apply to the whole office. These are only for claims.
+import ./field { employed, Field }
+import ./period { Day }
+import ./state { Snapshot }
+import ./violation { Problem, Violation }
+
+pub spec fn lacks_value(known: Snapshot, name: Str, person: Str, day: Day) -> Bool {
+  known.value(person, employed, day) is some(:boolean(true))
+    and known.value(person, name, day) is none
+}
+
+pub spec fn share_value(known: Snapshot, name: Str, one: Str, other: Str, day: Day) -> Bool {
+  one != other
+    and known.value(one, name, day) is some(mine)
+    and known.value(other, name, day) is some(theirs)
+    and mine.key() == theirs.key()
+}
+
+pub spec fn reports_to(known: Snapshot, name: Str, person: Str, manager: Str, day: Day) -> Bool {
+  known.value(person, name, day) is some(:person(id)) and id == manager
+}
+
+// Whether each of these people reports to the next, and the last to the first.
+pub spec fn form_loop(known: Snapshot, name: Str, people: [Text], day: Day) -> Bool {
+  people.size > 0
+    and (every at in 1..people.size { reports_to(known, name, people[at - 1], people[at], day) })
+    and reports_to(known, name, people[people.size - 1], people[0], day)
+}
+
+pub spec fn never_lacks(known: Snapshot, name: Str, person: Text) -> Bool {
+  every day: Day { not lacks_value(known, name, person, day) }
+}
+
+pub spec fn never_shares(known: Snapshot, name: Str, person: Text) -> Bool {
+  every other: Text {
+    every day: Day { not share_value(known, name, person, other, day) }
+  }
+}
+
+pub spec fn never_loops(known: Snapshot, name: Str, person: Text) -> Bool {
+  every people: List<Text> {
+    every day: Day {
+      not (people.has(person) and form_loop(known, name, people, day))
+    }
+  }
+}
+
+// Whether a person's values in a field obey these marks, on all days.
+pub spec fn obeys(known: Snapshot, name: Str, marks: Field, person: Text) -> Bool {
+  (not marks.required or never_lacks(known, name, person))
+    and (not marks.unique or never_shares(known, name, person))
+    and (not marks.reporting_line or never_loops(known, name, person))
+}
+
+// Whether everyone obeys the marks of every field.
+pub spec fn are_obeyed(known: Snapshot) -> Bool {
+  every name: Text {
+    every person: Text {
+      if known.definition(name) is some(marks) { obeys(known, name, marks, person) }
+    }
+  }
+}
+
+pub spec fn forbids(marks: Field, problem: Problem) -> Bool {
+  match problem {
+    :missing_value => marks.required
+    :duplicate_value => marks.unique
+    :reporting_loop => marks.reporting_line
+  }
+}
+
+// Whether the people in a refusal really have its problem, on the day that it names.
+pub spec fn is_real(known: Snapshot, refusal: Violation) -> Bool {
+  (name, people, day) = (refusal.field, refusal.people, refusal.on)
+  match refusal.problem {
+    :missing_value => people.size == 1 and lacks_value(known, name, people[0], day)
+    :duplicate_value => people.size == 2 and share_value(known, name, people[0], people[1], day)
+    :reporting_loop => form_loop(known, name, people, day)
+  }
+}
