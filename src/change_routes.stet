@@ -55,6 +55,8 @@ fn enter(clerk: Clerk, request: Request, new: NewChange) -> Response {
 
 // Fails unless each edit is about a person and a field that exist, with a value of the right kind.
 fn NewChange.to_change(self, latest: Snapshot) -> Change {
+  claim if succeeds { latest.knows_people_in(result) }
+
   var joining = Set<Text>()
   for id in @new_people {
     if latest.has_person(id) or not joining.add(id) {

@@ -16,24 +16,24 @@ import ./timeline { Timeline }
 import ./uniqueness
 import ./violation { Violation }
 
-// Fails with a Violation if the change, which `after` includes, has broken a rule.
-pub fn check_change(after: Snapshot, change: Change) {
-  claim if succeeds {
-    every made in change.edits {
-      after.definition(made.field) is some(marks) and obeys(after, made.field, marks, made.person)
-    }
-  }
-
-  claim if succeeds {
-    every made in change.edits {
+// Whether each edit's person obeys the marks of its field, and those whose employment was edited
+// have all of the required values.
+pub spec fn is_checked(after: Snapshot, change: Change) -> Bool {
+  (every made in change.edits {
+    after.definition(made.field) is some(marks) and obeys(after, made.field, marks, made.person)
+  })
+    and every made in change.edits {
       every name: Text {
         if made.field == employed and after.definition(name) is some(marks) and marks.required {
           never_lacks(after, name, made.person)
         }
       }
     }
-  }
+}
 
+// Fails with a Violation if the change, which `after` includes, has broken a rule.
+pub fn check_change(after: Snapshot, change: Change) {
+  claim if succeeds { is_checked(after, change) }
   claim if fails Violation(refusal) {
     after.definition(refusal.field) is some(marks)
       and forbids(marks, refusal.problem)

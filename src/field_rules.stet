@@ -13,7 +13,7 @@ pub spec fn share_value(known: Snapshot, name: Str, one: Str, other: Str, day: D
   one != other
     and known.value(one, name, day) is some(mine)
     and known.value(other, name, day) is some(theirs)
-    and mine.key() == theirs.key()
+    and mine.is_duplicate_of(theirs)
 }
 
 pub spec fn reports_to(known: Snapshot, name: Str, person: Str, manager: Str, day: Day) -> Bool {
@@ -52,12 +52,14 @@ pub spec fn obeys(known: Snapshot, name: Str, marks: Field, person: Text) -> Boo
     and (not marks.reporting_line or never_loops(known, name, person))
 }
 
+pub spec fn all_obey(known: Snapshot, name: Str, marks: Field) -> Bool {
+  every person: Text { obeys(known, name, marks, person) }
+}
+
 // Whether everyone obeys the marks of every field.
 pub spec fn are_obeyed(known: Snapshot) -> Bool {
   every name: Text {
-    every person: Text {
-      if known.definition(name) is some(marks) { obeys(known, name, marks, person) }
-    }
+    if known.definition(name) is some(marks) { all_obey(known, name, marks) }
   }
 }
 

@@ -2,7 +2,7 @@
 //
 // Rows are only ever added, and each is stamped with the time at which it was recorded. So what the
 // office knew at some time is just the rows that were recorded by then.
-part meaning, snapshot
+part meaning, snapshot, validity
 
 import error
 import server/http
@@ -12,9 +12,11 @@ import ./access { Role }
 import ./change { Change, Edit }
 import ./checks
 import ./field { Field }
+import ./field_rules
 import ./period { Day, Period }
 import ./timeline { Timeline }
 import ./value { Value }
+import ./violation { Violation }
 
 // Who entered a change, and why.
 pub data Entry { by: Text, reason: Text? }
@@ -56,7 +58,16 @@ pub State is store.Tables
 pub const database = saved_state.Database<State>.new()
 
 pub fn State.seal_through(edit self, moment: Moment) {
+  claim if (old self).is_valid() { @is_valid() }
+
   @sealed_through = max(@sealed_through, moment)
+  prove if (old self).is_valid() { @is_valid() } by {
+    prove every name: Text {
+      @latest().definition(name) == (old self).latest().definition(name)
+    }
+
+    same_edits_stay_valid(old self, self)
+  }
 }
 
 // Returns the time at which to record a change. Each is later than the last, even if the clock
@@ -97,6 +108,8 @@ pub fn State.mark_field(edit self, now: Moment, name: Str, marked: Field) -> Mom
 }
 
 pub fn State.record(edit self, now: Moment, by: Str, entered: Change) -> Moment {
+  proved require @latest().knows_people_in(entered)
+  claim if (old self).is_valid() { @is_valid() }
   claim if fails { identical(self, old self) }
   claim if succeeds {
     @entries.row(result) is some(entry) and entry.by == by and entry.reason == entered.reason
@@ -106,8 +119,19 @@ pub fn State.record(edit self, now: Moment, by: Str, entered: Change) -> Moment 
     result == @sealed_through and @latest().follows_from((old self).latest(), entered)
   }
 
+  // A refusal names a rule that the change would really break.
+  claim if fails Violation(refusal) {
+    field_rules.is_real(@with_change(now, by, entered).latest(), refusal)
+      and @with_change(now, by, entered).latest().definition(refusal.field) is some(marks)
+      and field_rules.forbids(marks, refusal.problem)
+  }
+
   next = @with_change(now, by, entered)
   checks.check_change(next.latest(), entered)
+  prove if @is_valid() { next.is_valid() } by {
+    checked_change_is_valid(@latest(), next.latest(), entered)
+  }
+
   self = next
   @sealed_through
 }
@@ -169,6 +193,19 @@ fn State.with_change(self, now: Moment, by: Str, entered: Change) -> State {
 }
 
 fn State.add_field_version(edit self, now: Moment, name: Str, version: Field) -> Moment {
+  claim if (old self).is_valid() { @is_valid() }
+  claim if fails { identical(self, old self) }
+  claim identical(@edits, old @edits) and identical(@people, old @people)
+  claim if succeeds and (old self).is_all_known() and name != field.employed {
+    @latest().definition(name) == some(version)
+  }
+
+  claim if fails Violation(refusal) {
+    refusal.field == name
+      and field_rules.forbids(version, refusal.problem)
+      and field_rules.is_real(@latest(), refusal)
+  }
+
   error.check(
     version.kind == :person or not version.reporting_line,
     "only a field of people can be a reporting line",
@@ -176,6 +213,16 @@ fn State.add_field_version(edit self, now: Moment, name: Str, version: Field) ->
   checks.check_field(@latest(), name, version, @latest().people())
   recorded_at = @next_stamp(now)
   @fields.insert((name, recorded_at), version)
+  prove if (old self).is_all_known() { @latest().last_version(name) == some((name, recorded_at)) }
+  prove if (old self).is_valid() { @is_valid() } by {
+    strangers_obey((old self).latest(), name, version)
+    prove every other: Text {
+      other == name or @latest().definition(other) == (old self).latest().definition(other)
+    }
+
+    same_edits_stay_valid(old self, self)
+  }
+
   recorded_at
 }
 
@@ -212,9 +259,12 @@ pub State is saved_state.Stored {
     kept_history = tx.keeps_rule("what was known earlier never changes", only_added)
     proved require kept_history
 
-    // So no answer changes, by `answers_never_change`.
     if not tx.skips_proof {
+      // So no answer changes, by `answers_never_change`.
       proved require after.continues(before)
+
+      // Everyone obeys the marks of every field, on all days.
+      proved require if before.is_valid() { after.is_valid() }
     }
 
     is_administrator = tx.role >= Role.administrator.rank

@@ -11,7 +11,7 @@ pub spec fn is_clash(timelines: [Timeline], one: Int, other: Int, day: Day) -> B
     and one != other
     and timelines[one].value_on(day) is some(mine)
     and timelines[other].value_on(day) is some(theirs)
-    and mine.key() == theirs.key()
+    and mine.is_duplicate_of(theirs)
 }
 
 // Takes the timelines of different people, for one field.
@@ -39,7 +39,9 @@ fn Holding.order(self) -> (Str, Day) { (@key[..], @period.from) }
 spec fn is_true_of(timelines: [Timeline], holding: Holding) -> Bool {
   holding.holder < timelines.size and every day: Day {
     if holding.period.has(day) {
-      timelines[holding.holder].value_on(day) is some(value) and value.key() == holding.key
+      timelines[holding.holder].value_on(day) is some(value)
+        and value.key() returns _
+        and value.key() == holding.key
     }
   }
 }

@@ -62,3 +62,8 @@ pub fn Value.key(self) -> Text {
     :person(id) => id
   }
 }
+
+// A rule about every saved state can't take it for granted that a call returns, so this asks.
+pub spec fn Value.is_duplicate_of(self, other: Value) -> Bool {
+  @key() returns _ and other.key() returns _ and @key() == other.key()
+}

@@ -1,0 +1,141 @@
+// What's true of every state that the routes can save, and why each kind of change keeps it true.
+part of state
+
+spec fn State.is_valid(self) -> Bool {
+  @is_all_known() and has_no_strangers(@latest()) and field_rules.are_obeyed(@latest())
+}
+
+// Only those who have a record have values, so checking each record leaves nobody out.
+spec fn has_no_strangers(known: Snapshot) -> Bool {
+  every person: Text {
+    every name: Text {
+      every day: Day {
+        known.value(person, name, day) is none or known.knows_person(person)
+      }
+    }
+  }
+}
+
+pub proof fn new_state_is_valid() { claim State {}.is_valid() }
+
+// Whether someone has the same values in a field, on all days.
+spec fn is_unchanged(before: Snapshot, after: Snapshot, person: Text, name: Text) -> Bool {
+  every day: Day {
+    after.value(person, name, day) == before.value(person, name, day)
+  }
+}
+
+spec fn has_same_values(before: Snapshot, after: Snapshot) -> Bool {
+  every person: Text {
+    every name: Text { is_unchanged(before, after, person, name) }
+  }
+}
+
+// A gap, a duplicate or a loop among people whose values are unchanged was there before. So if a
+// field's marks were obeyed, it's enough to check those whose values have changed.
+proof fn checking_changes_is_enough(before: Snapshot, after: Snapshot, name: Text, marks: Field) {
+  require field_rules.all_obey(before, name, marks)
+  require every person: Text {
+    is_unchanged(before, after, person, name) or field_rules.obeys(after, name, marks, person)
+  }
+
+  require every person: Text {
+    not marks.required
+      or is_unchanged(before, after, person, field.employed)
+      or field_rules.never_lacks(after, name, person)
+  }
+
+  claim field_rules.all_obey(after, name, marks)
+
+  prove every person: Text {
+    every day: Day {
+      if marks.required and field_rules.lacks_value(after, name, person, day) {
+        field_rules.lacks_value(before, name, person, day)
+      }
+    }
+  }
+
+  prove every one: Text {
+    every other: Text {
+      every day: Day {
+        if marks.unique and field_rules.share_value(after, name, one, other, day) {
+          field_rules.share_value(before, name, one, other, day)
+        }
+      }
+    }
+  } by {
+    prove field_rules.share_value(after, name, other, one, day)
+  }
+
+  prove every people: List<Text> {
+    every day: Day {
+      if marks.reporting_line and field_rules.form_loop(after, name, people, day) {
+        field_rules.form_loop(before, name, people, day)
+      }
+    }
+  } by {
+    prove every person in people { is_unchanged(before, after, person, name) }
+  }
+}
+
+proof fn checked_change_is_valid(before: Snapshot, after: Snapshot, entered: Change) {
+  require has_no_strangers(before), field_rules.are_obeyed(before)
+  require after.follows_from(before, entered), before.knows_people_in(entered)
+  require checks.is_checked(after, entered)
+  claim has_no_strangers(after) and field_rules.are_obeyed(after)
+
+  prove every person: Text {
+    every name: Text {
+      is_unchanged(before, after, person, name)
+        or any made in entered.edits { made.is_about(person, name) }
+    }
+  }
+
+  prove every name: Text {
+    if after.definition(name) is some(marks) { field_rules.all_obey(after, name, marks) }
+  } by {
+    if after.definition(name) is some(marks) {
+      checking_changes_is_enough(before, after, name, marks)
+    }
+  }
+}
+
+// Whether each edit is about someone who has a record, or whom the change adds.
+pub spec fn Snapshot.knows_people_in(self, entered: Change) -> Bool {
+  every made in entered.edits {
+    @knows_person(made.person) or entered.new_people.has(made.person)
+  }
+}
+
+// Sealing more time, or adding a version of a field, leaves the values alone. So it's enough that
+// the old values obey the new marks.
+proof fn same_edits_stay_valid(before: State, after: State) {
+  require before.is_valid(), after.is_all_known(), before.sealed_through <= after.sealed_through
+  require identical(after.edits, before.edits), identical(after.people, before.people)
+  require every name: Text {
+    if after.latest().definition(name) is some(marks) {
+      field_rules.all_obey(before.latest(), name, marks)
+    }
+  }
+
+  claim after.is_valid()
+
+  prove has_same_values(before.latest(), after.latest())
+  prove every name: Text {
+    if after.latest().definition(name) is some(marks) {
+      field_rules.all_obey(after.latest(), name, marks)
+    }
+  } by {
+    if after.latest().definition(name) is some(marks) {
+      checking_changes_is_enough(before.latest(), after.latest(), name, marks)
+    }
+  }
+}
+
+// Someone who has no values breaks no rule.
+proof fn strangers_obey(known: Snapshot, name: Str, marks: Field) {
+  require has_no_strangers(known)
+  claim every person: Text {
+    known.knows_person(person) or field_rules.obeys(known, name, marks, person)
+  }
+}
