@@ -7,7 +7,7 @@ import server/verbs { Verbs }
 import ./access { Clerk }
 import ./change { Change, Edit }
 import ./field { FieldName }
-import ./period { last_day, Period }
+import ./period { Day, last_day, Period }
 import ./state { database, Snapshot }
 import ./timeline { Timeline }
 import ./value { PersonId, Value, Words }
@@ -53,9 +53,41 @@ fn enter(clerk: Clerk, request: Request, new: NewChange) -> Response {
   })
 }
 
+// Whether an edit covers just the days that were asked for. `earlier` has the change's edits before
+// it, which count as changes on record.
+spec fn NewEdit.asks_for(self, made: Edit, latest: Snapshot, earlier: [Edit]) -> Bool {
+  (from, through) = (made.period.from, made.period.through)
+  made.is_about(@person, @field)
+    and from == @from.day_number()
+    and if @until_next_change {
+      was = value_so_far(latest, earlier, @person, @field, from)
+      (every day: Day {
+        if from <= day <= through { value_so_far(latest, earlier, @person, @field, day) == was }
+      })
+        and (through == last_day
+          or value_so_far(latest, earlier, @person, @field, through + 1) != was)
+    } else {
+      through == if @through is some(date) { date.day_number() } else { last_day }
+    }
+}
+
+spec fn value_so_far(
+  latest: Snapshot,
+  earlier: [Edit],
+  person: Str,
+  name: Str,
+  day: Day,
+) -> Value? {
+  change.applied(earlier, person, name, day, latest.value(person, name, day))
+}
+
 // Fails unless each edit is about a person and a field that exist, with a value of the right kind.
 fn NewChange.to_change(self, latest: Snapshot) -> Change {
   claim if succeeds { latest.knows_people_in(result) }
+  claim if succeeds {
+    result.edits.size == @edits.size
+      and every at, made in result.edits { @edits[at].asks_for(made, latest, result.edits[..at]) }
+  }
 
   var joining = Set<Text>()
   for id in @new_people {
@@ -69,12 +101,26 @@ fn NewChange.to_change(self, latest: Snapshot) -> Change {
 
   var edits = List<Edit>(), timelines = Map<(Text, Text), Timeline>()
   for at, sent in @edits {
+    invariant edits.size == at
+    invariant every done, made in edits { @edits[done].asks_for(made, latest, edits[..done]) }
+    invariant every made in edits { timelines.has((made.person, made.field)) }
+    invariant every key, values in timelines {
+      every day: Day {
+        values.value_on(day) == value_so_far(latest, edits, key.0, key.1, day)
+      }
+    }
+
     // This includes the earlier edits of this change.
     edit so_far = timelines.get_or_insert_by(
       (sent.person, sent.field),
       () => latest.timeline(sent.person, sent.field),
     )
+    prove every day: Day {
+      so_far.value_on(day) == value_so_far(latest, edits, sent.person, sent.field, day)
+    }
+
     parsed = sent.to_edit(latest, so_far, "edits[{at}]")
+    prove sent.asks_for(parsed, latest, edits)
     if not latest.has_person(parsed.person) and not joining.has(parsed.person) {
       fail bad_input("edits[{at}].person", "isn't a known person")
     }
