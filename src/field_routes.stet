@@ -6,7 +6,7 @@ import server/verbs { Verbs }
 import ./access { Administrator, Auditor }
 import ./field { Field, FieldName, Kind }
 import ./knowledge { Known }
-import ./state { database }
+import ./state { database, State }
 import ./violation { Violation }
 
 pub fn add_routes(edit router: http.Router<Text>) {
@@ -43,6 +43,8 @@ fn FieldReply.new(name: Str, defined: Field, recorded_at: Moment? = none) -> Fie
 data FieldsReply is Json { known_at: Moment, fields: List<FieldReply> }
 
 fn list(caller: Auditor, request: Request, known: Known) -> FieldsReply {
+  claim before State.as_known_at(_, at) { last Known.seal returned sealed and at == sealed }
+
   known_at = known.seal(caller)
   database.read(request, state => {
     fields = state.as_known_at(known_at).fields()

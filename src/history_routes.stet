@@ -7,7 +7,7 @@ import server/store { Page }
 import server/verbs { Verbs }
 import ./access { Auditor }
 import ./knowledge { Known }
-import ./state { database, Paging, RecordedEdit }
+import ./state { database, State, Paging, RecordedEdit }
 
 // These are added with `write` because of `Known.seal`.
 pub fn add_routes(edit router: http.Router<Text>) {
@@ -47,6 +47,8 @@ fn HistoryReply.new(known_at: Moment, page: Page<RecordedEdit>) -> HistoryReply 
 }
 
 fn list_all(caller: Auditor, request: Request, known: Known, paging: Paging) -> HistoryReply {
+  claim before State.as_known_at(_, at) { last Known.seal returned sealed and at == sealed }
+
   known_at = known.seal(caller)
   database.read(
     request,
@@ -62,6 +64,8 @@ fn list_for_field(
   known: Known,
   paging: Paging,
 ) -> HistoryReply {
+  claim before State.as_known_at(_, at) { last Known.seal returned sealed and at == sealed }
+
   known_at = known.seal(caller)
   database.read(request, state => {
     snapshot = state.as_known_at(known_at)

@@ -15,6 +15,9 @@ pub Known is http.Query { null_is_none = false }
 // the disk, and the clock may be set back. So the first read of a time that isn't yet sealed seals
 // it, in a change that comes after any that are under way. Its route has to be a `router.write`.
 pub fn Known.seal(self, caller: Auditor) -> Moment {
+  claim if succeeds and @known_at is some(asked) { result == asked }
+  claim if succeeds and @known_on is some(date) { result + 1us == date.start_of_day() + 24h }
+
   sealed_through = database.state().sealed_through
   asked = @moment() else return sealed_through
   if asked <= sealed_through { return asked }

@@ -24,6 +24,13 @@ import ./record_routes
 import ./state { database }
 
 fn add_routes(edit router: http.Router<Text>) {
+  // A stranger can only log in, or ask whether the server is up.
+  claim before http.Router.adds(_, route, _) {
+    route.entry is :credential | :staff
+      or route.text == "POST /login"
+      or route.text == "GET /healthz"
+  }
+
   accounts.add_routes(edit router)
   field_routes.add_routes(edit router)
   change_routes.add_routes(edit router)

@@ -6,7 +6,7 @@ import server/http { Request }
 import server/verbs { Verbs }
 import ./access { Auditor }
 import ./knowledge { Known }
-import ./state { database, Paging, Snapshot }
+import ./state { database, State, Paging, Snapshot }
 
 // These are added with `write` because of `Known.seal`.
 pub fn add_routes(edit router: http.Router<Text>) {
@@ -33,6 +33,8 @@ fn show_record(
   day: OnDay,
   known: Known,
 ) -> RecordReply {
+  claim before State.as_known_at(_, at) { last Known.seal returned sealed and at == sealed }
+
   (on, known_at) = (day.date(), known.seal(caller))
   database.read(request, state => {
     snapshot = state.as_known_at(known_at)
@@ -52,6 +54,8 @@ fn list_records(
   known: Known,
   paging: Paging,
 ) -> RecordsReply {
+  claim before State.as_known_at(_, at) { last Known.seal returned sealed and at == sealed }
+
   (on, known_at) = (day.date(), known.seal(caller))
   database.read(request, state => {
     snapshot = state.as_known_at(known_at)
@@ -73,6 +77,8 @@ fn show_timeline(
   name: Str,
   known: Known,
 ) -> TimelineReply {
+  claim before State.as_known_at(_, at) { last Known.seal returned sealed and at == sealed }
+
   known_at = known.seal(caller)
   database.read(request, state => {
     snapshot = state.as_known_at(known_at)
