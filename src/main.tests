@@ -5,7 +5,7 @@ import tasks
 import server/access_test { Customer }
 import server/request_search
 import server/scenarios { Reply, TestClient }
-import ./model { Action, Mark, Model }
+import ./model { Model }
 import ./office { hire, new_account, open_office, set, with_server }
 
 with scenarios
@@ -14,17 +14,16 @@ with scenarios
 test "the server agrees with the model, now and as known at each earlier time" {
   set_time_limit(120s)
   var rng = random.new(each(0..16))
+  grows = each(false, true)
   with_server(() => {
     admin = open_office([("boss", "person"), ("buddy", "person")])
-    var expected = Model {}, versions = List<(Text, Model)>()
+    var expected = Model {}, versions = List<Model>()
     for _ in 0..150 {
-      if expected.act(admin, Action.draw(edit rng)) is some(recorded_at) {
-        versions.push((recorded_at, expected))
-      }
+      if expected.act(admin, expected.draw_action(edit rng, grows)) { versions.push(expected) }
     }
 
     expected.expect_records(admin, "")
-    for (recorded_at, was) in versions { was.expect_records(admin, "&known_at={recorded_at}") }
+    for at, was in versions { was.expect_records(admin, "&known_at={expected.times[at]}") }
   })
 }
 

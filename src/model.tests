@@ -3,51 +3,122 @@
 import json { Json, RawJson }
 import random { Rng }
 import server/scenarios { Reply, TestClient, kill, move_clock, start }
-import ./office { enter, set }
+import ./office
 
-const dates: List<Text> = ["2020-02-28", "2020-02-29", "2020-03-01", "2020-03-02", "2020-03-03"]
+pub const dates: List<Text> = ["2020-02-28", "2020-02-29", "2020-03-01", "2020-03-02", "2020-03-03"]
 
 // Edits name only the first four days, so the last stands for every later one.
 pub type EditDay = Int where 0 <= it < 4
-pub type Person = ann | bo | cy
 
-// Both `boss` and `buddy` hold people, so that each can have any of the marks.
-pub type Name = boss | buddy | employed
+// Al and Di have no record at first. They come at either end of the list of people.
+pub type Person = al | ann | bo | cy | di
+
+// These are in the order in which they're listed. Both `boss` and `buddy` hold people, so that each
+// can have any of the marks. The last two aren't defined at first.
+pub table Name | kind: Str {
+  employed     | "boolean"
+  boss         | "person"
+  buddy        | "person"
+  desk         | "text"
+  grade        | "number"
+}
+
 pub type Mark = required | unique | reporting_line
 
-// For `employed`, ann and bo stand for true, and cy for false.
-pub data Stroke { person: Person, name: Name, from: EditDay, through: EditDay?, value: Person? }
+// A value, as the JSON that's `sent` and that's `shown`. Duplicates have the same `meaning`.
+pub data Sample { sent: Text, shown: Text, meaning: Text }
 
-fn Stroke.last_day(self) -> Int { @through else dates.size - 1 }
+fn Sample.new(sent: Str, meaning: Str) -> Sample { Sample { sent, shown: sent, meaning } }
 
-fn value_json(name: Name, value: Person?) -> Text {
-  given = value else return "null"
-  if name == :employed { "{given != :cy}" } else { json.quote(given.name) }
+fn Sample.draw(edit rng: Rng, name: Name, person: Person) -> Sample {
+  match name {
+    :employed => if rng.below(3) > 0 { Sample("true", "true") } else { Sample("false", "false") }
+    :boss | :buddy => Sample(json.quote(person.name), person.name)
+    :desk => match rng.below(5) {
+      0 => Sample(`"Café"`, "café")
+      1 => Sample(`" café "`, "café")
+      2 => Sample("\"CAFE\u{301}\"", "café")
+      3 => Sample(`"Cafe"`, "cafe")
+      else => Sample(`"Ca fe"`, "ca fe")
+    }
+    :grade => {
+      (sent, shown) =
+        [("10", "10"), ("1.00e1", "10"), ("10.0001", "10.0001"), ("-10", "-10")][rng.below(4)]
+      Sample { sent, shown, meaning: shown }
+    }
+  }
 }
+
+pub type End = never_ends | through(EditDay) | until_next_change
+pub data Stroke { person: Person, name: Name, from: EditDay, end: End, value: Sample? }
 
 fn Stroke.to_json(self) -> Text {
-  through: Str = if @through is none { "" } else { dates[@last_day()] }
-  set(@person.name, @name.name, "{dates[@from]}..{through}", value_json(@name, @value))
+  end: Text = match @end {
+    :never_ends => ""
+    :through(day) => ",\"through\":\"{dates[day]}\""
+    :until_next_change => `,"until_next_change":true`
+  }
+
+  about = "\"person\":\"{@person.name}\",\"field\":\"{@name.name}\""
+  "\{{about},\"from\":\"{dates[@from]}\"{end},\"value\":{@value?.sent else "null"}}"
 }
+
+// An edit that was accepted. `step` is the position of its change in `Model.times`.
+pub data Logged { step: Int, stroke: Stroke, last_day: Int }
 
 pub data Model {
-  cells: Map<(Person, Name, Int), Person?> = Map(),
+  people: Set<Person> = Set.of([Person.ann, :bo, :cy]),
+  fields: Set<Name> = Set.of([Name.employed, :boss, :buddy]),
   marks: Set<(Name, Mark)> = Set(),
+  cells: Map<(Person, Name, Int), Sample?> = Map(),
+  log: List<Logged> = [],
+  times: List<Text> = [],  // when each accepted step was recorded
 }
 
-fn Model.value(self, person: Person, name: Name, day: Int) -> Person? {
-  try @cells.get((person, name, day))
+pub fn Model.shown(self, person: Person, name: Name, day: Int) -> Text? {
+  (try @cells.get((person, name, day)))?.shown
+}
+
+fn Model.meaning(self, person: Person, name: Name, day: Int) -> Text? {
+  (try @cells.get((person, name, day)))?.meaning
+}
+
+// Returns the last day of the run of equal values that begins on `from`.
+pub fn Model.end_of_run(self, person: Person, name: Name, from: Int) -> Int {
+  var day = from
+  while day + 1 < dates.size and @shown(person, name, day + 1) == @shown(person, name, from) {
+    day += 1
+  }
+
+  day
+}
+
+fn Model.paint(edit self, stroke: Stroke) {
+  last_day = match stroke.end {
+    :never_ends => dates.size - 1
+    :through(day) => day
+    :until_next_change => @end_of_run(stroke.person, stroke.name, stroke.from)
+  }
+
+  for day in stroke.from..=last_day { @cells[(stroke.person, stroke.name, day)] = stroke.value }
+  @log.push(Logged { step: @times.size, stroke, last_day })
+}
+
+// Whether the stroke's field exists, and so do the people whom it names.
+fn Model.knows(self, stroke: Stroke) -> Bool {
+  named = Person.from_name(stroke.value?.meaning else "") else stroke.person
+  @fields.has(stroke.name) and @people.has(stroke.person) and @people.has(named)
 }
 
 fn Model.breaks(self, name: Name, mark: Mark, day: Int, person: Person) -> Bool {
-  own = @value(person, name, day)
+  own = @meaning(person, name, day)
   match mark {
-    :required => own is none and @value(person, :employed, day) is some(:ann | :bo)
-    :unique => own is not none and Person.all.count(other => @value(other, name, day) == own) > 1
+    :required => own is none and @meaning(person, :employed, day) == "true"
+    :unique => own is not none and Person.all.count(other => @meaning(other, name, day) == own) > 1
     :reporting_line => {
       var above = person
       for _ in Person.all {
-        above = @value(above, name, day) else return false
+        above = Person.from_name(@meaning(above, name, day) else return false) else return false
         if above == person { return true }
       }
 
@@ -85,77 +156,130 @@ fn Model.expect_refusal(self, reply: Reply) {
   }
 }
 
-data Listed { values: Map<Text, RawJson> }
-data Listing is Json { people: List<Listed> }
+pub type Action =
+  | change(new_people: List<Person>, strokes: List<Stroke>)
+  | define(Name, marks: List<Mark>)
+  | mark(Name, Mark, is_on: Bool)
+  | crash
+  | set_clock_back
 
-// `known` is added to each request's query.
-pub fn Model.expect_records(self, client: TestClient, known: Str) {
-  for day, date in dates {
-    people = json.decode<Listing>(client.get("/people?on={date}{known}").body).people
-    for at, person in Person.all {
-      for name in Name.all {
-        shown = people[at].values.get(name.name)?.json() else "null"
-        expect shown == value_json(name, @value(person, name, day))
-      }
-    }
-  }
-}
-
-pub type Action = change(List<Stroke>) | mark(Name, Mark, is_on: Bool) | crash | set_clock_back
-
-pub fn Action.draw(edit rng: Rng) -> Action {
-  match rng.below(50) {
+// An office that doesn't grow stays crowded, so its edits meet each other more often.
+pub fn Model.draw_action(self, edit rng: Rng, grows: Bool) -> Action {
+  match rng.below(if grows { 56 } else { 50 }) {
     0 => :crash
     1 => :set_clock_back
-    2..=13 => :mark(Name.all[rng.below(2)], Mark.all[rng.below(3)], rng.below(4) > 0)
-    else => :change(List.filled_by(1 + rng.below(3), _ => Stroke.draw(edit rng)))
+    2..=13 => {
+      name = pick(edit rng, @fields.keys()[1..], Name.all[1..], grows)
+      :mark(name, Mark.all[rng.below(3)], rng.below(4) > 0)
+    }
+    14..=49 => :change([], draw_strokes(edit rng, @people.keys(), @fields.keys(), grows))
+    50..=52 => {
+      hired = Person.all[rng.below(Person.all.size)]
+      :change([hired], draw_strokes(edit rng, @people.keys() + [hired], @fields.keys(), grows))
+    }
+    else => :define(Name.all[2 + rng.below(3)], Mark.all.filter(_ => rng.below(3) == 0))
   }
 }
 
-fn Stroke.draw(edit rng: Rng) -> Stroke {
-  from = rng.below(4)
-  Stroke {
-    person: Person.all[rng.below(3)],
-    name: Name.all[rng.below(3)],
-    from,
-    through: if rng.below(3) == 0 { none } else { from + rng.below(4 - from) },
-    value: if rng.below(3) == 0 { none } else { Person.all[rng.below(3)] },
-  }
+// Picks one that's `known`, or in an office that grows, now and then one that may not be yet.
+fn pick<T: Copy>(edit rng: Rng, known: [T], all: [T], grows: Bool) -> T {
+  if grows and rng.below(30) == 0 { all[rng.below(all.size)] } else { known[rng.below(known.size)] }
 }
 
-// Takes a step on the model and on the server. If it's recorded, returns the time of that.
-pub fn Model.act(edit self, admin: TestClient, action: Action) -> Text? {
+fn draw_strokes(edit rng: Rng, people: [Person], fields: [Name], grows: Bool) -> List<Stroke> {
+  var strokes = List<Stroke>()
+  for _ in 0..1 + rng.below(3) {
+    var person = pick(edit rng, people, Person.all, grows)
+    var name = pick(edit rng, fields, Name.all, grows)
+    if strokes.last() is some(last) and rng.below(4) == 0 {
+      (person, name) = (last.person, last.name)
+    }
+
+    from = rng.below(4)
+    end: End = match rng.below(4) {
+      0 => :never_ends
+      1 => :until_next_change
+      else => :through(from + rng.below(4 - from))
+    }
+
+    named = pick(edit rng, people, Person.all, grows)
+    value: Sample? = if rng.below(3) == 0 { none } else { Sample.draw(edit rng, name, named) }
+    strokes.push(Stroke { person, name, from, end, value })
+  }
+
+  strokes
+}
+
+// Takes a step on the model and on the server, and returns whether it was recorded.
+pub fn Model.act(edit self, admin: TestClient, action: Action) -> Bool {
   var next = copy self
+  var refused_with: Int? = none  // for a request that's wrong whatever the values are
   reply = match action {
-    :change(strokes) => {
-      for stroke in strokes {
-        for day in stroke.from..=stroke.last_day() {
-          next.cells[(stroke.person, stroke.name, day)] = stroke.value
-        }
+    :change(new_people, strokes) => {
+      next.people.extend(new_people)
+      if not strokes.all(stroke => next.knows(stroke)) { refused_with = 400 }
+      if new_people.any(person => @people.has(person)) { refused_with = 409 }
+      for stroke in strokes { next.paint(stroke) }
+      ids = new_people.map(person => Text(person.name))
+      office.hire(admin, ids, strokes.map(stroke => stroke.to_json()))
+    }
+    :define(name, marks) => {
+      if marks.has(:reporting_line) and name.kind != "person" { refused_with = 400 }
+      if not next.fields.add(name) { refused_with = 409 }
+      var body = json.object().put("name", name.name).put("kind", name.kind)
+      for mark in marks {
+        next.marks.add((name, mark))
+        body = body.put(mark.name, true)
       }
 
-      enter(admin, strokes.map(stroke => stroke.to_json()))
+      admin.post("/fields", body.finish())
     }
     :mark(name, mark, is_on) => {
+      if is_on and mark == :reporting_line and name.kind != "person" { refused_with = 400 }
+      if not @fields.has(name) { refused_with = 404 }
       if is_on { next.marks.add((name, mark)) } else { next.marks.swap_remove((name, mark)) }
       admin.patch("/fields/{name.name}", json.object().put(mark.name, is_on).finish())
     }
     :crash => {
       kill()
       start([])
-      return none
+      return false
     }
     :set_clock_back => {
       move_clock(-5m)
-      return none
+      return false
     }
+  }
+
+  if refused_with is some(status) {
+    expect reply.status() == status and not reply.contains("field_name")
+    return false
   }
 
   if not next.is_valid() {
     next.expect_refusal(reply)
-    return none
+    return false
   }
 
+  next.times.push(reply.text_at("recorded_at"))
   self = next
-  reply.text_at("recorded_at")
+  true
+}
+
+data Listed { id: Text, values: Map<Text, RawJson> }
+data Listing is Json { people: List<Listed> }
+
+// `known` is added to each request's query.
+pub fn Model.expect_records(self, client: TestClient, known: Str) {
+  for day, date in dates {
+    people = json.decode<Listing>(client.get("/people?on={date}{known}").body).people
+    expect people.map(listed => listed.id)
+      == Person.all.filter(person => @people.has(person)).map(person => Text(person.name))
+    for listed in people {
+      person = Person.from_name(listed.id) else panic("the model has the person")
+      for name in Name.all {
+        expect listed.values.get(name.name)?.json() == @shown(person, name, day)
+      }
+    }
+  }
 }
