@@ -6,6 +6,7 @@ import server/access_test { Customer }
 import server/request_search
 import server/scenarios { Reply, TestClient }
 import ./model { Model }
+import ./model_answers { expect_answers }
 import ./office { hire, new_account, open_office, set, with_server }
 
 with scenarios
@@ -22,8 +23,8 @@ test "the server agrees with the model, now and as known at each earlier time" {
       if expected.act(admin, expected.draw_action(edit rng, grows)) { versions.push(expected) }
     }
 
-    expected.expect_records(admin, "")
-    for at, was in versions { was.expect_records(admin, "&known_at={expected.times[at]}") }
+    expect_answers(expected, admin, "")
+    for at, was in versions { expect_answers(was, admin, "known_at={expected.times[at]}") }
   })
 }
 

@@ -1,6 +1,6 @@
 // A plain model of the server, which is written from the rules in NOTES.md and shares no code with
 // it. It keeps a value for every day of a short calendar, and tests every rule on every day.
-import json { Json, RawJson }
+import json
 import random { Rng }
 import server/scenarios { Reply, TestClient, kill, move_clock, start }
 import ./office
@@ -264,22 +264,4 @@ pub fn Model.act(edit self, admin: TestClient, action: Action) -> Bool {
   next.times.push(reply.text_at("recorded_at"))
   self = next
   true
-}
-
-data Listed { id: Text, values: Map<Text, RawJson> }
-data Listing is Json { people: List<Listed> }
-
-// `known` is added to each request's query.
-pub fn Model.expect_records(self, client: TestClient, known: Str) {
-  for day, date in dates {
-    people = json.decode<Listing>(client.get("/people?on={date}{known}").body).people
-    expect people.map(listed => listed.id)
-      == Person.all.filter(person => @people.has(person)).map(person => Text(person.name))
-    for listed in people {
-      person = Person.from_name(listed.id) else panic("the model has the person")
-      for name in Name.all {
-        expect listed.values.get(name.name)?.json() == @shown(person, name, day)
-      }
-    }
-  }
 }
