@@ -226,12 +226,7 @@ fn managers_in(line: Timeline) -> List<Text> {
   }
 
   var managers = List<Text>()
-  stretches = line.stretches()
-  for done, stretch in stretches {
-    invariant every at in 0..done {
-      if stretches[at].value is :person(manager) { managers.has(manager) }
-    }
-
+  for stretch in line.stretches() {
     if stretch.value is :person(manager) { managers.push(manager) }
   }
 

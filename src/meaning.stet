@@ -174,6 +174,7 @@ proof fn last_edit_decides(edits: [Edit], person: Str, name: Str, day: Day, was:
   }
 }
 
+// A change's edits come after all the others, so they decide each day that they cover.
 proof fn new_edits_decide(
   before: State,
   after: State,
@@ -191,17 +192,8 @@ proof fn new_edits_decide(
   spec was = before.latest().value(person, name, day)
   claim after.latest().value(person, name, day) == change.applied(edits, person, name, day, was)
 
-  prove every position, made in edits {
-    if made.is_about(person, name) and made.period.has(day) {
-      after.latest()
-        .covers((made.person, made.field, after.sealed_through, position), person, name, day)
-    }
-  }
-
   if after.latest().deciding_edit(person, name, day) is some(key)
       and key.2 == after.sealed_through {
     last_edit_decides(edits, person, name, day, was, key.3)
-  } else {
-    prove after.latest().value(person, name, day) == was
   }
 }

@@ -61,13 +61,7 @@ pub fn State.seal_through(edit self, moment: Moment) {
   claim if (old self).is_valid() { @is_valid() }
 
   @sealed_through = max(@sealed_through, moment)
-  prove if (old self).is_valid() { @is_valid() } by {
-    prove every name: Text {
-      @latest().definition(name) == (old self).latest().definition(name)
-    }
-
-    same_edits_stay_valid(old self, self)
-  }
+  prove if (old self).is_valid() { @is_valid() } by { same_edits_stay_valid(old self, self) }
 }
 
 // Returns the time at which to record a change. Each is later than the last, even if the clock
@@ -213,7 +207,6 @@ fn State.add_field_version(edit self, now: Moment, name: Str, version: Field) ->
   checks.check_field(@latest(), name, version, @latest().people())
   recorded_at = @next_stamp(now)
   @fields.insert((name, recorded_at), version)
-  prove if (old self).is_all_known() { @latest().last_version(name) == some((name, recorded_at)) }
   prove if (old self).is_valid() { @is_valid() } by {
     strangers_obey((old self).latest(), name, version)
     prove every other: Text {

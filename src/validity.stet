@@ -63,8 +63,6 @@ proof fn checking_changes_is_enough(before: Snapshot, after: Snapshot, name: Tex
         }
       }
     }
-  } by {
-    prove field_rules.share_value(after, name, other, one, day)
   }
 
   prove every people: List<Text> {
@@ -83,13 +81,6 @@ proof fn checked_change_is_valid(before: Snapshot, after: Snapshot, entered: Cha
   require after.follows_from(before, entered), before.knows_people_in(entered)
   require checks.is_checked(after, entered)
   claim has_no_strangers(after) and field_rules.are_obeyed(after)
-
-  prove every person: Text {
-    every name: Text {
-      is_unchanged(before, after, person, name)
-        or any made in entered.edits { made.is_about(person, name) }
-    }
-  }
 
   prove every name: Text {
     if after.definition(name) is some(marks) { field_rules.all_obey(after, name, marks) }
