@@ -85,6 +85,12 @@ spec fn value_so_far(
 fn NewChange.to_change(self, latest: Snapshot) -> Change {
   claim if succeeds { latest.knows_people_in(result) }
   claim if succeeds {
+    every id: Text {
+      result.new_people.has(id) == any sent in @new_people { sent == id }
+    }
+  }
+
+  claim if succeeds {
     result.edits.size == @edits.size
       and every at, made in result.edits { @edits[at].asks_for(made, latest, result.edits[..at]) }
   }

@@ -7,11 +7,16 @@ pub type Snapshot { state: read State, pub readonly known_at: Moment }
 
 pub fn State.as_known_at(self, known_at: Moment) -> Snapshot {
   require known_at <= @sealed_through
+  claim result.known_at == known_at and identical(result.state, self)
 
   Snapshot { state: self, known_at }
 }
 
-pub fn State.latest(self) -> Snapshot { @as_known_at(@sealed_through) }
+pub fn State.latest(self) -> Snapshot {
+  claim result.known_at == @sealed_through and identical(result.state, self)
+
+  @as_known_at(@sealed_through)
+}
 
 pub fn Snapshot.field(self, name: Str) -> Field? {
   claim result == @definition(name)
