@@ -79,22 +79,44 @@ first page's `known_at` too, and all the pages agree. To retry a change safely, 
 
 ## What's proved, and what's tested
 
+The numbers are those of the rules in NOTES.md.
+
 Proved:
-- An edit gives its value to each day of its period, and alters no other day. The periods that are
-  worked out for a field never overlap, and match its value on every day.
-- Given people's values over time, the three checks miss nothing on any date: no day of employment
-  without a value, no duplicate among those people, and no loop through the person being checked.
-  Nor do they report one that isn't there.
-- No route alters or removes anything that was recorded. Nor does one record anything at a time that
-  was already sealed, or unseal a time. This takes the store's word for its own operations.
+- **A change does just what it says (1, 6).** Each edit covers the days that were asked for, and
+  `until_next_change` stops on the day before the value next differs, counting the change's earlier
+  edits. Once it's accepted, each day has the value of the last edit that covers it, its new people
+  have records, and no other value, record or field has changed. If it's refused, nothing has.
+- **The whole office obeys its marks (2, 3, 4).** Whatever any route saves, there is no duplicate of
+  a unique value, no reporting loop and no missing required value, for anyone on any date.
+- **No refusal is made up.** When a change or a mark is refused for breaking a rule, the people that
+  it names really would break that mark, on the day that it names.
+- **A read is the replay of what was known.** A value comes from the last edit that covers its day,
+  among those recorded by the time asked about. A field's marks are its last version by then, and a
+  record exists if it had been added. A field's periods match those values, never overlap, and are
+  as long as they can be. A page has no person or edit that wasn't known yet.
+- **Earlier answers stand (5).** No route alters or removes a row, records one at a sealed time, or
+  unseals a time. So after any number of changes, a sealed time has the same people, fields, marks,
+  values, periods and edits. Each of today's `GET` routes reads at the time that it was asked about.
+- **Strangers reach no route (7)** but `POST /login` and `GET /healthz`.
+
+Where the proofs stop:
+- They take the store's word for its own operations, and don't cover a request that panics or runs
+  out of time.
+- Rules 2 to 4 hold of a new store, and every change keeps them. Data that was saved by another
+  program isn't checked again when the server starts.
+- They're about the values that a handler reads and works out, and not about the JSON.
+- They go by `Value.key` for which values are duplicates.
 
 Checked at run time: a read only uses a time that is sealed, only administrators save fields, and
 only clerks and administrators save changes.
 
 Only tested:
-- That each change is put through the right checks, with the right people's values, and that a read
-  uses just the edits that were known by then. These are compared with a plain day-by-day model.
-- Which values count as duplicates, where `until_next_change` stops, sign-in, and all of the JSON.
+- That a list's pages leave nothing out and come in order, and the order of fields.
+- Reading values and marks from JSON, writing replies, which values count as duplicates, and that a
+  well-formed request isn't refused as a bad one.
+- That the routes agree with a plain day-by-day model, in what they accept and in what they show at
+  every earlier time. Its office has five days, and up to five people and five fields.
+- Signing in, and which role each route asks for.
 - That the rules and earlier answers hold through concurrent clerks, crashes, power failures, a slow
-  disk and a clock that's set back, and that an acknowledged change is kept.
+  disk and a clock that's set back, and that a change is on the disk, whole, once it's acknowledged.
 - That the built server handles 50,000 staff, with five managers each, and the largest change.

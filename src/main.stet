@@ -5,6 +5,8 @@
 //   reporting each judge timelines by one rule, and checks finds the ones that they have to see.
 // - state stores every edit, and never alters one. Its part snapshot reads them as they were known
 //   at some time, and knowledge makes sure that such a time is settled.
+// - Three files are only for proofs. meaning says what the rows mean, field_rules states the three
+//   rules for a whole office, and validity shows that each kind of change keeps them.
 // - accounts and the *_routes modules are the API, and access has its roles.
 
 import cores
