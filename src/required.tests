@@ -68,3 +68,17 @@ test "only a field that an administrator defined can be marked, and its kind is 
     expect admin.patch("/fields/grade", `{"kind":"text"}`).status() == 400
   })
 }
+
+test "a text that can't be seen doesn't pass for a required value" {
+  with_server(() => {
+    admin = open_office([("name", "text")])
+    expect admin.patch("/fields/name", `{"required":true}`).status() == 200
+
+    // A zero-width space, a byte-order mark and a mark of direction, which come with pasted text.
+    for unseen in [`"\u200b"`, `"\ufeff"`, `" \u200e "`] {
+      days = "2027-04-01.."
+      reply = enter(admin, [set("ann", "employed", days, "true"), set("ann", "name", days, unseen)])
+      expect reply.status() == 400 and reply.text_at("field") == "edits[1].value"
+    }
+  })
+}
