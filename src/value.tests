@@ -31,3 +31,23 @@ test "a text is neither blank nor over 1,000 bytes" {
   expect echo(:text, json.quote("a".repeat(1_000))) is not none
   expect echo(:text, each(json.quote("a".repeat(1_001)), `""`, `" \t"`, `"\u00a0"`)) is none
 }
+
+test "whatever its characters, a text is accepted just when there's something to see" {
+  // Unicode counts these as letters, but they only hold a place in a Korean syllable.
+  fillers = ['\u{115f}', '\u{1160}', '\u{3164}', '\u{ffa0}']
+  for code in 0..=0x10ffff {
+    char = Char.of(u32(code)) else continue
+    label = unicode.category(char).label
+    if label == "Cn" { continue }  // It isn't a character yet.
+
+    alone = json.quote("{char} {char}")
+    if label.starts_with("Z") or label is "Cc" | "Cf" or fillers.has(char) {
+      expect echo(:text, alone) is none
+    } else if not label.starts_with("M") {  // Some marks show, and some only pick a letter's shape.
+      expect echo(:text, alone) == alone
+    }
+
+    beside_letter = json.quote("{char}a{char}")
+    expect echo(:text, beside_letter) == beside_letter
+  }
+}
