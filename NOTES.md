@@ -33,8 +33,9 @@ SPEC.md is silent on these. Each has the answer that the service gives today.
 - A person's id is 1 to 64 letters, digits, hyphens or underscores, and its case counts. A record
   can't be removed or renamed.
 - A `person` value has to name a record that exists, or that the same change adds.
-- A text or a reason has at most 1,000 bytes, and isn't blank. A number has at most 14 digits before
-  the point and 4 after it, and one with more is refused instead of rounded.
+- A text or a reason has at most 1,000 bytes, and isn't blank: it has a character that can be seen.
+- A number has at most 14 digits before the point and 4 after it, and one with more is refused
+  instead of rounded.
 - Dates run from 0000-01-01 to 9999-12-31. A period through that last day is shown as having no end.
 - A change has at most 1,000 edits and 1,000 new people, in 2 MB, and at least one of either.
 - A record leaves out the fields that have no value on the day. Neighboring periods with the same

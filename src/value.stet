@@ -12,8 +12,15 @@ pub type PersonId = Text
 
 // A blank text would pass for a required value.
 pub type Words = Text
-  where it.size <= 1_000 and not unicode.trim(it).is_empty(),
+  where it.size <= 1_000 and it.chars.any(is_visible),
     "must be text of at most 1,000 bytes that isn't blank"
+
+// Text that's pasted often brings characters that take up no room, such as a byte-order mark.
+fn is_visible(char: Char) -> Bool {
+  not char.is_space()
+    and not unicode.is_default_ignorable(char)
+    and unicode.category(char) is not :control | :format
+}
 
 pub type Number = Decimal(4) where -100_000_000_000_000 < it < 100_000_000_000_000
 
