@@ -88,6 +88,20 @@ test "an answer stands even if the power fails and the clock is set back" {
   })
 }
 
+test "a read while the clock is ahead doesn't misdate the changes that follow" {
+  with_server(() => {
+    admin = open_office([("salary", "number")])
+    move_clock(day * 20)
+    expect admin.get("/people/ann?known_on=2027-03-01").status() == 200
+
+    move_clock(day * -19)  // It's really March 2.
+    expect set_salary(admin, "2026-01-01..", 50_000).status() == 201
+    move_clock(day)
+    expect admin.get("/people/ann?known_on=2027-03-02").json_at("values") == `{"salary":50000}`
+    expect admin.get("/people/ann?known_on=2027-03-10").text_at("error") == "not_yet_known"
+  })
+}
+
 test "an answer includes a change that was still on its way to the disk" {
   with_server(() => {
     admin = open_office([("salary", "number")])
