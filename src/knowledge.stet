@@ -3,7 +3,7 @@ import error
 import time { Date }
 import server/http
 import ./access { Auditor }
-import ./state { database }
+import ./state { database, State }
 
 // `known_on` means the end of that day. With neither, a read gets all that is known so far.
 pub data Known { known_on: Date?, known_at: Moment? }
@@ -17,6 +17,12 @@ pub Known is http.Query { null_is_none = false }
 pub fn Known.seal(self, caller: Auditor) -> Moment {
   claim if succeeds and @known_at is some(asked) { result == asked }
   claim if succeeds and @known_on is some(date) { result + 1us == date.start_of_day() + 24h }
+
+  // Later changes are recorded after the seal, so one that went further could misdate them.
+  claim before State.seal_through(_, moment) {
+    (@known_at is some(asked) and moment <= asked)
+      or (@known_on is some(date) and moment < date.start_of_day() + 24h)
+  }
 
   sealed_through = database.state().sealed_through
   asked = @moment() else return sealed_through
