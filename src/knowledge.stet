@@ -28,8 +28,7 @@ pub fn Known.seal(self, caller: Auditor) -> Moment {
   asked = @moment() else return sealed_through
   if asked <= sealed_through { return asked }
 
-  now = Clock.now()
-  if asked > now {
+  if asked > Clock.now() {
     fail error.bad_request(
       "what the office will know by then isn't settled yet",
       code: "not_yet_known",
@@ -38,7 +37,7 @@ pub fn Known.seal(self, caller: Auditor) -> Moment {
 
   database.change(caller, (state, tx) => {
     tx.allow_when_full()
-    state.seal_through(now)
+    state.seal_through(asked)
   })
 
   asked
