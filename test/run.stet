@@ -6,13 +6,15 @@
 import exec
 import json { Json }
 import settings
+import time { Date }
 import web
 
 const staff_count = 50_000
 const max_edits = 1_000
 const longest_text = 1_000
+const long_history = 100_000
 
-data Edit is Json { person: Text, field: Text, from: Text, value: Text }
+data Edit is Json { person: Text, field: Text, from: Text, through: Text? = none, value: Text }
 data Change is Json { new_people: List<Text> = [], edits: List<Edit> = [] }
 data Recorded is Json { recorded_at: Text }
 data Record is Json { values: Map<Text, Text> }
@@ -74,6 +76,25 @@ fn largest_change(version: Str) -> Change {
   Change { edits }
 }
 
+// Loads a long history of one field, newest first, as an export from another system might have it.
+// Then it corrects all of that.
+fn check_long_history(api: web.Client) {
+  _ = api.post("/fields", :json(`{"name":"shift","kind":"text"}`))
+  for first in 0..long_history by max_edits {
+    edits = List.filled_by(max_edits, at => {
+      day = Date.from_day_number(-2 * (first + at)).text()
+      Edit { person: "p1", field: "shift", from: day, through: day, value: "night" }
+    })
+
+    _ = enter(api, Change { edits })
+  }
+
+  correction = Edit { person: "p1", field: "shift", from: "0001-01-01", value: "day" }
+  _ = enter(api, Change { edits: [correction] })
+  record = api.get_json<Record>("/people/p1?on=1970-01-01")
+  if record.values.get("shift") != "day" { panic("the long history wasn't corrected") }
+}
+
 fn main() {
   url = settings.url("URL") else panic("URL isn't set")
   var api = web.Client { site: web.site(url), timeout: 60s }, server = start()
@@ -106,6 +127,8 @@ fn main() {
   then = api.get_json<Record>("/people/p7?on=2026-01-01&known_at={earlier}")
   if now.values.get("badge") != badge(7, "second") { panic("the correction is lost") }
   if then.values.get("badge") != badge(7, "first") { panic("what was known has changed") }
+
+  check_long_history(api)
 
   if exec.stop(server, :term, 10s) is not :exited(0) { panic("the server didn't stop cleanly") }
 }
