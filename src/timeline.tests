@@ -1,3 +1,5 @@
+import random
+import tasks
 import ./period { first_day }
 
 fn days(from: Day, through: Day) -> Period { Period { from, through } }
@@ -48,4 +50,37 @@ test "a timeline agrees with a list of days, and its stretches are as long as th
 
   expect timeline.stretches().size
     == model.chunks_by(value => value).count(run => run[0] is not none)
+}
+
+type Order = oldest_first | newest_first | inward | outward | shuffled
+
+fn in_order(order: Order, count: Size) -> List<Int> {
+  var places = List.filled_by(count, place => place), rng = random.new(1)
+  match order {
+    :oldest_first => {}
+    :newest_first => places.reverse()
+    :inward => places.sort_by(place => -(place - count / 2).abs())
+    :outward => places.sort_by(place => (place - count / 2).abs())
+    :shuffled => rng.shuffle(edit places)
+  }
+
+  places
+}
+
+// Every read and check replays a field's edits, and nothing limits how many there are. This takes a
+// small part of its limit, and minutes if the time for each edit grows with the timeline.
+test "a long history is quick to replay, in whatever order it's entered and corrected" {
+  set_time_limit(120s)
+  places = in_order(each(Order.all), 200_000)
+  tasks.isolated(limits: tasks.Limits { cpu: :total(10s) }, () => {
+    var timeline = Timeline()
+    for place in places { timeline.set(days(place * 4, place * 4 + 1), :boolean(true)) }
+    expect timeline.stretches().size == places.size
+
+    for place in places {
+      timeline.set(days(place * 4, place * 4 + 3), :boolean(false))
+    }
+
+    expect timeline.stretches().size == 1
+  })
 }
