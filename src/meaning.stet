@@ -120,7 +120,7 @@ pub proof fn answers_never_change(
     now.value(person, name, other) == then.value(person, name, other)
   }
 
-  timeline.same_values_same_timeline(now.timeline(person, name), then.timeline(person, name))
+  timeline.same_values_same_stretches(now.timeline(person, name), then.timeline(person, name))
 }
 
 // Whether no row has a time that isn't sealed yet, so that `latest` sees them all.

@@ -1,19 +1,33 @@
 // The values that one field of one person has, over all days.
-import ./period { Day, last_day, Period }
+import sorted { SortedMap }
+import ./period { Day, first_day, last_day, Period }
 import ./value { Value }
 
-// From this day until the next step, the field has this value, or has none.
-data Step { from: Day, value: Value? }
-
-// A step has no end of its own, so two values can't overlap. Before the first there is no value.
-pub type Timeline { steps: List<Step> = [] }
-  claim every later in 0..@steps.size {
-    every earlier in 0..later { @steps[earlier].from < @steps[later].from }
-  }
+// From each step's day until the next one's, the field has that step's value, or has none. A step
+// has no end of its own, so two values can't overlap. Before the first there is no value.
+//
+// Edits come in any order of days, so in a list each could have to move all of the steps.
+pub type Timeline { steps: SortedMap<Int, Value?> = SortedMap() }
+  claim @steps.is_valid()
+  claim every step in @steps.entries() { first_day <= step.key <= last_day }
   // Each step changes the value, so equal neighbors are always merged.
-  claim every at, step in @steps {
-    step.value != if at == 0 { none } else { @steps[at - 1].value }
+  claim every step in @steps.entries() { step.value != value_in(@steps.entries(), step.key - 1) }
+
+type Step = sorted.Entry<Int, Value?>
+
+// Returns the last step that begins on or before the day.
+spec fn step_on(steps: [Step], day: Int) -> Step? {
+  opaque
+
+  claim if result is some(step) { steps.has(step) and step.key <= day }
+  claim every other in steps {
+    if other.key <= day { result is some(step) and other.key <= step.key }
   }
+
+  steps.filter(step => step.key <= day).max_by(step => step.key)
+}
+
+spec fn value_in(steps: [Step], day: Int) -> Value? { (try step_on(steps, day)).value }
 
 pub fn Timeline.new() -> Timeline {
   claim every day: Day { result.value_on(day) is none }
@@ -21,27 +35,14 @@ pub fn Timeline.new() -> Timeline {
   Timeline {}
 }
 
-// Returns how many of the steps begin on or before the day.
-fn Timeline.begun_by(self, day: Int) -> Int {
-  claim 0 <= result <= @steps.size
-  claim every at, step in @steps { (at < result) == (step.from <= day) }
+// This takes the days just outside the calendar too.
+fn Timeline.value_at(self, day: Int) -> Value? {
+  claim result == value_in(@steps.entries(), day)
 
-  @steps.partition_point(step => step.from <= day)
+  (try @steps.iter().at_most(day).descending().first()).value
 }
 
-// Returns the value once this many steps have begun.
-fn Timeline.value_after(self, count: Int) -> Value? {
-  require 0 <= count <= @steps.size
-
-  if count == 0 { none } else { @steps[count - 1].value }
-}
-
-// Returns the last day before the step at this position begins.
-fn Timeline.day_before(self, position: Int) -> Day {
-  if position < @steps.size { @steps[position].from - 1 } else { last_day }
-}
-
-pub fn Timeline.value_on(self, day: Day) -> Value? { @value_after(@begun_by(day)) }
+pub fn Timeline.value_on(self, day: Day) -> Value? { @value_at(day) }
 
 // Returns the last day before the value next changes after `day`, or `last_day` if it never does.
 pub fn Timeline.steady_through(self, day: Day) -> Day {
@@ -52,7 +53,10 @@ pub fn Timeline.steady_through(self, day: Day) -> Day {
 
   claim result == last_day or @value_on(result + 1) != @value_on(day)
 
-  @day_before(@begun_by(day))
+  next = @steps.iter().greater_than(day).first() else return last_day
+  prove step_on(@steps.entries(), next.key) == some(next)
+  prove step_on(@steps.entries(), next.key - 1) == step_on(@steps.entries(), day)
+  next.key - 1
 }
 
 // Gives the field this value, or none, on each day of the period.
@@ -61,17 +65,80 @@ pub fn Timeline.set(edit self, period: Period, value: Value?) {
     @value_on(day) == if period.has(day) { value } else { (old self).value_on(day) }
   }
 
-  first = @begun_by(period.from - 1)
-  end = @begun_by(period.through + 1)
-  (preceding, following) = (@value_after(first), @value_after(end))
+  (preceding, following) = (@value_at(period.from - 1), @value_at(period.through + 1))
+
+  spec before = @steps.entries()
+  remove_steps(edit @steps, period.from, period.through + 1)
 
   // A step is left out if it would repeat the value before it, so equal neighbors merge.
-  @steps.remove_range(first, end)
   if period.through < last_day and following != value {
-    @steps.insert(first, Step { from: period.through + 1, value: following })
+    _ = @steps.put(period.through + 1, following)
   }
 
-  if preceding != value { @steps.insert(first, Step { from: period.from, value }) }
+  if preceding != value { _ = @steps.put(period.from, value) }
+  proof new_steps_are_right(before, @steps.entries(), period, value)
+}
+
+// `SortedMap.remove_range` would take time for the whole map, even if it removed nothing.
+fn remove_steps(edit steps: SortedMap<Int, Value?>, from: Int, through: Int) {
+  proved require steps.is_valid()
+  claim steps.is_valid()
+  claim every step: Step {
+    steps.entries().has(step)
+      == ((old steps).entries().has(step) and not (from <= step.key <= through))
+  }
+
+  while steps.iter().at_least(from).first()?.key is some(day) and day <= through {
+    invariant steps.is_valid()
+    invariant every step in steps.entries() { (old steps).entries().has(step) }
+    invariant every step in (old steps).entries() {
+      steps.entries().has(step) or from <= step.key <= through
+    }
+
+    _ = steps.remove(day)
+  }
+}
+
+spec fn one_a_day(steps: [Step]) -> Bool {
+  every one in steps {
+    every other in steps { one.key != other.key or one == other }
+  }
+}
+
+// The steps that `set` leaves give the period its value, and every other day the one that it had.
+proof fn new_steps_are_right(before: [Step], after: [Step], period: Period, value: Value?) {
+  require one_a_day(before)
+  require every step: Step {
+    after.has(step)
+      == if step.key == period.from {
+        step.value == value and value != value_in(before, period.from - 1)
+      } else if step.key == period.through + 1 {
+        period.through < last_day
+          and step.value == value_in(before, step.key)
+          and step.value != value
+      } else {
+        before.has(step) and not (period.from <= step.key <= period.through)
+      }
+  }
+
+  claim every day: Int {
+    if day <= last_day {
+      value_in(after, day)
+        == if period.from <= day <= period.through { value } else { value_in(before, day) }
+    }
+  } by {
+    prove if step_on(before, day) is some(step)
+        and (step.key < period.from or step.key > period.through + 1) {
+      after.has(step)
+    }
+
+    prove if step_on(before, period.from - 1) is some(step) { after.has(step) }
+    prove value == value_in(before, period.from - 1) or after.has(Step { key: period.from, value })
+    spec following = value_in(before, period.through + 1)
+    prove period.through == last_day
+      or value == following
+      or after.has(Step { key: period.through + 1, value: following })
+  }
 }
 
 // A value, and a period in which the field has it.
@@ -106,27 +173,60 @@ pub fn Timeline.stretches(self) -> List<Stretch> {
     }
   }
 
-  var found = List<Stretch>()
-  for at, step in @steps {
+  var found = List<Stretch>(), from: Day = first_day
+  loop {
     invariant every day: Day {
-      if @begun_by(day) <= at and @value_on(day) is not none {
+      if day < from and @value_on(day) is not none {
         any stretch in found { stretch.period.has(day) }
       }
     }
 
-    value = step.value else continue
-    found.push(Stretch { period: Period { from: step.from, through: @day_before(at + 1) }, value })
-  }
+    through = @steady_through(from)
+    if @value_on(from) is some(value) {
+      found.push(Stretch { period: Period { from, through }, value })
+    }
 
-  found
+    if through == last_day { return found }
+    from = through + 1
+  }
 }
 
-// There's only one way to hold given values, so how a timeline was arrived at never shows.
-pub proof fn same_values_same_timeline(one: Timeline, other: Timeline) {
+// There's only one way to show given values, so how a timeline was arrived at never shows.
+pub proof fn same_values_same_stretches(one: Timeline, other: Timeline) {
   require every day: Day { one.value_on(day) == other.value_on(day) }
-  claim identical(one, other)
+  claim one.stretches() == other.stretches()
 
-  // The first step that differed would give them different values on the day that it begins.
-  prove every step in one.steps { one.value_on(step.from) == other.value_on(step.from) }
-  prove every at in 0..min(one.steps.size, other.steps.size) { one.steps[at] == other.steps[at] }
+  spec mine = one.stretches()
+  spec theirs = other.stretches()
+  prove every stretch in mine { theirs.has(stretch) } by { stretch_is_shared(one, other, stretch) }
+  prove every stretch in theirs { mine.has(stretch) } by { stretch_is_shared(other, one, stretch) }
+  prove every at in 0..min(mine.size, theirs.size) { mine[at] == theirs[at] }
+}
+
+// Both stretches through its first day are as long as they can be, so neither outlasts the other.
+proof fn stretch_is_shared(one: Timeline, other: Timeline, stretch: Stretch) {
+  require every day: Day { one.value_on(day) == other.value_on(day) }
+  require one.stretches().has(stretch)
+  claim other.stretches().has(stretch)
+
+  spec (from, through) = (stretch.period.from, stretch.period.through)
+  prove other.value_on(from) == some(stretch.value)
+  prove every found in other.stretches() {
+    if found.period.has(from) { found == stretch }
+  } by {
+    prove found.value == stretch.value
+    prove not (found.period.from < from) by {
+      prove if found.period.from < from { other.value_on(from - 1) == some(found.value) }
+    }
+
+    prove not (found.period.through < through) by {
+      prove if found.period.through < through {
+        one.value_on(found.period.through + 1) == some(found.value)
+      }
+    }
+
+    prove not (found.period.through > through) by {
+      prove if found.period.through > through { other.value_on(through + 1) == some(found.value) }
+    }
+  }
 }

@@ -1,6 +1,5 @@
 import random
 import tasks
-import ./period { first_day }
 
 fn days(from: Day, through: Day) -> Period { Period { from, through } }
 
