@@ -2,7 +2,7 @@
 // small limit, so that a short history is enough.
 import tasks
 
-fn within_memory<Answer: Copy + Owned>(ask: concurrent fn() -> Answer) -> Answer {
+fn within_memory<Answer: Copy + Owned>(ask: concurrent fn() -> Answer fails Violation) -> Answer {
   tasks.isolated(limits: tasks.Limits { memory: 256 << 10 }, ask)
 }
 
@@ -27,4 +27,59 @@ test "an earlier record can still be read after many corrections" {
 
   expect within_memory(() => state.as_known_at(known_at).values_on("ann", 0)).values()
     == [Value.text("A1")]
+}
+
+type Growth = same_value | new_values | new_days | other_person | new_people | new_marks
+
+// Adds 20,000 rows.
+fn grow(edit state: State, growth: Growth) {
+  for first in 0..20_000 by 1_000 {
+    var entered = Change { edits: [] }
+    for row in first..first + 1_000 {
+      match growth {
+        :same_value => entered.edits.push(desk_for("ann", "A1"))
+        :new_values => entered.edits.push(desk_for("ann", "desk {row}"))
+        :new_days => entered.edits.push(Edit {
+          ..desk_for("ann", "desk {row}"),
+          period: Period { from: row, through: row },
+        })
+        :other_person => entered.edits.push(desk_for("bo", "B2"))
+        :new_people => entered.new_people.push("p{row}")
+        :new_marks => {
+          _ = state.mark_field(Moment.epoch(), "desk", Field { kind: :text })
+        }
+      }
+    }
+
+    _ = state.record(Moment.epoch(), "cleo", entered)
+  }
+}
+
+// Asks what each route does.
+fn answers(known: Snapshot) -> List<Text> {
+  paging = Paging {}
+  [
+    "{known.fields()}",
+    "{known.field("desk") == Field { kind: :text, unique: true }}",
+    "{known.people_page(paging, id => (copy id, known.values_on(id, 0).size)).items}",
+    "{known.values_on("ann", 0).get("desk")?.key() else ""}",
+    "{known.timeline("ann", "desk").stretches().map(stretch => stretch.value.key())}",
+    "{known.history(paging).items.map(shown => shown.recorded_at)}",
+    "{known.field_history("ann", "desk", paging).items.map(shown => shown.recorded_at)}",
+  ]
+}
+
+test "whatever is recorded later, an earlier answer is the same and fits in a little memory" {
+  var state = small_office()
+  (known_at, earlier) = (state.sealed_through, answers(state.latest()))
+  grow(edit state, each(Growth.all))
+  expect within_memory(() => answers(state.as_known_at(known_at))) == earlier
+}
+
+test "a change is checked in a little memory, however often its values were corrected" {
+  var state = small_office()
+  grow(edit state, each(Growth.same_value, :new_values, :other_person))
+  swap = Change { edits: [desk_for("ann", "B2"), desk_for("bo", "A1")] }
+  next = state.with_change(Moment.epoch(), "cleo", swap)
+  within_memory(() => checks.check_change(next.latest(), swap))
 }
