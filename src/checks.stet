@@ -166,7 +166,7 @@ fn possible_sharers(after: Snapshot, name: Str, people: [Text]) -> Set<Text> {
       }
     }
 
-    involved.extend(after.people_given(name, key))
+    involved.add_all(after.people_given(name, key))
   }
 
   involved

@@ -111,15 +111,29 @@ pub fn Snapshot.timeline(self, person: Str, name: Str) -> Timeline {
 }
 
 // Returns everyone who was ever given a value with this key, even if that was later corrected.
-pub fn Snapshot.people_given(self, name: Str, value_key: Str) -> List<Text> {
+pub fn Snapshot.people_given(self, name: Str, value_key: Str) -> Set<Text> {
   claim every person: Text {
     every day: Day {
       if @value(person, name, day) is some(held) and held.key() == value_key { result.has(person) }
     }
   }
 
-  keys = @state.edits.all_with_key(it => it.field_and_value, (name, value_key)).keys()
-  keys.filter(key => key.2 <= @known_at).map(key => key.0)
+  var people = Set<Text>()
+  for row in @state.edits.all_with_key(it => it.field_and_value, (name, value_key)) {
+    invariant every person: Text {
+      every day: Day {
+        if @value(person, name, day) is some(held) and held.key() == value_key {
+          people.has(person)
+            or (@deciding_edit(person, name, day) is some(key) and _rest.rows_left().has(key))
+        }
+      }
+    }
+
+    (given_to, _, recorded_at, _) = row.key()
+    if recorded_at <= @known_at { people.add(given_to) }
+  }
+
+  people
 }
 
 // Returns the values that a person has on a day, in the order of their fields' names.
@@ -127,8 +141,7 @@ pub fn Snapshot.values_on(self, person: Str, day: Day) -> Map<Text, Value> {
   claim every name: Text { result.get(name) == @value(person, name, day) }
 
   var values = Map<Text, Value>()
-  edited = Set.of(@state.edits.all().under(person).keys().map(key => key.1))
-  prove every name: Text { edited.has(name) or @value(person, name, day) is none }
+  edited = @edited_fields(person)
   for name in edited {
     invariant every other: Text {
       values.get(other) == if _rest.has(other) { none } else { @value(person, other, day) }
@@ -138,6 +151,27 @@ pub fn Snapshot.values_on(self, person: Str, day: Day) -> Map<Text, Value> {
   }
 
   values
+}
+
+// Returns each field in which the person has an edit, known or not. There's no limit on the number
+// of edits, so it doesn't make a list of them.
+fn Snapshot.edited_fields(self, person: Str) -> Set<Text> {
+  claim every key: EditKey {
+    if key.0 == person and @state.edits.row(key) is not none { result.has(key.1) }
+  }
+
+  var names = Set<Text>()
+  for row in @state.edits.all().under(person) {
+    invariant every key: EditKey {
+      if key.0 == person and @state.edits.row(key) is not none {
+        names.has(key.1) or _rest.rows_left().has(key)
+      }
+    }
+
+    names.add(row.key().1)
+  }
+
+  names
 }
 
 // Which page of a list a client wants. `cursor` is the `next` of the page before it.
