@@ -71,6 +71,17 @@ spec fn NewEdit.asks_for(self, made: Edit, latest: Snapshot, earlier: [Edit]) ->
     }
 }
 
+// Whether an edit has the value that was sent, as its field's kind reads it. Only a null clears
+// one.
+spec fn NewEdit.gives(self, made: Edit, latest: Snapshot) -> Bool {
+  latest.definition(@field) is some(defined)
+    and if @value.text() == "null" {
+      made.value is none
+    } else {
+      made.value is not none and made.value == Value.from_json(defined.kind, @value)
+    }
+}
+
 spec fn value_so_far(
   latest: Snapshot,
   earlier: [Edit],
@@ -95,6 +106,10 @@ fn NewChange.to_change(self, latest: Snapshot) -> Change {
       and every at, made in result.edits { @edits[at].asks_for(made, latest, result.edits[..at]) }
   }
 
+  claim if succeeds {
+    result.reason == @reason and every at, made in result.edits { @edits[at].gives(made, latest) }
+  }
+
   var joining = Set<Text>()
   for id in @new_people {
     if latest.has_person(id) or not joining.add(id) {
@@ -109,6 +124,7 @@ fn NewChange.to_change(self, latest: Snapshot) -> Change {
   for at, sent in @edits {
     invariant edits.size == at
     invariant every done, made in edits { @edits[done].asks_for(made, latest, edits[..done]) }
+    invariant every done, made in edits { @edits[done].gives(made, latest) }
     invariant every made in edits { timelines.has((made.person, made.field)) }
     invariant every key, values in timelines {
       every day: Day {

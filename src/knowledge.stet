@@ -2,6 +2,7 @@
 import error
 import time { Date }
 import server/http
+import server/saved_state
 import ./access { Auditor }
 import ./state { database, State }
 
@@ -17,6 +18,9 @@ pub Known is http.Query { null_is_none = false }
 pub fn Known.seal(self, caller: Auditor) -> Moment {
   claim if succeeds and @known_at is some(asked) { result == asked }
   claim if succeeds and @known_on is some(date) { result + 1us == date.start_of_day() + 24h }
+  claim if succeeds and @known_at is none and @known_on is none {
+    last saved_state.Database<State>.state returned saved and result == saved.sealed_through
+  }
 
   // Later changes are recorded after the seal, so one that went further could misdate them.
   claim before State.seal_through(_, moment) {

@@ -80,6 +80,10 @@ const max_fields = 1_000
 // of a field's rules, it fails with a Violation and changes nothing.
 
 pub fn State.define_field(edit self, now: Moment, name: Str, defined: Field) -> Moment {
+  claim if succeeds and (old self).is_all_known() {
+    (old self).latest().definition(name) is none and @latest().definition(name) == some(defined)
+  }
+
   if @latest().field(name) is not none {
     fail error.conflict("that field exists", code: "field_exists")
   }
@@ -93,6 +97,11 @@ pub fn State.define_field(edit self, now: Moment, name: Str, defined: Field) -> 
 
 // Changes a field's rules. They apply to all days, so every record has to obey them already.
 pub fn State.mark_field(edit self, now: Moment, name: Str, marked: Field) -> Moment {
+  claim if succeeds and (old self).is_all_known() {
+    (old self).latest().definition(name)?.kind == marked.kind
+      and @latest().definition(name) == some(marked)
+  }
+
   if @latest().field(name)?.kind != marked.kind { panic("a field keeps its kind") }
   if name == field.employed {
     fail error.conflict("that field is built in", code: "built_in")
@@ -192,6 +201,12 @@ fn State.add_field_version(edit self, now: Moment, name: Str, version: Field) ->
   claim identical(@edits, old @edits) and identical(@people, old @people)
   claim if succeeds and (old self).is_all_known() and name != field.employed {
     @latest().definition(name) == some(version)
+  }
+
+  claim if (old self).is_all_known() {
+    every other: Text {
+      other == name or @latest().definition(other) == (old self).latest().definition(other)
+    }
   }
 
   claim if fails Violation(refusal) {
