@@ -1,4 +1,4 @@
-import server/scenarios { anonymous }
+import server/scenarios { anonymous, wait }
 import ./office { hire, new_account, open_office, periods, set, with_server }
 
 with scenarios
@@ -117,5 +117,23 @@ test "a change has at most 1,000 edits and 1,000 new people" {
     expect hire(admin, ids, []).text_at("field") == "new_people"
     expect hire(admin, ids[..1_000], edits).text_at("field") == "edits"
     expect hire(admin, ids[..1_000], edits[..1_000]).status() == 201
+  })
+}
+
+test "a retry doesn't undo a later correction, for as long as its key lasts" {
+  with_server(() => {
+    admin = open_office([("salary", "number")])
+    retrying = admin.with_header("idempotency-key", "raise")
+    raise = [set("ann", "salary", "2027-01-01..", "5")]
+    first = office.enter(retrying, raise)
+    _ = office.enter(admin, [set("ann", "salary", "2027-01-01..", "50")])
+
+    wait(23h)
+    expect office.enter(retrying, raise).body == first.body
+    expect admin.get("/people/ann").int_at("values.salary") == 50
+
+    wait(2h)
+    expect office.enter(retrying, raise).status() == 201
+    expect admin.get("/people/ann").int_at("values.salary") == 5
   })
 }

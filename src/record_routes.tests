@@ -1,5 +1,5 @@
 import server/scenarios { day, move_clock }
-import ./office { enter, open_office, set, with_server }
+import ./office { enter, hire, open_office, set, with_server }
 
 with scenarios
 
@@ -39,3 +39,29 @@ test "all records are listed in pages" {
     expect second.json_at("next") == "null"
   })
 }
+
+test "large records end a page early, and the later pages leave nobody out" {
+  with_server(() => {
+    names = List.filled_by(50, at => "note_{at}")
+    admin = open_office(names.map(name => (name[..], "text")))
+    ids = List.filled_by(30, at => "p{at.zero_pad(2)}")
+    note = json.quote("x".repeat(1_000))
+    for id in ids {
+      edits = names.map(name => set(id, name, "2027-01-01..", note))
+      expect hire(admin, [id], edits).status() == 201
+    }
+
+    var listed = List<Text>(), cursor = ""
+    loop {
+      page = json.decode<PageOfIds>(admin.get("/people?limit=200&cursor={cursor}").body)
+      expect page.people.size < ids.size
+      listed.append(page.people.map(record => record.id))
+      cursor = page.next else break
+    }
+
+    expect listed == ["ann", "bo", "cy"] + ids
+  })
+}
+
+data JustId { id: Text }
+data PageOfIds is Json { people: List<JustId>, next: Text? }
