@@ -54,7 +54,6 @@ pub fn Timeline.steady_through(self, day: Day) -> Day {
   claim result == last_day or @value_on(result + 1) != @value_on(day)
 
   next = @steps.iter().greater_than(day).first() else return last_day
-  prove step_on(@steps.entries(), next.key) == some(next)
   prove step_on(@steps.entries(), next.key - 1) == step_on(@steps.entries(), day)
   next.key - 1
 }
@@ -127,12 +126,6 @@ proof fn new_steps_are_right(before: [Step], after: [Step], period: Period, valu
         == if period.from <= day <= period.through { value } else { value_in(before, day) }
     }
   } by {
-    prove if step_on(before, day) is some(step)
-        and (step.key < period.from or step.key > period.through + 1) {
-      after.has(step)
-    }
-
-    prove if step_on(before, period.from - 1) is some(step) { after.has(step) }
     prove value == value_in(before, period.from - 1) or after.has(Step { key: period.from, value })
     spec following = value_in(before, period.through + 1)
     prove period.through == last_day
@@ -198,6 +191,8 @@ pub proof fn same_values_same_stretches(one: Timeline, other: Timeline) {
 
   spec mine = one.stretches()
   spec theirs = other.stretches()
+
+  // Each list has the other's stretches, and both are in order.
   prove every stretch in mine { theirs.has(stretch) } by { stretch_is_shared(one, other, stretch) }
   prove every stretch in theirs { mine.has(stretch) } by { stretch_is_shared(other, one, stretch) }
   prove every at in 0..min(mine.size, theirs.size) { mine[at] == theirs[at] }
@@ -210,11 +205,9 @@ proof fn stretch_is_shared(one: Timeline, other: Timeline, stretch: Stretch) {
   claim other.stretches().has(stretch)
 
   spec (from, through) = (stretch.period.from, stretch.period.through)
-  prove other.value_on(from) == some(stretch.value)
   prove every found in other.stretches() {
     if found.period.has(from) { found == stretch }
   } by {
-    prove found.value == stretch.value
     prove not (found.period.from < from) by {
       prove if found.period.from < from { other.value_on(from - 1) == some(found.value) }
     }
