@@ -11,7 +11,19 @@ SPEC.md is silent on these. Each has the answer that the service gives today.
 - **Does a change with no end replace changes that are scheduled after it?** Yes, since it covers
   every later day. A clerk who wants to keep them sends `until_next_change`.
 - **When are two texts duplicates?** When they differ only in case, in spaces at either end, or in
-  how an accent was typed.
+  how an accent was typed. So "A1" with a zero-width space pasted after it isn't a duplicate of
+  "A1", though they look the same. Should unseen characters be ignored? Records that are already
+  saved would then have to be checked again.
+- **Can a reporting line also be required?** Yes, but then the head of the office needs a manager
+  too, such as a record for the board that is never employed. Should one person be let off?
+- **What if a change is entered while the clock is ahead?** It gets that time, and later changes get
+  later ones, so they seem not to have been known until the true time catches up. That can't be
+  undone. Should the service refuse changes after a large jump, until an administrator confirms it?
+- **Should a clerk have a quota?** There's none. One can fill the server's memory, or hold up other
+  writes for 5 s at a time. Over about 200 MB of text in one field of one person is too much for a
+  request, so its periods can't be listed as known at that time.
+- **Should auditors see who defined or marked a field, or added a record?** The history shows only
+  edits, so a change that just adds people isn't in it.
 - **Which time zone is the office in?** UTC, for "today" and for the end of a day of knowledge.
 - **Can anything be erased?** No, since that would alter what was known earlier. A law that
   requires erasure would need an exception to rule 5.
@@ -44,8 +56,12 @@ SPEC.md is silent on these. Each has the answer that the service gives today.
   employed. Each reporting line is checked by itself.
 - Every change gets a later `recorded_at` than the last, and than any time that a read has asked
   about. So after the clock is set back, those times run ahead of it until it catches up.
+- A read about a time since the last change may have to save that it was asked. It then waits for
+  other writes, and fails if the disk can't be written.
+- A read ignores a parameter that it doesn't know, so a misspelled `known_on` gets all that's known.
+  An empty `on` means today, and a `cursor` that isn't valid gets the first page.
 - A change whose checks take over 5 s of CPU, or a mark's over 20 s, gets 422 and saves nothing.
-  Other writes wait meanwhile.
+  Other writes wait meanwhile. One that needs over 256 MiB of memory gets 413.
 - Everyone who is signed in can read every field of every record.
 - An administrator chooses an account's first password, and can't reset it. They can disable any
   account, or change its role, except their own. Accounts are never removed or renamed.

@@ -74,8 +74,11 @@ that's known. Every reply has a `known_at`. Send that, and the same `on`, to get
 again.
 
 **Lists** of people and edits take `limit`, up to 200, and `cursor`, the last page's `next`. Send the
-first page's `known_at` too, and all the pages agree. To retry a change safely, give it an
-`Idempotency-Key` header.
+first page's `known_at` and `on` too, and all the pages agree. Large records end a page early, so go
+on until `next` is null.
+
+**Retries.** To retry a change safely, give it an `Idempotency-Key` header. A key lasts for a day.
+After that, the change would be entered again, over any corrections.
 
 ## What's proved, and what's tested
 
@@ -85,7 +88,9 @@ Proved:
 - **A change does just what it says (1, 6).** Each edit covers the days that were asked for, and
   `until_next_change` stops on the day before the value next differs, counting the change's earlier
   edits. Once it's accepted, each day has the value of the last edit that covers it, its new people
-  have records, and no other value, record or field has changed. If it's refused, nothing has.
+  have records, and no other value, record or field has changed. If it's refused, nothing has. An
+  edit's value is the one that was read from the request, and only a null clears one.
+- **Defining a field never replaces one,** and marking one keeps its kind. Neither alters another.
 - **The whole office obeys its marks (2, 3, 4).** Whatever any route saves, there is no duplicate of
   a unique value, no reporting loop and no missing required value, for anyone on any date.
 - **No refusal is made up.** When a change or a mark is refused for breaking a rule, the people that
@@ -96,15 +101,17 @@ Proved:
   as long as they can be. A page has no person or edit that wasn't known yet.
 - **Earlier answers stand (5).** No route alters or removes a row, records one at a sealed time, or
   unseals a time. So after any number of changes, a sealed time has the same people, fields, marks,
-  values, periods and edits. Each of today's `GET` routes reads at the time that it was asked about.
+  values, periods and edits. Each of today's `GET` routes reads at the time that it was asked about,
+  or else from all that's known, and seals no later time than that.
 - **Strangers reach no route (7)** but `POST /login` and `GET /healthz`.
 
 Where the proofs stop:
 - They take the store's word for its own operations, and don't cover a request that panics or runs
-  out of time.
+  out of time or memory.
 - Rules 2 to 4 hold of a new store, and every change keeps them. Data that was saved by another
   program isn't checked again when the server starts.
-- They're about the values that a handler reads and works out, and not about the JSON.
+- They're about the functions that the handlers call, and not about the JSON. That a handler passes
+  on the person, day, marks or change that it was sent, and replies with the result, is only tested.
 - They go by `Value.key` for which values are duplicates.
 
 Checked at run time: a read only uses a time that is sealed, only administrators save fields, and
@@ -112,11 +119,15 @@ only clerks and administrators save changes.
 
 Only tested:
 - That a list's pages leave nothing out and come in order, and the order of fields.
-- Reading values and marks from JSON, writing replies, which values count as duplicates, and that a
-  well-formed request isn't refused as a bad one.
+- Reading values and marks from JSON, writing replies, which texts are blank, which values count as
+  duplicates, and that a well-formed request isn't refused as a bad one.
+- That a value has its field's kind, and that a `person` value names a record.
 - That the routes agree with a plain day-by-day model, in what they accept and in what they show at
   every earlier time. Its office has five days, and up to five people and five fields.
 - Signing in, and which role each route asks for.
 - That the rules and earlier answers hold through concurrent clerks, crashes, power failures, a slow
   disk and a clock that's set back, and that a change is on the disk, whole, once it's acknowledged.
-- That the built server handles 50,000 staff, with five managers each, and the largest change.
+- That a long history is quick to replay in any order, and that an earlier answer still takes little
+  memory after many later changes.
+- That the built server handles 50,000 staff, with five managers each, the largest change, and
+  100,000 edits to one field.
