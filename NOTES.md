@@ -3,30 +3,13 @@
 ## Open questions
 SPEC.md is silent on these. Each has the answer that the service gives today.
 
-- **On which days is a required field required?** On every day that the person is employed, past or
-  future, which the built-in dated field `employed` says. So a field can't be marked as required
-  until former staff have values too. Should the mark have a start date?
-- **Does leaving end a person's other values?** No. A leaver keeps a unique value, such as a desk,
-  until a clerk ends it, and may still be named as someone's manager.
-- **Does a change with no end replace changes that are scheduled after it?** Yes, since it covers
-  every later day. A clerk who wants to keep them sends `until_next_change`.
 - **When are two texts duplicates?** When they differ only in case, in spaces at either end, or in
   how an accent was typed. So "A1" with a zero-width space pasted after it isn't a duplicate of
   "A1", though they look the same. Should unseen characters be ignored? Records that are already
   saved would then have to be checked again.
-- **Can a reporting line also be required?** Yes, but then the head of the office needs a manager
-  too, such as a record for the board that is never employed. Should one person be let off?
 - **What if a change is entered while the clock is ahead?** It gets that time, and later changes get
   later ones, so they seem not to have been known until the true time catches up. That can't be
   undone. Should the service refuse changes after a large jump, until an administrator confirms it?
-- **Should a clerk have a quota?** There's none. One can fill the server's memory, or hold up other
-  writes for 5 s at a time. Over about 200 MB of text in one field of one person is too much for a
-  request, so its periods can't be listed as known at that time.
-- **Should auditors see who defined or marked a field, or added a record?** The history shows only
-  edits, so a change that just adds people isn't in it.
-- **Which time zone is the office in?** UTC, for "today" and for the end of a day of knowledge.
-- **Can anything be erased?** No, since that would alter what was known earlier. A law that
-  requires erasure would need an exception to rule 5.
 
 ## Rules that must always hold
 1. A field has at most one value on any day, and a change alters only the days that it names.
@@ -39,6 +22,18 @@ SPEC.md is silent on these. Each has the answer that the service gives today.
    reads a record without signing in.
 
 ## Other rules
+- A required field is required on every day that the person is employed, past or future. So a field
+  can't be marked as required until former staff have values too.
+- Leaving ends none of a person's other values. A leaver keeps a unique value, such as a desk, until
+  a clerk ends it, and may still be named as someone's manager.
+- An edit with no end replaces whatever was scheduled after it, unless it has `until_next_change`.
+- A reporting line can also be required, and then nobody who is employed is let off.
+- The office is in UTC, for "today" and for the end of a day of knowledge.
+- Nothing can be erased, since that would alter what was known earlier.
+- The history shows only edits, and not who defined or marked a field, or added a record.
+- A clerk has no quota. One can fill the server's memory, or hold up other writes for 5 s at a time.
+  Over about 200 MB of text in one field of one person is too much for a request, so its periods
+  can't be listed as known at that time.
 - A field's name is 1 to 64 lower-case letters, digits or underscores. An office has at most 1,000
   fields. A field can't be removed, renamed or given another kind, and `employed` can't be marked.
 - A mark can be taken off again, and the list of fields shows the marks as they were known.

@@ -58,7 +58,8 @@ A clerk may also do what an auditor may, and an administrator may do everything.
 
 **Fields.** A `kind` is `text`, `number`, `date`, `boolean` or `person`, and only the last can be a
 reporting line. The built-in boolean field `employed` says on which days required fields are
-required.
+required. If a reporting line is required, the head of the office needs a manager too. So end the
+line at the top with a record, such as the board, that is never employed.
 
 **Edits.** Each has a `person`, a `field`, a `from` date and a `value`, which is null to clear it. It
 covers the days from `from` to `through`, both included. With `"until_next_change": true` it stops

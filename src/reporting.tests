@@ -83,3 +83,15 @@ test "when two clerks each enter half of a loop at once, only one succeeds" {
     expect statuses.sorted() == [201, 409]
   })
 }
+
+test "a required reporting line ends with a record that is never employed" {
+  with_server(() => {
+    admin = office_with_managers()
+    expect outcome(admin.patch("/fields/manager", `{"required":true}`)) == "ok"
+
+    head = set("ann", "employed", "2027-01-01..", "true")
+    expect outcome(enter(admin, [head])) == "missing_value manager 2027-01-01 ann"
+    expect outcome(office.hire(admin, ["board"], [head, under("ann", "board", "2027-01-01..")]))
+      == "ok"
+  })
+}
