@@ -67,6 +67,33 @@ test "a duplicate isn't hidden by how it's spelled" {
   })
 }
 
+test "a duplicate isn't hidden by unseen characters or by spacing" {
+  with_server(() => {
+    admin = office_with_unique_desk()
+    expect give_desk(admin, "ann", "2025-01-01..", `"D 1"`) == "ok"
+    for desk in [`"D\u00a01"`, `"D 1\u200b"`, `"\ufeffd 1"`, `"D\t1"`, `"D \u200b 1"`, `"D  1"`] {
+      expect give_desk(admin, "bo", "2026-01-01..", desk)
+        == "duplicate_value desk 2026-01-01 ann,bo"
+    }
+
+    // An unseen character isn't a space.
+    expect give_desk(admin, "bo", "2026-01-01..", `"D1"`) == "ok"
+    expect give_desk(admin, "bo", "2026-01-01..", `"D\u200b1"`) == "ok"
+    expect give_desk(admin, "cy", "2026-01-01..", `"D1"`) == "duplicate_value desk 2026-01-01 bo,cy"
+  })
+}
+
+test "a text is shown as it was sent, and its look-alike is free on other days" {
+  with_server(() => {
+    admin = office_with_unique_desk()
+    expect give_desk(admin, "bo", "2026-01-01..", `"E\u00a02"`) == "ok"
+    expect admin.get("/people/bo").text_at("values.desk") == "E\u{a0}2"
+    expect give_desk(admin, "ann", "2025-06-01..2025-12-31", `"E 2"`) == "ok"
+    expect give_desk(admin, "ann", "2025-06-01..2026-01-01", `"E 2"`)
+      == "duplicate_value desk 2026-01-01 ann,bo"
+  })
+}
+
 test "a field can't become unique while it has a duplicate on any date" {
   with_server(() => {
     admin = open_office([("desk", "text")])
