@@ -34,12 +34,15 @@ fn Sample.draw(edit rng: Rng, name: Name, person: Person) -> Sample {
   match name {
     :employed => if rng.below(3) > 0 { Sample("true", "true") } else { Sample("false", "false") }
     :boss | :buddy => Sample(json.quote(person.name), person.name)
-    :desk => match rng.below(5) {
+    :desk => match rng.below(8) {
       0 => Sample(`"Café"`, "café")
       1 => Sample(`" café "`, "café")
       2 => Sample("\"CAFE\u{301}\"", "café")
       3 => Sample(`"Cafe"`, "cafe")
-      else => Sample(`"Ca fe"`, "ca fe")
+      4 => Sample("\"Ca\u{200b}fe\"", "cafe")
+      5 => Sample(`"Ca fe"`, "ca fe")
+      6 => Sample("\"Ca\u{a0}fe\"", "ca fe")
+      else => Sample("\"\u{feff} ca \u{200b} fe\"", "ca fe")
     }
     :grade => {
       (sent, shown) =

@@ -51,3 +51,24 @@ test "whatever its characters, a text is accepted just when there's something to
     expect echo(:text, beside_letter) == beside_letter
   }
 }
+
+fn are_duplicates(one: Str, other: Str) -> Bool { Value.text(one).key() == Value.text(other).key() }
+
+test "whatever the character, it counts as a space, as nothing, or as what can be seen" {
+  ignorable = unicode.property_ranges("Default_Ignorable_Code_Point") else panic("it's a property")
+  for code in 0..=0x10ffff {
+    char = Char.of(u32(code)) else continue
+    label = unicode.category(char).label
+    is_ignorable = ignorable.chunks(2).any(range => range[0] <= code <= range[1])
+    if label == "Cn" and not is_ignorable { continue }  // It isn't a character yet.
+
+    if label.starts_with("Z") or char is '\t'..='\r' | '\u{85}' {
+      expect are_duplicates("{char}a{char}b{char} \u{200b}{char}c{char}", "a b c")
+      expect not are_duplicates("a{char}b", "ab")
+    } else if label is "Cc" | "Cf" or is_ignorable {
+      expect are_duplicates("{char} a{char}b {char} e{char}\u{301} {char}", "ab é")
+    } else {
+      expect not are_duplicates("a{char}b", "ab") and not are_duplicates("a{char}b", "a b")
+    }
+  }
+}
