@@ -3,17 +3,14 @@
 ## Open questions
 SPEC.md is silent on these. Each has the answer that the service gives today.
 
-- **When are two texts duplicates?** When they differ only in case, in spaces at either end, or in
-  how an accent was typed. So "A1" with a zero-width space pasted after it isn't a duplicate of
-  "A1", though they look the same. Should unseen characters be ignored? Records that are already
-  saved would then have to be checked again.
 - **What if a change is entered while the clock is ahead?** It gets that time, and later changes get
   later ones, so they seem not to have been known until the true time catches up. That can't be
   undone. Should the service refuse changes after a large jump, until an administrator confirms it?
 
 ## Rules that must always hold
 1. A field has at most one value on any day, and a change alters only the days that it names.
-2. No two people have the same value of a unique field on the same day, past or future.
+2. No two people have the same value of a unique field on the same day, past or future. Texts
+   are the same if they differ only in unseen characters or spacing.
 3. Nobody reports to themselves, directly or through others, on any day, past or future.
 4. Nobody lacks a required value on a day when they're employed.
 5. An answer about what the office knew at some time never changes afterward.

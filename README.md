@@ -66,6 +66,10 @@ covers the days from `from` to `through`, both included. With `"until_next_chang
 before the next change on record. With neither it has no end, and replaces whatever was scheduled. A
 change's edits apply in order and are checked together, so two people can swap a unique value.
 
+**Duplicates.** Texts are compared without the characters that can't be seen, and with any run of
+white space as one space. Case, spaces at the ends and how an accent was typed don't count either. A
+value is still stored and shown just as it was sent.
+
 **Refusals.** A broken rule gets 409, and nothing is saved. `error` is `missing_value`,
 `duplicate_value` or `reporting_loop`, and `field_name`, `on` and `people` give one case of it.
 

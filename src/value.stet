@@ -62,12 +62,28 @@ pub fn Value.to_json(self) -> RawJson {
 // Two values of one kind are duplicates if their keys are equal.
 pub fn Value.key(self) -> Text {
   match self {
-    :text(text) => unicode.name_key(text)
+    :text(text) => unicode.name_key(as_seen(text))
     :number(number) => number.text()
     :date(date) => date.text()
     :boolean(flag) => "{flag}"
     :person(id) => id
   }
+}
+
+// Returns just the characters that can be seen, with one space wherever white space parts them.
+fn as_seen(text: Str) -> Text {
+  var seen = "", is_apart = false
+  for char in text.chars {
+    if is_visible(char) {
+      if is_apart { seen.push(' ') }
+      seen.push_char(char)
+      is_apart = false
+    } else if char.is_space() {
+      is_apart = not seen.is_empty()
+    }
+  }
+
+  seen
 }
 
 // A rule about every saved state can't take it for granted that a call returns, so this asks.
