@@ -119,9 +119,9 @@ fn check_unique(after: Snapshot, name: Str, people: [Text]) {
 
   ids = possible_sharers(after, name, people).keys()
   timelines = ids.map(id => after.timeline(id, name))
-  if uniqueness.find_clash(timelines) is some(clash) {
+  if uniqueness.find_clashes(timelines).first() is some(clash) {
     pair = [ids[clash.one], ids[clash.other]]
-    fail Violation { problem: :duplicate_value, field: name, on: clash.on, people: pair.sorted() }
+    fail Violation { problem: :duplicate_value, field: name, on: clash.period.from, people: pair.sorted() }
   }
 
   prove every one, person in ids {

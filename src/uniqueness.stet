@@ -2,8 +2,12 @@
 import ./period { Day, Period }
 import ./timeline { Timeline }
 
-// Two people, by their positions in a list of timelines, and a day on which they share a value.
-pub data Clash { one: Size, other: Size, on: Day }
+// Two people, by their positions in a list of timelines, and days on which they share a value.
+pub data Clash { one: Size, other: Size, period: Period }
+
+pub spec fn Clash.has(self, holder: Int, day: Day) -> Bool {
+  (@one == holder or @other == holder) and @period.has(day)
+}
 
 pub spec fn is_clash(timelines: [Timeline], one: Int, other: Int, day: Day) -> Bool {
   0 <= one < timelines.size
@@ -14,21 +18,28 @@ pub spec fn is_clash(timelines: [Timeline], one: Int, other: Int, day: Day) -> B
     and mine.is_duplicate_of(theirs)
 }
 
-// Takes the timelines of different people, for one field.
-pub fn find_clash(timelines: [Timeline]) -> Clash? {
-  claim if result is some(clash) { is_clash(timelines, clash.one, clash.other, clash.on) }
-  claim if result is none {
-    every one in 0..timelines.size {
-      every other in 0..timelines.size {
-        every day: Day { not is_clash(timelines, one, other, day) }
+// Takes the timelines of different people, for one field. The result covers every day on which each
+// of them shares a value, though not with everyone else who has it, which could be far longer.
+pub fn find_clashes(timelines: [Timeline]) -> List<Clash> {
+  claim every clash in result {
+    clash.one < timelines.size and clash.other < timelines.size and every day: Day {
+      if clash.period.has(day) { is_clash(timelines, clash.one, clash.other, day) }
+    }
+  }
+
+  claim every one in 0..timelines.size {
+    every other in 0..timelines.size {
+      every day: Day {
+        if is_clash(timelines, one, other, day) {
+          any clash in result { clash.has(one, day) }
+        }
       }
     }
   }
 
   var holdings = holdings_in(timelines)
   holdings.sort_by(holding => holding.order())
-  at = try find_overlap(holdings)
-  Clash { one: holdings[at - 1].holder, other: holdings[at].holder, on: holdings[at].period.from }
+  find_overlaps(holdings)
 }
 
 // A period in which someone has a value, of which this is the key.
@@ -88,38 +99,65 @@ fn holdings_in(timelines: [Timeline]) -> List<Holding> {
   holdings
 }
 
-// Returns the position of a holding that overlaps the one before it, and has the same key. The
-// holdings are sorted, so if any two overlap then two neighbors do.
-fn find_overlap(holdings: [Holding]) -> Int? {
+// Compares each holding with the earlier one that has the same key and ends last. The holdings are
+// sorted, so on any day that it overlaps an earlier one, it overlaps that one.
+fn find_overlaps(holdings: [Holding]) -> List<Clash> {
   proved require every later in 0..holdings.size {
     every earlier in 0..later { not (holdings[later].order() < holdings[earlier].order()) }
   }
 
-  claim if result is some(at) {
-    1 <= at < holdings.size
-      and holdings[at - 1].key == holdings[at].key
-      and holdings[at - 1].period.has(holdings[at].period.from)
-  }
+  claim every clash in result { is_overlap(holdings, clash) }
+  claim covers_overlaps(holdings, holdings.size, result)
 
-  claim if result is none { are_apart(holdings, holdings.size) }
-
+  var clashes = List<Clash>(), ends_last = 0
   for at in 1..holdings.size {
-    // So of the holdings so far with a key, the last ends latest, and only it needs comparing.
-    invariant are_apart(holdings, at)
+    invariant 0 <= ends_last < at
+    invariant if holdings.size > 0 { holdings[ends_last].key == holdings[at - 1].key }
+    invariant every done in 0..min(at, holdings.size) {
+      if holdings[done].key == holdings[ends_last].key {
+        holdings[done].period.through <= holdings[ends_last].period.through
+      }
+    }
 
-    (earlier, later) = (holdings[at - 1], holdings[at])
-    if earlier.key == later.key and later.period.from <= earlier.period.through { return at }
+    invariant every clash in clashes { is_overlap(holdings, clash) }
+    invariant covers_overlaps(holdings, at, clashes)
+
+    (earlier, later) = (holdings[ends_last], holdings[at])
+    if earlier.key == later.key and later.period.from <= earlier.period.through {
+      through = min(earlier.period.through, later.period.through)
+      period = Period { from: later.period.from, through }
+      clashes.push(Clash { one: earlier.holder, other: later.holder, period })
+    }
+
+    if earlier.key != later.key or earlier.period.through < later.period.through { ends_last = at }
   }
 
-  none
+  clashes
 }
 
-// Among the first `count` holdings, no two with the same key overlap.
-spec fn are_apart(holdings: [Holding], count: Int) -> Bool {
+spec fn Holding.overlaps(self, other: Holding, day: Day) -> Bool {
+  @key == other.key and @period.has(day) and other.period.has(day)
+}
+
+spec fn is_overlap(holdings: [Holding], clash: Clash) -> Bool {
+  any later in 0..holdings.size {
+    any earlier in 0..later {
+      (holdings[earlier].holder, holdings[later].holder) == (clash.one, clash.other)
+        and holdings[earlier].overlaps(holdings[later], clash.period.from)
+        and holdings[earlier].overlaps(holdings[later], clash.period.through)
+    }
+  }
+}
+
+// Wherever two of the first `count` holdings overlap, each of their holders is in a clash.
+spec fn covers_overlaps(holdings: [Holding], count: Int, clashes: [Clash]) -> Bool {
   every later in 0..min(count, holdings.size) {
     every earlier in 0..later {
-      if holdings[earlier].key == holdings[later].key {
-        holdings[earlier].period.through < holdings[later].period.from
+      every day: Day {
+        if holdings[earlier].overlaps(holdings[later], day) {
+          (any clash in clashes { clash.has(holdings[earlier].holder, day) })
+            and any clash in clashes { clash.has(holdings[later].holder, day) }
+        }
       }
     }
   }

@@ -133,3 +133,29 @@ test "when a duplicate is entered just as the field is marked, only one succeeds
     expect [marked, given].sorted() == ["duplicate_value desk 2028-01-01 ann,bo", "ok"]
   })
 }
+
+test "the clashes cover just the days on which each person shares a value" {
+  // Each of three people has one of two values, or none, on each of three days.
+  for office in 0..3.pow(9) {
+    cell = List.filled_by(9, at => office / 3.pow(at) % 3)
+    timelines = List.filled_by(3, holder => {
+      var values = Timeline()
+      for day in 0..3 {
+        desk = cell[3 * holder + day]
+        if desk > 0 {
+          values.set(Period { from: day, through: day }, :person("p{desk}"))
+        }
+      }
+
+      values
+    })
+
+    clashes = find_clashes(timelines)
+    for at, desk in cell {
+      (holder, day) = (at / 3, at % 3)
+      is_shared = desk > 0 and [0, 1, 2].count(other => cell[3 * other + day] == desk) > 1
+      expect is_shared
+        == clashes.any(clash => clash.period.has(day) and [clash.one, clash.other].has(holder))
+    }
+  }
+}
