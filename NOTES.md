@@ -9,8 +9,8 @@ SPEC.md is silent on these. Each has the answer that the service gives today.
 
 ## Rules that must always hold
 1. A field has at most one value on any day, and a change alters only the days that it names.
-2. No two people have the same value of a unique field on the same day, past or future. Texts
-   are the same if they differ only in unseen characters or spacing.
+2. No change or mark gives two people the same value of a unique field on the same day, past or
+   future. Texts are the same if they differ only in unseen characters or spacing.
 3. Nobody reports to themselves, directly or through others, on any day, past or future.
 4. Nobody lacks a required value on a day when they're employed.
 5. An answer about what the office knew at some time never changes afterward.
@@ -44,6 +44,10 @@ SPEC.md is silent on these. Each has the answer that the service gives today.
 - A change has at most 1,000 edits and 1,000 new people, in 2 MB, and at least one of either.
 - A record leaves out the fields that have no value on the day. Neighboring periods with the same
   value are shown as one, and `until_next_change` treats them as one.
+- Saved data may hold a pair of texts that weren't duplicates when they were entered. The pair is let
+  be on each day when neither value changes, even if an edit repeats one. It can be ended or
+  corrected, but not lengthened, respelled as another look-alike or joined by a third person. It
+  blocks only a `PATCH` of its field with `"unique": true`, which is how to find one.
 - The rules for unique fields and reporting lines apply on all days, whether or not someone is
   employed. Each reporting line is checked by itself.
 - Every change gets a later `recorded_at` than the last, and than any time that a read has asked

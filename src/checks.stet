@@ -5,8 +5,8 @@
 import ./change { Change }
 import ./field { employed, Field }
 import ./field_rules {
-  forbids, form_loop, is_real, lacks_value, never_lacks, never_loops, never_shares, obeys,
-  share_value,
+  forbids, form_loop, gains_no_duplicate, is_old_duplicate, is_real, keeps_value, lacks_value,
+  never_lacks, never_loops, obeys, share_value,
 }
 import ./period { Day }
 import ./reporting { Lines }
@@ -16,11 +16,24 @@ import ./timeline { Timeline }
 import ./uniqueness
 import ./violation { Violation }
 
-// Whether each edit's person obeys the marks of its field, and those whose employment was edited
+// Whether a person obeys these marks, apart from any duplicate that they already had.
+pub spec fn passes(
+  before: Snapshot?,
+  after: Snapshot,
+  name: Str,
+  marks: Field,
+  person: Text,
+) -> Bool {
+  obeys(after, name, marks, person)
+    and (not marks.unique or gains_no_duplicate(before, after, name, person))
+}
+
+// Whether each edit's person passes the marks of its field, and those whose employment was edited
 // have all of the required values.
-pub spec fn is_checked(after: Snapshot, change: Change) -> Bool {
+pub spec fn is_checked(before: Snapshot, after: Snapshot, change: Change) -> Bool {
   (every made in change.edits {
-    after.definition(made.field) is some(marks) and obeys(after, made.field, marks, made.person)
+    after.definition(made.field) is some(marks)
+      and passes(before, after, made.field, marks, made.person)
   })
     and every made in change.edits {
       every name: Text {
@@ -32,12 +45,13 @@ pub spec fn is_checked(after: Snapshot, change: Change) -> Bool {
 }
 
 // Fails with a Violation if the change, which `after` includes, has broken a rule.
-pub fn check_change(after: Snapshot, change: Change) {
-  claim if succeeds { is_checked(after, change) }
+pub fn check_change(before: Snapshot, after: Snapshot, change: Change) {
+  claim if succeeds { is_checked(before, after, change) }
   claim if fails Violation(refusal) {
     after.definition(refusal.field) is some(marks)
       and forbids(marks, refusal.problem)
       and is_real(after, refusal)
+      and not is_old_duplicate(before, after, refusal)
   }
 
   var edited = Map<Text, Set<Text>>()  // the people whose values were edited, by field
@@ -53,11 +67,11 @@ pub fn check_change(after: Snapshot, change: Change) {
     invariant every made in change.edits {
       _rest.has(made.field)
         or (after.definition(made.field) is some(marks)
-          and obeys(after, made.field, marks, made.person))
+          and passes(before, after, made.field, marks, made.person))
     }
 
     defined = after.field(name) else panic("an edit's field exists")
-    check_field(after, name, defined, people.keys())
+    check_field(before, after, name, defined, people.keys())
   }
 
   // More days of employment need more values, in fields that the change may not mention.
@@ -75,18 +89,22 @@ pub fn check_change(after: Snapshot, change: Change) {
   }
 }
 
-// Fails with a Violation if any of these people break one of the field's rules.
-pub fn check_field(after: Snapshot, name: Str, defined: Field, people: [Text]) {
+// Fails with a Violation if any of these people break one of the field's rules. A duplicate is let
+// be on the days when both of its values are just as they were `before`.
+pub fn check_field(before: Snapshot?, after: Snapshot, name: Str, defined: Field, people: [Text]) {
   claim if succeeds {
-    every person in people { obeys(after, name, defined, person) }
+    every person in people { passes(before, after, name, defined, person) }
   }
 
   claim if fails Violation(refusal) {
-    refusal.field == name and forbids(defined, refusal.problem) and is_real(after, refusal)
+    refusal.field == name
+      and forbids(defined, refusal.problem)
+      and is_real(after, refusal)
+      and not is_old_duplicate(before, after, refusal)
   }
 
   if defined.required { check_required(after, name, people) }
-  if defined.unique { check_unique(after, name, people) }
+  if defined.unique { check_unique(before, after, name, people) }
   if defined.reporting_line { check_reporting_line(after, name, people) }
 }
 
@@ -108,28 +126,44 @@ fn check_required(after: Snapshot, name: Str, people: [Text]) {
 }
 
 // Compares these people with each other, and with anyone who may have one of their values.
-fn check_unique(after: Snapshot, name: Str, people: [Text]) {
+fn check_unique(before: Snapshot?, after: Snapshot, name: Str, people: [Text]) {
   claim if succeeds {
-    every person in people { never_shares(after, name, person) }
+    every person in people { gains_no_duplicate(before, after, name, person) }
   }
 
   claim if fails Violation(refusal) {
-    refusal.field == name and refusal.problem == :duplicate_value and is_real(after, refusal)
+    refusal.field == name
+      and refusal.problem == :duplicate_value
+      and is_real(after, refusal)
+      and not is_old_duplicate(before, after, refusal)
   }
 
   ids = possible_sharers(after, name, people).keys()
   timelines = ids.map(id => after.timeline(id, name))
-  if uniqueness.find_clashes(timelines).first() is some(clash) {
-    pair = [ids[clash.one], ids[clash.other]]
-    fail Violation { problem: :duplicate_value, field: name, on: clash.period.from, people: pair.sorted() }
+  clashes = uniqueness.find_clashes(timelines)
+  earlier = if clashes.is_empty() {
+    []
+  } else {
+    ids.map(id => before?.timeline(id, name) else Timeline())
+  }
+
+  for clash in clashes {
+    if clash.first_new_day(earlier, timelines) is some(on) {
+      pair = [ids[clash.one], ids[clash.other]]
+      fail Violation { problem: :duplicate_value, field: name, on, people: pair.sorted() }
+    }
   }
 
   prove every one, person in ids {
     every other, sharer in ids {
-      every day: Day { not share_value(after, name, person, sharer, day) }
+      every day: Day {
+        if share_value(after, name, person, sharer, day) {
+          keeps_value(before, after, name, person, day)
+        }
+      }
     }
   } by {
-    prove not uniqueness.is_clash(timelines, one, other, day)
+    prove uniqueness.is_clash(timelines, one, other, day)
   }
 }
 

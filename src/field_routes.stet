@@ -91,7 +91,12 @@ fn mark(caller: Administrator, request: Request, name: Str, marks: Marks) -> Res
       reporting_line: marks.reporting_line else was.reporting_line,
     }
 
-    recorded_at = state.mark_field(tx.now, name, marked) catch Violation(broken) {
+    recorded_at = state.mark_field(
+      tx.now,
+      name,
+      marked,
+      leaves_unique_alone: marks.unique is none,
+    ) catch Violation(broken) {
       return broken.to_response()
     }
 

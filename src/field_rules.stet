@@ -31,9 +31,29 @@ pub spec fn never_lacks(known: Snapshot, name: Str, person: Text) -> Bool {
   every day: Day { not lacks_value(known, name, person, day) }
 }
 
-pub spec fn never_shares(known: Snapshot, name: Str, person: Text) -> Bool {
+// Whether someone already had this very value on that day. With no `before`, nobody did.
+pub spec fn keeps_value(
+  before: Snapshot?,
+  after: Snapshot,
+  name: Str,
+  person: Str,
+  day: Day,
+) -> Bool {
+  before is some(earlier) and earlier.value(person, name, day) == after.value(person, name, day)
+}
+
+pub spec fn gains_no_duplicate(
+  before: Snapshot?,
+  after: Snapshot,
+  name: Str,
+  person: Text,
+) -> Bool {
   every other: Text {
-    every day: Day { not share_value(known, name, person, other, day) }
+    every day: Day {
+      if share_value(after, name, person, other, day) {
+        keeps_value(before, after, name, person, day)
+      }
+    }
   }
 }
 
@@ -45,10 +65,10 @@ pub spec fn never_loops(known: Snapshot, name: Str, person: Text) -> Bool {
   }
 }
 
-// Whether a person's values in a field obey these marks, on all days.
+// Whether a person's values in a field obey these marks, on all days. This leaves out `unique`,
+// since saved data may hold texts that weren't duplicates when they were entered.
 pub spec fn obeys(known: Snapshot, name: Str, marks: Field, person: Text) -> Bool {
   (not marks.required or never_lacks(known, name, person))
-    and (not marks.unique or never_shares(known, name, person))
     and (not marks.reporting_line or never_loops(known, name, person))
 }
 
@@ -60,6 +80,33 @@ pub spec fn all_obey(known: Snapshot, name: Str, marks: Field) -> Bool {
 pub spec fn are_obeyed(known: Snapshot) -> Bool {
   every name: Text {
     if known.definition(name) is some(marks) { all_obey(known, name, marks) }
+  }
+}
+
+pub spec fn is_unique(known: Snapshot, name: Str) -> Bool {
+  known.definition(name) is some(marks) and marks.unique
+}
+
+// Whether everyone who shares a value of a unique field already had that value, under that mark.
+pub spec fn adds_no_duplicate(before: Snapshot, after: Snapshot) -> Bool {
+  every name: Text {
+    every person: Text {
+      if is_unique(after, name) {
+        gains_no_duplicate(if is_unique(before, name) { before } else { none }, after, name, person)
+      }
+    }
+  }
+}
+
+pub spec fn has_no_duplicates(known: Snapshot) -> Bool {
+  every name: Text {
+    every one: Text {
+      every other: Text {
+        every day: Day {
+          not (is_unique(known, name) and share_value(known, name, one, other, day))
+        }
+      }
+    }
   }
 }
 
@@ -78,5 +125,12 @@ pub spec fn is_real(known: Snapshot, refusal: Violation) -> Bool {
     :missing_value => people.size == 1 and lacks_value(known, name, people[0], day)
     :duplicate_value => people.size == 2 and share_value(known, name, people[0], people[1], day)
     :reporting_loop => form_loop(known, name, people, day)
+  }
+}
+
+// Whether a refusal is for a duplicate that was there before, just as it is.
+pub spec fn is_old_duplicate(before: Snapshot?, after: Snapshot, refusal: Violation) -> Bool {
+  refusal.problem == :duplicate_value and every person in refusal.people {
+    keeps_value(before, after, refusal.field, person, refusal.on)
   }
 }

@@ -81,5 +81,5 @@ test "a change is checked in a little memory, however often its values were corr
   grow(edit state, each(Growth.same_value, :new_values, :other_person))
   swap = Change { edits: [desk_for("ann", "B2"), desk_for("bo", "A1")] }
   next = state.with_change(Moment.epoch(), "cleo", swap)
-  within_memory(() => checks.check_change(next.latest(), swap))
+  within_memory(() => checks.check_change(state.latest(), next.latest(), swap))
 }

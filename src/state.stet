@@ -58,10 +58,12 @@ pub State is store.Tables
 pub const database = saved_state.Database<State>.new()
 
 pub fn State.seal_through(edit self, moment: Moment) {
-  claim if (old self).is_valid() { @is_valid() }
+  claim if (old self).is_valid() { @validly_follows(old self) }
 
   @sealed_through = max(@sealed_through, moment)
-  prove if (old self).is_valid() { @is_valid() } by { same_edits_stay_valid(old self, self) }
+  prove if (old self).is_valid() { @validly_follows(old self) } by {
+    same_edits_stay_valid(old self, self)
+  }
 }
 
 // Returns the time at which to record a change. Each is later than the last, even if the clock
@@ -92,11 +94,19 @@ pub fn State.define_field(edit self, now: Moment, name: Str, defined: Field) -> 
     fail error.conflict("an office has at most {max_fields} fields", code: "too_many_fields")
   }
 
-  @add_field_version(now, name, defined)
+  @add_field_version(now, name, defined, leaves_unique_alone: false)
 }
 
-// Changes a field's rules. They apply to all days, so every record has to obey them already.
-pub fn State.mark_field(edit self, now: Moment, name: Str, marked: Field) -> Moment {
+// Changes a field's rules. They apply to all days, so every record has to obey them already. But if
+// the field is unique and `leaves_unique_alone`, duplicates that it holds don't block its other
+// marks.
+pub fn State.mark_field(
+  edit self,
+  now: Moment,
+  name: Str,
+  marked: Field,
+  leaves_unique_alone: Bool = false,
+) -> Moment {
   claim if succeeds and (old self).is_all_known() {
     (old self).latest().definition(name)?.kind == marked.kind
       and @latest().definition(name) == some(marked)
@@ -107,12 +117,12 @@ pub fn State.mark_field(edit self, now: Moment, name: Str, marked: Field) -> Mom
     fail error.conflict("that field is built in", code: "built_in")
   }
 
-  @add_field_version(now, name, marked)
+  @add_field_version(now, name, marked, leaves_unique_alone)
 }
 
 pub fn State.record(edit self, now: Moment, by: Str, entered: Change) -> Moment {
   proved require @latest().knows_people_in(entered)
-  claim if (old self).is_valid() { @is_valid() }
+  claim if (old self).is_valid() { @validly_follows(old self) }
   claim if fails { identical(self, old self) }
   claim if succeeds {
     @entries.row(result) is some(entry) and entry.by == by and entry.reason == entered.reason
@@ -127,11 +137,16 @@ pub fn State.record(edit self, now: Moment, by: Str, entered: Change) -> Moment 
     field_rules.is_real(@with_change(now, by, entered).latest(), refusal)
       and @with_change(now, by, entered).latest().definition(refusal.field) is some(marks)
       and field_rules.forbids(marks, refusal.problem)
+      and not field_rules.is_old_duplicate(
+        @latest(),
+        @with_change(now, by, entered).latest(),
+        refusal,
+      )
   }
 
   next = @with_change(now, by, entered)
-  checks.check_change(next.latest(), entered)
-  prove if @is_valid() { next.is_valid() } by {
+  checks.check_change(@latest(), next.latest(), entered)
+  prove if @is_valid() { next.validly_follows(self) } by {
     checked_change_is_valid(@latest(), next.latest(), entered)
   }
 
@@ -195,8 +210,14 @@ fn State.with_change(self, now: Moment, by: Str, entered: Change) -> State {
   next
 }
 
-fn State.add_field_version(edit self, now: Moment, name: Str, version: Field) -> Moment {
-  claim if (old self).is_valid() { @is_valid() }
+fn State.add_field_version(
+  edit self,
+  now: Moment,
+  name: Str,
+  version: Field,
+  leaves_unique_alone: Bool,
+) -> Moment {
+  claim if (old self).is_valid() { @validly_follows(old self) }
   claim if fails { identical(self, old self) }
   claim identical(@edits, old @edits) and identical(@people, old @people)
   claim if succeeds and (old self).is_all_known() and name != field.employed {
@@ -219,10 +240,17 @@ fn State.add_field_version(edit self, now: Moment, name: Str, version: Field) ->
     version.kind == :person or not version.reporting_line,
     "only a field of people can be a reporting line",
   )
-  checks.check_field(@latest(), name, version, @latest().people())
+  stays_unique = leaves_unique_alone and @latest().field(name)?.unique == true
+  checks.check_field(
+    if stays_unique { @latest() } else { none },
+    @latest(),
+    name,
+    version,
+    @latest().people(),
+  )
   recorded_at = @next_stamp(now)
   @fields.insert((name, recorded_at), version)
-  prove if (old self).is_valid() { @is_valid() } by {
+  prove if (old self).is_valid() { @validly_follows(old self) } by {
     strangers_obey((old self).latest(), name, version)
     prove every other: Text {
       other == name or @latest().definition(other) == (old self).latest().definition(other)
@@ -271,8 +299,8 @@ pub State is saved_state.Stored {
       // So no answer changes, by `answers_never_change`.
       proved require after.continues(before)
 
-      // Everyone obeys the marks of every field, on all days.
-      proved require if before.is_valid() { after.is_valid() }
+      // Nobody lacks a required value, is in a loop or gains a duplicate, on any day.
+      proved require if before.is_valid() { after.validly_follows(before) }
     }
 
     is_administrator = tx.role >= Role.administrator.rank

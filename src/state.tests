@@ -88,3 +88,54 @@ test "an office has at most 1,000 fields, counting `employed`" {
   _ = state.define_field(at(6), "last", text_field)
   expect state.define_field(at(7), "extra", text_field) fails error.Error { status: 409, .. }
 }
+
+fn desk_for(person: Str, from: Day, through: Day, desk: Text?) -> Edit {
+  Edit {
+    person,
+    field: "desk",
+    period: Period { from, through },
+    value: desk.map(text => Value.text(text)),
+  }
+}
+
+// Returns "ok", or else the day and the people of a duplicate. Ann has "D 1" on days 0 to 30, and
+// Bo has a look-alike on days 10 to 20, which was saved with no check. Cy once had Ann's desk.
+fn outcome_beside_old_pair(take edits: List<Edit>) -> Text {
+  var state = State {}
+  _ = state.define_field(at(1), "desk", Field { kind: :text, unique: true })
+  state = state.with_change(at(2), "cleo", Change {
+    new_people: ["ann", "bo", "cy"],
+    edits: [
+      desk_for("ann", 0, 30, "D 1"),
+      desk_for("bo", 10, 20, "D  1"),
+      desk_for("cy", -9, -1, "D 1"),
+    ],
+  })
+
+  _ = state.record(at(3), "cleo", Change { edits }) catch Violation(refusal) {
+    return "{refusal.on} {refusal.people.join(",")}"
+  }
+
+  "ok"
+}
+
+test "either value of an old pair can be ended or corrected, on all of its days or on some" {
+  (person, from, desk) = (each("ann", "bo"), each(0, 15), each<Text?>(none, "E 2"))
+  expect outcome_beside_old_pair([desk_for(person, from, 99, desk)]) == "ok"
+}
+
+test "an old pair blocks no edit that leaves its days as they are" {
+  expect outcome_beside_old_pair([desk_for("cy", 0, 99, "E 2")]) == "ok"
+  expect outcome_beside_old_pair([desk_for("ann", 0, 99, "D 1")]) == "ok"
+  expect outcome_beside_old_pair([desk_for("bo", 0, 99, none), desk_for("bo", 10, 12, "D  1")])
+    == "ok"
+}
+
+test "an old pair can't be lengthened, respelled, joined or used to hide another" {
+  expect outcome_beside_old_pair([desk_for("bo", 10, 21, "D  1")]) == "21 ann,bo"
+  expect outcome_beside_old_pair([desk_for("bo", 15, 20, "D 1")]) == "15 ann,bo"
+  expect outcome_beside_old_pair([desk_for("cy", 15, 15, "d 1")]) == "15 ann,cy"
+  expect outcome_beside_old_pair([desk_for("cy", 25, 25, "D 1")]) == "25 ann,cy"
+  expect outcome_beside_old_pair([desk_for("ann", 10, 20, "E 2"), desk_for("bo", 10, 20, "E 2")])
+    == "10 ann,bo"
+}

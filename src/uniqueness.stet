@@ -42,6 +42,37 @@ pub fn find_clashes(timelines: [Timeline]) -> List<Clash> {
   find_overlaps(holdings)
 }
 
+// Returns the first day of a clash on which either person's value isn't the one in `earlier`.
+pub fn Clash.first_new_day(self, earlier: [Timeline], timelines: [Timeline]) -> Day? {
+  require earlier.size == timelines.size, max(@one, @other) < timelines.size
+  claim if result is some(day) { @period.has(day) and @is_new(earlier, timelines, day) }
+  claim if result is none {
+    every day: Day { not (@period.has(day) and @is_new(earlier, timelines, day)) }
+  }
+
+  var day = @period.from
+  loop {
+    invariant @period.has(day)
+    invariant every done: Day {
+      not (@period.from <= done < day and @is_new(earlier, timelines, done))
+    }
+
+    if @is_new(earlier, timelines, day) { return day }
+
+    through = min(
+      min(earlier[@one].steady_through(day), timelines[@one].steady_through(day)),
+      min(earlier[@other].steady_through(day), timelines[@other].steady_through(day)),
+    )
+    if through >= @period.through { return none }
+    day = through + 1
+  }
+}
+
+fn Clash.is_new(self, earlier: [Timeline], timelines: [Timeline], day: Day) -> Bool {
+  earlier[@one].value_on(day) != timelines[@one].value_on(day)
+    or earlier[@other].value_on(day) != timelines[@other].value_on(day)
+}
+
 // A period in which someone has a value, of which this is the key.
 data Holding { holder: Size, key: Text, period: Period }
 

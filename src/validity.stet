@@ -16,7 +16,20 @@ spec fn has_no_strangers(known: Snapshot) -> Bool {
   }
 }
 
-pub proof fn new_state_is_valid() { claim State {}.is_valid() }
+// Whether a change from `before` leaves the state valid, and gives nobody a duplicate.
+spec fn State.validly_follows(self, before: State) -> Bool {
+  @is_valid() and field_rules.adds_no_duplicate(before.latest(), @latest())
+}
+
+pub proof fn new_state_is_valid() {
+  claim State {}.is_valid() and field_rules.has_no_duplicates(State {}.latest())
+}
+
+// Rule 2: an office that has no duplicates, as a new one hasn't, never gets one.
+pub proof fn duplicates_never_appear(before: State, after: State) {
+  require field_rules.has_no_duplicates(before.latest()), after.validly_follows(before)
+  claim field_rules.has_no_duplicates(after.latest())
+}
 
 // Whether someone has the same values in a field, on all days.
 spec fn is_unchanged(before: Snapshot, after: Snapshot, person: Text, name: Text) -> Bool {
@@ -31,7 +44,7 @@ spec fn has_same_values(before: Snapshot, after: Snapshot) -> Bool {
   }
 }
 
-// A gap, a duplicate or a loop among people whose values are unchanged was there before. So if a
+// A gap or a loop among people whose values are unchanged was there before. So if a
 // field's marks were obeyed, it's enough to check those whose values have changed.
 proof fn checking_changes_is_enough(before: Snapshot, after: Snapshot, name: Text, marks: Field) {
   require field_rules.all_obey(before, name, marks)
@@ -55,16 +68,6 @@ proof fn checking_changes_is_enough(before: Snapshot, after: Snapshot, name: Tex
     }
   }
 
-  prove every one: Text {
-    every other: Text {
-      every day: Day {
-        if marks.unique and field_rules.share_value(after, name, one, other, day) {
-          field_rules.share_value(before, name, one, other, day)
-        }
-      }
-    }
-  }
-
   prove every people: List<Text> {
     every day: Day {
       if marks.reporting_line and field_rules.form_loop(after, name, people, day) {
@@ -79,8 +82,9 @@ proof fn checking_changes_is_enough(before: Snapshot, after: Snapshot, name: Tex
 proof fn checked_change_is_valid(before: Snapshot, after: Snapshot, entered: Change) {
   require has_no_strangers(before), field_rules.are_obeyed(before)
   require after.follows_from(before, entered), before.knows_people_in(entered)
-  require checks.is_checked(after, entered)
+  require checks.is_checked(before, after, entered)
   claim has_no_strangers(after) and field_rules.are_obeyed(after)
+  claim field_rules.adds_no_duplicate(before, after)
 
   prove every name: Text {
     if after.definition(name) is some(marks) { field_rules.all_obey(after, name, marks) }
@@ -109,7 +113,7 @@ proof fn same_edits_stay_valid(before: State, after: State) {
     }
   }
 
-  claim after.is_valid()
+  claim after.is_valid() and has_same_values(before.latest(), after.latest())
 
   prove has_same_values(before.latest(), after.latest())
   prove every name: Text {
@@ -127,6 +131,6 @@ proof fn same_edits_stay_valid(before: State, after: State) {
 proof fn strangers_obey(known: Snapshot, name: Str, marks: Field) {
   require has_no_strangers(known)
   claim every person: Text {
-    known.knows_person(person) or field_rules.obeys(known, name, marks, person)
+    known.knows_person(person) or checks.passes(none, known, name, marks, person)
   }
 }

@@ -1,13 +1,10 @@
 // A check of the built server, for what a simulation can't show: real sockets and files, and
 // whether a large office and the largest change fit in the limits on a request.
-//
-// It's run in an empty folder, with the program's path in PROGRAM, a free port in PORT, and its
-// address in URL.
 import exec
 import json { Json }
-import settings
 import time { Date }
 import web
+import ./built_server
 
 const staff_count = 50_000
 const max_edits = 1_000
@@ -18,25 +15,6 @@ data Edit is Json { person: Text, field: Text, from: Text, through: Text? = none
 data Change is Json { new_people: List<Text> = [], edits: List<Edit> = [] }
 data Recorded is Json { recorded_at: Text }
 data Record is Json { values: Map<Text, Text> }
-data Session is Json { token: Text }
-
-// Starts the server, and waits until it says that it's ready.
-fn start() -> exec.Child {
-  program = settings.program("PROGRAM") else panic("PROGRAM isn't set")
-  options = exec.Start {
-    output: :pipe,
-    error: :inherit,
-    overrides: exec.any_environment(),
-    settings: [
-      exec.EnvVar { name: "ADMIN_NAME", value: "admin" },
-      exec.EnvVar { name: "ADMIN_PASSWORD", value: "a long password" },
-    ],
-  }
-
-  :started(server) = exec.start(program, options) else panic("the server didn't start")
-  if Exec.stream(server, :output)?.next() is none { panic("the server didn't start") }
-  server
-}
 
 // Returns the time at which the change was recorded.
 fn enter(api: web.Client, change: Change) -> Text {
@@ -96,10 +74,8 @@ fn check_long_history(api: web.Client) {
 }
 
 fn main() {
-  url = settings.url("URL") else panic("URL isn't set")
-  var api = web.Client { site: web.site(url), timeout: 60s }, server = start()
-  token = api.post_json<Session>("/login", `{"name":"admin","password":"a long password"}`).token
-  api.auth = web.bearer_from_secret(copy token, url)
+  var server = built_server.start()
+  api = built_server.sign_in()
 
   _ = api.post("/fields", :json(`{"name":"manager","kind":"person"}`))
   _ = api.post("/fields", :json(`{"name":"badge","kind":"text","unique":true}`))
@@ -114,7 +90,7 @@ fn main() {
 
   // The data and its rules are really on the disk.
   _ = exec.stop(server, :kill, 0s)
-  server = start()
+  server = built_server.start()
   (from, last) = ("2040-01-01", "p{staff_count - 1}")
   expect_refusal(api, Edit { person: "p0", field: "manager", from, value: last }, "reporting_loop")
   expect_refusal(

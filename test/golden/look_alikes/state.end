@@ -1,0 +1,2 @@
+
+3292222176 5275 10 2 3863
