@@ -1,0 +1,1 @@
+// Which names a query string may have.
