@@ -54,8 +54,7 @@ SPEC.md is silent on these. Each has the answer that the service gives today.
   about. So after the clock is set back, those times run ahead of it until it catches up.
 - A read about a time since the last change may have to save that it was asked. It then waits for
   other writes, and fails if the disk can't be written.
-- A read ignores a parameter that it doesn't know, so a misspelled `known_on` gets all that's known.
-  An empty `on` means today, and a `cursor` that isn't valid gets the first page.
+- A `cursor` from another list can't be read, even if that's the history of another person or field.
 - A change whose checks take over 5 s of CPU, or a mark's over 20 s, gets 422 and saves nothing.
   Other writes wait meanwhile. One that needs over 256 MiB of memory gets 413.
 - Everyone who is signed in can read every field of every record.

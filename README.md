@@ -82,6 +82,10 @@ again.
 first page's `known_at` and `on` too, and all the pages agree. Large records end a page early, so go
 on until `next` is null.
 
+**Queries.** On every route but `GET /healthz`, a query name that the route doesn't take gets 400, with
+that name in `field`, and nothing is saved. So does a value that's empty or can't be read, except
+that an empty `cursor` means the first page.
+
 **Retries.** To retry a change safely, give it an `Idempotency-Key` header. A key lasts for a day.
 After that, the change would be entered again, over any corrections.
 

@@ -9,6 +9,7 @@ import server/http { Anyone, Created, NoLimit, Reply, Request, Response, SignedI
 import server/members
 import server/verbs { Verbs }
 import ./access { Administrator, Role }
+import ./query { NoQuery }
 import ./state { database }
 
 pub fn add_routes(edit router: http.Router<Text>) {
@@ -24,18 +25,23 @@ pub fn add_routes(edit router: http.Router<Text>) {
 }
 
 // server/members limits the rate of logins itself.
-fn log_in(_: Anyone<NoLimit>, request: Request) -> Response {
+fn log_in(_: Anyone<NoLimit>, _: NoQuery, request: Request) -> Response {
   members.log_in_by_name(request, database)
 }
 
-fn log_out(caller: SignedIn<Text>, request: Request) -> Response {
+fn log_out(caller: SignedIn<Text>, _: NoQuery, request: Request) -> Response {
   members.log_out(request, caller, database)
 }
 
 data PasswordChange is Json { password: Password, new_password: Password }
 
 // This ends all of the caller's sessions, and the reply has the token of a new one.
-fn change_password(caller: SignedIn<Text>, request: Request, sent: PasswordChange) -> Response {
+fn change_password(
+  caller: SignedIn<Text>,
+  _: NoQuery,
+  request: Request,
+  sent: PasswordChange,
+) -> Response {
   members.new_password(request, caller, sent.password, sent.new_password, database, (_, member) => {
     member.to_response()
   })
@@ -45,7 +51,7 @@ data AccountReply is Json { name: Text, role: Role, disabled: Bool }
 
 data NewAccount is Json { name: Text, password: Text, role: Role }
 
-fn create(caller: Administrator, request: Request, new: NewAccount) -> Response {
+fn create(caller: Administrator, _: NoQuery, request: Request, new: NewAccount) -> Response {
   hash = members.hash_password(new.password, database)
   database.write(request, caller, (_, tx) => {
     member = members.add_account(edit tx, new.name, hash, database)
@@ -58,7 +64,13 @@ data AccountChange is Json { role: Role?, disabled: Bool? }
 
 // Administrators may change each other's accounts, so that one who leaves can be shut out. Nobody
 // may change their own, so one administrator always remains.
-fn change(caller: Administrator, request: Request, name: Str, wanted: AccountChange) -> Response {
+fn change(
+  caller: Administrator,
+  _: NoQuery,
+  request: Request,
+  name: Str,
+  wanted: AccountChange,
+) -> Response {
   database.write(request, caller, (_, tx) => {
     member = error.found(tx.members.by_name(name))
     if member.id == tx.user_id {

@@ -8,6 +8,7 @@ import ./access { Clerk }
 import ./change { Change, Edit }
 import ./field { FieldName }
 import ./period { Day, last_day, Period }
+import ./query { NoQuery }
 import ./state { database, Snapshot }
 import ./timeline { Timeline }
 import ./value { PersonId, Value, Words }
@@ -37,7 +38,7 @@ data NewChange is Json { new_people: NewPeople = [], edits: NewEdits = [], reaso
 
 data Recorded is Json { recorded_at: Moment }
 
-fn enter(clerk: Clerk, request: Request, new: NewChange) -> Response {
+fn enter(clerk: Clerk, _: NoQuery, request: Request, new: NewChange) -> Response {
   error.check(new.edits.size + new.new_people.size > 0, "a change needs an edit or a new person")
   database.write(request, clerk.caller, (state, tx) => {
     author = tx.members.get(tx.user_id) else panic("a caller has an account")

@@ -6,6 +6,7 @@ import server/verbs { Verbs }
 import ./access { Administrator, Auditor }
 import ./field { Field, FieldName, Kind }
 import ./knowledge { Known }
+import ./query { NoQuery, Only }
 import ./state { database, State }
 import ./violation { Violation }
 
@@ -42,7 +43,7 @@ fn FieldReply.new(name: Str, defined: Field, recorded_at: Moment? = none) -> Fie
 
 data FieldsReply is Json { known_at: Moment, fields: List<FieldReply> }
 
-fn list(caller: Auditor, request: Request, known: Known) -> FieldsReply {
+fn list(caller: Auditor, _: Only<Known>, request: Request, known: Known) -> FieldsReply {
   claim before State.as_known_at(_, at) { last Known.seal returned sealed and at == sealed }
 
   known_at = known.seal(caller)
@@ -60,7 +61,7 @@ data NewField is Json {
   reporting_line: Bool = false,
 }
 
-fn define(caller: Administrator, request: Request, new: NewField) -> Response {
+fn define(caller: Administrator, _: NoQuery, request: Request, new: NewField) -> Response {
   database.write(request, caller, (state, tx) => {
     defined = Field {
       kind: new.kind,
@@ -81,7 +82,7 @@ fn define(caller: Administrator, request: Request, new: NewField) -> Response {
 data Marks { required: Bool?, unique: Bool?, reporting_line: Bool? }
 Marks is Json { null_is_none = false }
 
-fn mark(caller: Administrator, request: Request, name: Str, marks: Marks) -> Response {
+fn mark(caller: Administrator, _: NoQuery, request: Request, name: Str, marks: Marks) -> Response {
   database.write(request, caller, (state, tx) => {
     was = error.found(state.latest().field(name))
     marked = Field {

@@ -7,6 +7,7 @@ import server/store { Page }
 import server/verbs { Verbs }
 import ./access { Auditor }
 import ./knowledge { Known }
+import ./query { Only }
 import ./state { database, State, Paging, RecordedEdit }
 
 // These are added with `write` because of `Known.seal`.
@@ -46,9 +47,16 @@ fn HistoryReply.new(known_at: Moment, page: Page<RecordedEdit>) -> HistoryReply 
   HistoryReply { known_at, edits, next: page.next }
 }
 
-fn list_all(caller: Auditor, request: Request, known: Known, paging: Paging) -> HistoryReply {
+fn list_all(
+  caller: Auditor,
+  _: Only<Known, Paging>,
+  request: Request,
+  known: Known,
+  paging: Paging,
+) -> HistoryReply {
   claim before State.as_known_at(_, at) { last Known.seal returned sealed and at == sealed }
 
+  database.state().check_cursor(:history, paging)
   known_at = known.seal(caller)
   database.read(
     request,
@@ -58,6 +66,7 @@ fn list_all(caller: Auditor, request: Request, known: Known, paging: Paging) -> 
 
 fn list_for_field(
   caller: Auditor,
+  _: Only<Known, Paging>,
   request: Request,
   id: Str,
   name: Str,
@@ -66,6 +75,7 @@ fn list_for_field(
 ) -> HistoryReply {
   claim before State.as_known_at(_, at) { last Known.seal returned sealed and at == sealed }
 
+  database.state().check_cursor(:field_history(id, name), paging)
   known_at = known.seal(caller)
   database.read(request, state => {
     snapshot = state.as_known_at(known_at)

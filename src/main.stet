@@ -7,7 +7,8 @@
 //   at some time, and knowledge makes sure that such a time is settled.
 // - Three files are only for proofs. meaning says what the rows mean, field_rules states the three
 //   rules for a whole office, and validity shows that each kind of change keeps them.
-// - accounts and the *_routes modules are the API, and access has its roles.
+// - accounts and the *_routes modules are the API. access has its roles, and query refuses the
+//   names that a route doesn't take.
 
 import cores
 import settings

@@ -6,6 +6,7 @@ import server/http { Request }
 import server/verbs { Verbs }
 import ./access { Auditor }
 import ./knowledge { Known }
+import ./query { Only }
 import ./state { database, State, Paging, Snapshot }
 
 // These are added with `write` because of `Known.seal`.
@@ -15,7 +16,8 @@ pub fn add_routes(edit router: http.Router<Text>) {
   router.write("GET /people/:id/fields/:name", show_timeline)
 }
 
-data OnDay is http.Query { on: Date? }
+data OnDay { on: Date? }
+OnDay is http.Query { null_is_none = false }
 
 fn OnDay.date(self) -> Date { @on else time.date(Clock.now()) }
 
@@ -28,6 +30,7 @@ data RecordReply is Json { id: Text, on: Date, known_at: Moment, values: Map<Tex
 
 fn show_record(
   caller: Auditor,
+  _: Only<OnDay, Known>,
   request: Request,
   id: Str,
   day: OnDay,
@@ -49,6 +52,7 @@ RecordsReply is Json { writes_null = true }
 
 fn list_records(
   caller: Auditor,
+  _: Only<OnDay, Known, Paging>,
   request: Request,
   day: OnDay,
   known: Known,
@@ -56,6 +60,7 @@ fn list_records(
 ) -> RecordsReply {
   claim before State.as_known_at(_, at) { last Known.seal returned sealed and at == sealed }
 
+  database.state().check_cursor(:people, paging)
   (on, known_at) = (day.date(), known.seal(caller))
   database.read(request, state => {
     snapshot = state.as_known_at(known_at)
@@ -72,6 +77,7 @@ data TimelineReply is Json { known_at: Moment, periods: List<StretchReply> }
 
 fn show_timeline(
   caller: Auditor,
+  _: Only<Known>,
   request: Request,
   id: Str,
   name: Str,
