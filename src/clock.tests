@@ -1,6 +1,7 @@
-import time { Date }
+import random
+import time
 import server/scenarios { Reply, TestClient, checkpoint, day, kill, move_clock, start }
-import ./office { enter, open_office, set, signed_in, with_server }
+import ./office { enter, hire, new_account, open_office, set, signed_in, with_server }
 
 with scenarios
 
@@ -40,5 +41,82 @@ test "a change that's sent while the clock is years ahead doesn't misdate the on
     expect give_desk(admin).text_at("recorded_at").starts_with("2027-01-07T")
     move_clock(day)
     expect admin.get("/people/ann?known_on=2027-01-07").text_at("values.desk") == "D 1"
+  })
+}
+
+// Returns "STATUS", or "ERROR TODAY" for a refusal that gives the clock's date.
+fn verdict(reply: Reply) -> Text {
+  if not reply.contains(`"today"`) { return "{reply.status()}" }
+
+  expect reply.status() == 409
+  "{reply.text_at("error")} {reply.text_at("today")}"
+}
+
+fn confirm(admin: TestClient, today: Str) -> Reply {
+  admin.post("/clock", "\{\"today\":\"{today}\"}")
+}
+
+// The model is just the latest time, and whether the office has records. The clock moves by whole
+// days, and requests take a moment, so no time is within a millisecond of the limit.
+test "however the clock moves, the latest time only jumps when an administrator confirms it" {
+  var rng = random.new(each(0..12))
+  with_server(() => {
+    var admin = signed_in("admin"), latest = Moment.epoch(), has_records = false, fields = 0
+    for step in 0..40 {
+      now = Moment.from_ms(checkpoint().at)
+      (today, limit) = (time.date(now), latest + day * 60)
+      unconfirmed = "clock_unconfirmed {today}"
+      match rng.below(7) {
+        0 | 1 => {
+          admin = restart_at(
+            "{now + day * [-3_650, -61, -1, 0, 1, 30, 59, 61, 61, 3_650][rng.below(10)]}"
+          )
+        }
+        2 | 3 => {
+          (reply, saved) = match rng.below(if fields > 0 { 3 } else { 2 }) {
+            0 => (hire(admin, ["p{step}"], []), "201")
+            1 => (admin.post("/fields", "\{\"name\":\"f{fields}\",\"kind\":\"text\"}"), "201")
+            else => (admin.patch("/fields/f0", `{"unique":true}`), "200")
+          }
+
+          is_refused = has_records and now > limit
+          expect verdict(reply) == if is_refused { unconfirmed } else { saved }
+          if not is_refused {
+            recorded_at = at(reply.text_at("recorded_at"))
+            expect max(now, latest + 1us) <= recorded_at <= max(now + 1s, latest + 1us)
+            (latest, has_records) = (recorded_at, true)
+            fields = admin.get("/fields").int_at("fields.size") - 1
+          }
+        }
+        4 | 5 => {
+          asked = [now - day * 70, now - 1h, now + 1h, limit, limit + 1us, latest][rng.below(6)]
+          path = ["/fields", "/people", "/history"][rng.below(3)]
+          expected: Text = if asked <= latest {
+            "200"
+          } else if asked > now {
+            "400"
+          } else if has_records and asked > limit {
+            unconfirmed
+          } else {
+            "200"
+          }
+
+          expect verdict(admin.get("{path}?known_at={asked}")) == expected
+          if expected == "200" { latest = max(latest, asked) }
+        }
+        else => {
+          named = time.date(now + day * (rng.below(3) - 1))
+          reply = confirm(admin, named.text())
+          expect verdict(reply) == if named == today { "200" } else { "clock_differs {today}" }
+          if named == today {
+            known_at = at(reply.text_at("known_at"))
+            expect max(now, latest) <= known_at <= max(now + 1s, latest)
+            latest = known_at
+          }
+        }
+      }
+
+      expect latest_time(admin) == latest
+    }
   })
 }

@@ -42,7 +42,7 @@ EditIndexes is store.Indexes<EditKey, SavedEdit> {
 }
 
 pub type State {
-  // Whatever is recorded from now on gets a later time than this.
+  // The office's latest time. Whatever is recorded from now on gets a later one.
   pub readonly sealed_through: Moment = Moment.epoch(),
 
   // Each version of each field, by its name and the time when that version was recorded.
@@ -58,6 +58,7 @@ pub State is store.Tables
 pub const database = saved_state.Database<State>.new()
 
 pub fn State.seal_through(edit self, moment: Moment) {
+  claim not jumps(old self, @sealed_through)
   claim if (old self).is_valid() { @validly_follows(old self) }
 
   @sealed_through = max(@sealed_through, moment)
@@ -295,6 +296,16 @@ pub State is saved_state.Stored {
     kept_history = tx.keeps_rule("what was known earlier never changes", only_added)
     proved require kept_history
 
+    // The latest time only jumps in a change that records nothing.
+    is_jump = jumps(before, sealed_through)
+    records_nothing = fields.all_changes(before.fields, (_, _, _) => false)
+      and people.all_changes(before.people, (_, _, _) => false)
+      and entries.all_changes(before.entries, (_, _, _) => false)
+      and edits.all_changes(before.edits, (_, _, _) => false)
+    kept_clock =
+      tx.keeps_rule("nothing is recorded by an unconfirmed clock", not is_jump or records_nothing)
+    proved require kept_clock
+
     if not tx.skips_proof {
       // So no answer changes, by `answers_never_change`.
       proved require after.continues(before)
@@ -306,6 +317,7 @@ pub State is saved_state.Stored {
     is_administrator = tx.role >= Role.administrator.rank
     by_administrator = fields.all_changes(before.fields, (_, _, _) => is_administrator)
     tx.guard_rule("only an administrator defines fields", by_administrator)
+    tx.guard_rule("only an administrator confirms the clock", not is_jump or is_administrator)
 
     is_clerk = tx.role >= Role.clerk.rank
     by_clerk = people.all_changes(before.people, (_, _, _) => is_clerk)
@@ -318,4 +330,9 @@ pub State is saved_state.Stored {
 // Returns whether the change from `before` to `after` is the one that seals this time.
 fn seals(before: State, after: State, at: Moment) -> Bool {
   before.sealed_through < at <= after.sealed_through
+}
+
+// Returns whether an office that has records has its latest time moved on by more than 60 days.
+fn jumps(before: State, to: Moment) -> Bool {
+  (before.fields.size() > 0 or before.entries.size() > 0) and to > before.sealed_through + 24h * 60
 }

@@ -75,6 +75,22 @@ test "an auditor enters nothing" {
   expect not is_allowed(:auditor, state => add_row(edit state, table_of, "bo", at(20)))
 }
 
+test "the latest time jumps by over 60 days only for an administrator, who records nothing then" {
+  (near, far) = (at(10) + 24h * 60, at(10) + 24h * 60 + 1us)
+  expect is_allowed(:auditor, state => state.sealed_through = near)
+  expect not is_allowed(:clerk, state => state.sealed_through = far)
+  expect is_allowed(:administrator, state => state.sealed_through = far)
+
+  table_of = each<ClerksTable?>(none, ClerksTable.people, ClerksTable.entries, ClerksTable.edits)
+  expect not is_allowed(:administrator, state => {
+    state.sealed_through = far
+    match table_of {
+      some(named) => add_row(edit state, named, "bo", far)
+      none => state.fields.put(("desk", far), text_field)
+    }
+  })
+}
+
 test "each stamp is later than the last, whatever the clock says" {
   var state = State {}
   expect state.next_stamp(at(10)) == at(10)
