@@ -1,11 +1,11 @@
 # Notes
 
 ## Open questions
-SPEC.md is silent on these. Each has the answer that the service gives today.
-
-- **What if a change is entered while the clock is ahead?** It gets that time, and later changes get
-  later ones, so they seem not to have been known until the true time catches up. That can't be
-  undone. Should the service refuse changes after a large jump, until an administrator confirms it?
+- **Should reads be able to walk the latest time forward?** Each read may move it by up to 60 days,
+  so while the clock says 2037, an auditor who asks about one month after another can take it all
+  the way there, with no confirmation. That's the rule as it was given, and it's what happens today.
+- **Should an office that's already misdated be repaired?** If its latest time is 2037, it stays so,
+  and later changes are recorded after it. Moving it back would break rule 5.
 
 ## Rules that must always hold
 1. A field has at most one value on any day, and a change alters only the days that it names.
@@ -17,6 +17,8 @@ SPEC.md is silent on these. Each has the answer that the service gives today.
 6. A change is saved whole or not at all, and one that was acknowledged is never lost.
 7. Only administrators define fields, only clerks and administrators enter changes, and nobody
    reads a record without signing in.
+8. Once the office has records, its latest time never jumps by more than 60 days unless an
+   administrator confirms the date.
 
 ## Other rules
 - A required field is required on every day that the person is employed, past or future. So a field
@@ -52,6 +54,8 @@ SPEC.md is silent on these. Each has the answer that the service gives today.
   employed. Each reporting line is checked by itself.
 - Every change gets a later `recorded_at` than the last, and than any time that a read has asked
   about. So after the clock is set back, those times run ahead of it until it catches up.
+- A change, a new field or a mark that's wrong in itself gets that refusal, and not
+  `clock_unconfirmed`. A read gets `clock_unconfirmed` ahead of a 404.
 - A read about a time since the last change may have to save that it was asked. It then waits for
   other writes, and fails if the disk can't be written.
 - A `cursor` from another list can't be read, even if that's the history of another person or field.

@@ -50,6 +50,7 @@ A clerk may also do what an auditor may, and an administrator may do everything.
 | `PATCH /accounts/:name` | administrator | `role`, `disabled` |
 | `POST /fields` | administrator | `name`, `kind`, and the marks `required`, `unique` and `reporting_line` |
 | `PATCH /fields/:name` | administrator | Any of the marks. Every record has to obey them already, on all dates |
+| `POST /clock` | administrator | `today`, to confirm the clock's date. Gives `known_at` |
 | `POST /changes` | clerk | `edits`, `new_people`, `reason`. Gives `recorded_at` |
 | `GET /fields` | auditor | The fields and their marks |
 | `GET /people`, `GET /people/:id` | auditor | The values on the date `on`, or else today |
@@ -77,6 +78,15 @@ value is still stored and shown just as it was sent.
 `known_at`, an RFC 3339 time. A time that hasn't come is refused. With neither, it answers from all
 that's known. Every reply has a `known_at`. Send that, and the same `on`, to get the same answer
 again.
+
+**The clock.** The office's *latest time* is the `known_at` of a read that names no time. While the
+clock is more than 60 days past it, a change, a new field or a mark gets 409 `clock_unconfirmed`,
+with the clock's date in `today`, and nothing is saved. So does a read about a time that has come,
+and is more than 60 days past it. If the clock is wrong, set it right. If the office was just quiet,
+an administrator sends today's date in UTC to `POST /clock`, which moves the latest time up to now,
+and never back. Any date but the clock's gets 409 `clock_differs`, also with `today`. An office with
+no field and no change is never refused. So a clock that's ahead by 60 days or less, or wrong from
+the first day, isn't caught.
 
 **Lists** of people and edits take `limit`, up to 200, and `cursor`, the last page's `next`. Send the
 first page's `known_at` and `on` too, and all the pages agree. Large records end a page early, so go

@@ -8,3 +8,4 @@ limits src/main.stet
   may edit ($DATA or data) including $MORE_DATA
   nobody may use saved_state.Tx.skip_proof
   only src/knowledge may use src/state.State.seal_through
+  only src/clock_routes may use src/state.State.confirm_clock

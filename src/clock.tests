@@ -1,6 +1,9 @@
 import random
+import tasks
 import time
-import server/scenarios { Reply, TestClient, checkpoint, day, kill, move_clock, start }
+import server/scenarios {
+  Reply, TestClient, checkpoint, day, kill, move_clock, power_loss, start, stored_rows,
+}
 import ./office { enter, hire, new_account, open_office, set, signed_in, with_server }
 
 with scenarios
@@ -54,6 +57,100 @@ fn verdict(reply: Reply) -> Text {
 
 fn confirm(admin: TestClient, today: Str) -> Reply {
   admin.post("/clock", "\{\"today\":\"{today}\"}")
+}
+
+test "a change is refused once the clock is over 60 days past the latest time" {
+  (now, expected) =
+    each(("2027-03-07T11:59:59Z", "201"), ("2027-03-07T12:00:01Z", "clock_unconfirmed 2027-03-07"))
+  with_server(() => {
+    open_january_office()
+    expect verdict(give_desk(restart_at(now))) == expected
+  })
+}
+
+test "a clock that's years ahead stops only what would move the latest time" {
+  with_server(() => {
+    open_january_office()
+    admin = restart_at("2037-01-06T12:00:00Z")
+    saved = stored_rows()
+    for reply in [
+      give_desk(admin),
+      admin.post("/fields", `{"name":"room","kind":"text"}`),
+      admin.patch("/fields/desk", `{"unique":true}`),
+      admin.get("/people/ann?known_on=2030-01-01"),
+    ] {
+      expect verdict(reply) == "clock_unconfirmed 2037-01-06"
+    }
+
+    expect verdict(confirm(admin, "2027-01-07")) == "clock_differs 2037-01-06"
+    expect stored_rows() == saved
+
+    expect admin.get("/people/ann").status() == 200
+    expect admin.get("/people/ann?known_at=2027-01-06T12:00:00Z").status() == 200
+    expect admin.get("/people/ann?known_on=2038-01-01").text_at("error") == "not_yet_known"
+    expect new_account("aldo", "auditor").get("/history").status() == 200
+
+    // With no restart, this time.
+    set_clock(at("2027-01-07T12:00:00Z"))
+    expect give_desk(signed_in("admin")).text_at("recorded_at").starts_with("2027-01-07T")
+  })
+}
+
+test "what would be refused anyway is refused for its own fault, and not for the clock" {
+  with_server(() => {
+    open_january_office()
+    admin = signed_in("admin")
+    expect admin.patch("/fields/desk", `{"unique":true}`).status() == 200
+    expect enter(admin, [
+      set("bo", "desk", "2025-01-01..", `"D 1"`),
+      set("cy", "employed", "2025-01-01..", "true"),
+    ]).status() == 201
+
+    later = restart_at("2037-01-06T12:00:00Z")
+    expect give_desk(later).text_at("error") == "duplicate_value"
+    expect hire(later, ["ann"], []).text_at("error") == "person_exists"
+    expect later.post("/fields", `{"name":"desk","kind":"text"}`).text_at("error") == "field_exists"
+    expect later.patch("/fields/desk", `{"required":true}`).text_at("error") == "missing_value"
+    expect later.patch("/fields/room", `{"required":true}`).status() == 404
+  })
+}
+
+test "after a quiet spell an administrator confirms the clock, and the same change goes through" {
+  with_server(() => {
+    open_january_office()
+    admin = restart_at("2027-06-01T12:00:00Z")
+    clerk = new_account("cleo", "clerk")
+    retrying = clerk.with_header("idempotency-key", "desk")
+    expect verdict(give_desk(retrying)) == "clock_unconfirmed 2027-06-01"
+    expect confirm(clerk, "2027-06-01").status() == 403
+
+    known_at = at(confirm(admin, "2027-06-01").text_at("known_at"))
+    expect time.date(known_at).text() == "2027-06-01"
+    power_loss()
+    start([])
+    expect latest_time(admin) == known_at
+    expect give_desk(retrying).status() == 201
+  })
+}
+
+test "a change or a read that races a confirmation is refused, or else comes after it" {
+  with_server(() => {
+    open_january_office()
+    admin = restart_at("2027-06-01T12:00:00Z")
+    (confirmed, changed, answer) = simulate(
+      only: [],
+      () => tasks.all(
+        () => confirm(admin, "2027-06-01"),
+        () => give_desk(admin),
+        () => admin.get("/people/ann?known_on=2027-05-01"),
+      ),
+    )
+
+    known_at = at(confirmed.text_at("known_at"))
+    refused = "clock_unconfirmed 2027-06-01"
+    expect verdict(changed) == refused or at(changed.text_at("recorded_at")) > known_at
+    expect verdict(answer) == refused or answer.json_at("values") == "\{}"
+  })
 }
 
 // The model is just the latest time, and whether the office has records. The clock moves by whole

@@ -23,7 +23,7 @@ pub fn Known.seal(self, caller: Auditor) -> Moment {
   }
 
   // Later changes are recorded after the seal, so one that went further could misdate them.
-  claim before State.seal_through(_, moment) {
+  claim before State.seal_through(_, _, moment) {
     (@known_at is some(asked) and moment <= asked)
       or (@known_on is some(date) and moment < date.start_of_day() + 24h)
   }
@@ -41,7 +41,7 @@ pub fn Known.seal(self, caller: Auditor) -> Moment {
 
   database.change(caller, (state, tx) => {
     tx.allow_when_full()
-    state.seal_through(asked)
+    state.seal_through(tx.now, asked)
   })
 
   asked

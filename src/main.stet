@@ -4,7 +4,8 @@
 // - timeline holds the values of one person's field over all days. required, uniqueness and
 //   reporting each judge timelines by one rule, and checks finds the ones that they have to see.
 // - state stores every edit, and never alters one. Its part snapshot reads them as they were known
-//   at some time, and knowledge makes sure that such a time is settled.
+//   at some time, and knowledge makes sure that such a time is settled. clock has the refusals
+//   for a clock that may be wrong.
 // - Three files are only for proofs. meaning says what the rows mean, field_rules states the three
 //   rules for a whole office, and validity shows that each kind of change keeps them.
 // - accounts and the *_routes modules are the API. access has its roles, and query refuses the
@@ -21,6 +22,8 @@ import server/saved_state
 import ./access { Role }
 import ./accounts
 import ./change_routes
+import ./clock
+import ./clock_routes
 import ./field_routes
 import ./history_routes
 import ./record_routes
@@ -37,6 +40,7 @@ fn add_routes(edit router: http.Router<Text>) {
   accounts.add_routes(edit router)
   field_routes.add_routes(edit router)
   change_routes.add_routes(edit router)
+  clock_routes.add_routes(edit router)
   record_routes.add_routes(edit router)
   history_routes.add_routes(edit router)
   router.health("/healthz", () => true)
@@ -64,7 +68,7 @@ pub fn main() {
         port,
         http_config,
         sign_in,
-        http.coded_errors,
+        clock.coded_errors,
         add_routes,
         store: database.upkeep(),
       )

@@ -63,6 +63,7 @@ fn set_up_customer(name: Str) -> Customer {
   (field, boss) = ("{name}_manager", "{name}-boss")
 
   _ = admin.patch("/accounts/{name}-clerk", `{"role":"clerk"}`)
+  _ = admin.post("/clock", `{"today":"2027-03-01"}`)
   marked = json.object().put("required", true).put("reporting_line", true)
   _ = admin.post("/fields", marked.put("name", field).put("kind", "person").finish())
   _ = admin.patch("/fields/{field}", `{"unique":true,"required":false}`)

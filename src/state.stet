@@ -5,12 +5,14 @@
 part meaning, snapshot, validity
 
 import error
+import time { Date }
 import server/http
 import server/saved_state { Tx }
 import server/store { Page }
 import ./access { Role }
 import ./change { Change, Edit }
 import ./checks
+import ./clock
 import ./field { Field }
 import ./field_rules
 import ./period { Day, Period }
@@ -57,8 +59,35 @@ pub State is store.Tables
 
 pub const database = saved_state.Database<State>.new()
 
-pub fn State.seal_through(edit self, moment: Moment) {
+// Fails if only a wrong clock, or a long silence, could move the latest time up to `moment`.
+fn State.check_clock(self, now: Moment, moment: Moment) {
+  claim fails == jumps(self, moment)
+
+  is_new = @fields.size() == 0 and @entries.size() == 0
+  if not is_new and moment > @sealed_through + clock.max_gap { fail clock.unconfirmed(now) }
+}
+
+// Seals a time that a read asks about.
+pub fn State.seal_through(edit self, now: Moment, moment: Moment) {
   claim not jumps(old self, @sealed_through)
+  claim if (old self).is_valid() { @validly_follows(old self) }
+
+  @check_clock(now, moment)
+  @advance_to(moment)
+}
+
+// Seals the present, however far off it is, if `today` is the clock's date.
+pub fn State.confirm_clock(edit self, now: Moment, today: Date) {
+  claim succeeds == (today == time.date(now))
+  claim @sealed_through
+    == if succeeds { max(old @sealed_through, now) } else { old @sealed_through }
+  claim if (old self).is_valid() { @validly_follows(old self) }
+
+  if today != time.date(now) { fail clock.differs(now) }
+  @advance_to(now)
+}
+
+fn State.advance_to(edit self, moment: Moment) {
   claim if (old self).is_valid() { @validly_follows(old self) }
 
   @sealed_through = max(@sealed_through, moment)
@@ -80,7 +109,8 @@ fn State.next_stamp(edit self, now: Moment) -> Moment {
 const max_fields = 1_000
 
 // Each of the next three returns the time at which its change was recorded. If that would break one
-// of a field's rules, it fails with a Violation and changes nothing.
+// of a field's rules, it fails with a Violation and changes nothing. The clock is
+// checked last, so that nobody confirms it for a change that would be refused anyway.
 
 pub fn State.define_field(edit self, now: Moment, name: Str, defined: Field) -> Moment {
   claim if succeeds and (old self).is_all_known() {
@@ -151,6 +181,7 @@ pub fn State.record(edit self, now: Moment, by: Str, entered: Change) -> Moment 
     checked_change_is_valid(@latest(), next.latest(), entered)
   }
 
+  @check_clock(now, now)
   self = next
   @sealed_through
 }
@@ -220,6 +251,7 @@ fn State.add_field_version(
 ) -> Moment {
   claim if (old self).is_valid() { @validly_follows(old self) }
   claim if fails { identical(self, old self) }
+  claim not jumps(old self, @sealed_through)
   claim identical(@edits, old @edits) and identical(@people, old @people)
   claim if succeeds and (old self).is_all_known() and name != field.employed {
     @latest().definition(name) == some(version)
@@ -249,6 +281,7 @@ fn State.add_field_version(
     version,
     @latest().people(),
   )
+  @check_clock(now, now)
   recorded_at = @next_stamp(now)
   @fields.insert((name, recorded_at), version)
   prove if (old self).is_valid() { @validly_follows(old self) } by {

@@ -98,6 +98,14 @@ test "each stamp is later than the last, whatever the clock says" {
   expect state.next_stamp(at(3)) == at(10) + 2us
 }
 
+test "a clock is believed for exactly 60 days" {
+  var state = State {}
+  latest = state.define_field(at(10), "desk", text_field)
+  hired = Change { new_people: ["ann"], edits: [] }
+  expect state.record(latest + 24h * 60 + 1us, "cleo", hired) fails error.Error { status: 409, .. }
+  expect state.record(latest + 24h * 60, "cleo", hired) == latest + 24h * 60
+}
+
 test "an office has at most 1,000 fields, counting `employed`" {
   var state = State { sealed_through: at(5) }
   for number in 0..998 { state.fields.put(("f{number}", at(5)), text_field) }

@@ -7,6 +7,7 @@ import error
 import exec
 import io
 import json { Json, RawJson }
+import time
 import web
 import ./built_server
 
@@ -54,6 +55,10 @@ fn desk(person: Str, from: Str, value: Text?) -> Edit {
   Edit { person, field: "desk", from, value: json.encode_raw(value) }
 }
 
+fn confirm_clock(api: web.Client) {
+  _ = api.post("/clock", :json(json.object().put("today", time.date(Clock.now()).text()).finish()))
+}
+
 fn main() {
   io.make_folders("data")
   for (name, bytes) in saved { io.save("data/{name}", bytes) }
@@ -61,6 +66,9 @@ fn main() {
   api = built_server.sign_in()
 
   expect_answers(api)
+
+  // The data may be months old by now. The date may change as it's sent, so this tries twice.
+  _ = confirm_clock(api) catch _ { confirm_clock(api) }
 
   expect_edit(api, desk("ann", "2026-06-01", "F 3"), "duplicate_value 2026-06-01 ann,cy")
   employed = Edit {
