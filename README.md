@@ -110,10 +110,13 @@ Proved:
   have records, and no other value, record or field has changed. If it's refused, nothing has. An
   edit's value is the one that was read from the request, and only a null clears one.
 - **Defining a field never replaces one,** and marking one keeps its kind. Neither alters another.
-- **The whole office obeys its marks (2, 3, 4).** Whatever any route saves, there is no duplicate of
-  a unique value, no reporting loop and no missing required value, for anyone on any date.
+- **The whole office obeys its marks (2, 3, 4).** Whatever any route saves, there is no reporting
+  loop and no missing required value, for anyone on any date. Two people share a unique value on a
+  day only if both already had those very values, and the field was already unique. So an office
+  that has no duplicates, as a new one hasn't, never gets one.
 - **No refusal is made up.** When a change or a mark is refused for breaking a rule, the people that
-  it names really would break that mark, on the day that it names.
+  it names really would break that mark, on the day that it names. A change is never refused for a
+  duplicate on a day when it leaves both values as they were.
 - **A read is the replay of what was known.** A value comes from the last edit that covers its day,
   among those recorded by the time asked about. A field's marks are its last version by then, and a
   record exists if it had been added. A field's periods match those values, never overlap, and are
@@ -122,24 +125,31 @@ Proved:
   unseals a time. So after any number of changes, a sealed time has the same people, fields, marks,
   values, periods and edits. Each of today's `GET` routes reads at the time that it was asked about,
   or else from all that's known, and seals no later time than that.
+- **The latest time doesn't jump (8).** Once the office has a field or a change, nothing is recorded
+  more than 60 days past its latest time, and no read moves it further than that. Confirming the
+  clock succeeds just when the date is the clock's, and moves the latest time up to now, never back.
 - **Strangers reach no route (7)** but `POST /login` and `GET /healthz`.
 
 Where the proofs stop:
 - They take the store's word for its own operations, and don't cover a request that panics or runs
   out of time or memory.
-- Rules 2 to 4 hold of a new store, and every change keeps them. Data that was saved by another
-  program isn't checked again when the server starts.
+- Rules 3 and 4 hold of a new store, and every change keeps them. Saved data isn't checked again when
+  the server starts, so it may hold look-alike texts from before they counted as duplicates.
 - They're about the functions that the handlers call, and not about the JSON. That a handler passes
   on the person, day, marks or change that it was sent, and replies with the result, is only tested.
 - They go by `Value.key` for which values are duplicates.
 
-Checked at run time: a read only uses a time that is sealed, only administrators save fields, and
-only clerks and administrators save changes.
+Checked at run time: a read only uses a time that is sealed, only administrators save fields or move
+the latest time by more than 60 days, and only clerks and administrators save changes.
 
 Only tested:
 - That a list's pages leave nothing out and come in order, and the order of fields.
 - Reading values and marks from JSON, writing replies, which texts are blank, which values count as
   duplicates, and that a well-formed request isn't refused as a bad one.
+- That each route refuses the query names that it doesn't take, and each list a damaged cursor or
+  another list's.
+- That the clock stops nothing else, and what its refusals say.
+- That data from before look-alikes counted still opens, with the same values.
 - That a value has its field's kind, and that a `person` value names a record.
 - That the routes agree with a plain day-by-day model, in what they accept and in what they show at
   every earlier time. Its office has five days, and up to five people and five fields.

@@ -285,6 +285,7 @@ fn State.add_field_version(
   recorded_at = @next_stamp(now)
   @fields.insert((name, recorded_at), version)
   prove if (old self).is_valid() { @validly_follows(old self) } by {
+    // Only those with a record were checked.
     strangers_obey((old self).latest(), name, version)
     prove every other: Text {
       other == name or @latest().definition(other) == (old self).latest().definition(other)
@@ -329,7 +330,7 @@ pub State is saved_state.Stored {
     kept_history = tx.keeps_rule("what was known earlier never changes", only_added)
     proved require kept_history
 
-    // The latest time only jumps in a change that records nothing.
+    // The latest time only jumps in a change that records nothing, as a confirmation doesn't.
     is_jump = jumps(before, sealed_through)
     records_nothing = fields.all_changes(before.fields, (_, _, _) => false)
       and people.all_changes(before.people, (_, _, _) => false)

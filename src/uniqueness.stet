@@ -52,7 +52,6 @@ pub fn Clash.first_new_day(self, earlier: [Timeline], timelines: [Timeline]) -> 
 
   var day = @period.from
   loop {
-    invariant @period.has(day)
     invariant every done: Day {
       not (@period.from <= done < day and @is_new(earlier, timelines, done))
     }
@@ -149,9 +148,6 @@ fn find_overlaps(holdings: [Holding]) -> List<Clash> {
         holdings[done].period.through <= holdings[ends_last].period.through
       }
     }
-
-    invariant every clash in clashes { is_overlap(holdings, clash) }
-    invariant covers_overlaps(holdings, at, clashes)
 
     (earlier, later) = (holdings[ends_last], holdings[at])
     if earlier.key == later.key and later.period.from <= earlier.period.through {

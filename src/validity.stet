@@ -60,6 +60,7 @@ proof fn checking_changes_is_enough(before: Snapshot, after: Snapshot, name: Tex
 
   claim field_rules.all_obey(after, name, marks)
 
+  // Any gap or loop that's there now would have been there before.
   prove every person: Text {
     every day: Day {
       if marks.required and field_rules.lacks_value(after, name, person, day) {
