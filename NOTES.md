@@ -1,11 +1,7 @@
 # Notes
 
 ## Open questions
-- **Should reads be able to walk the latest time forward?** Each read may move it by up to 60 days,
-  so while the clock says 2037, an auditor who asks about one month after another can take it all
-  the way there, with no confirmation. That's the rule as it was given, and it's what happens today.
-- **Should an office that's already misdated be repaired?** If its latest time is 2037, it stays so,
-  and later changes are recorded after it. Moving it back would break rule 5.
+None.
 
 ## Rules that must always hold
 1. A field has at most one value on any day, and a change alters only the days that it names.
@@ -19,6 +15,10 @@
    reads a record without signing in.
 8. Once the office has records, its latest time never jumps by more than 60 days unless an
    administrator confirms the date.
+9. A search's pages give exactly the people and days that reading every record, day by day at the
+   same `known_at`, would give.
+10. A search about an earlier time keeps its answer, whatever is entered, defined or marked later.
+11. A search alters no record, value or field.
 
 ## Other rules
 - A required field is required on every day that the person is employed, past or future. So a field
@@ -54,11 +54,21 @@
   employed. Each reporting line is checked by itself.
 - Every change gets a later `recorded_at` than the last, and than any time that a read has asked
   about. So after the clock is set back, those times run ahead of it until it catches up.
+- Reads can walk the latest time forward. Each may move it by up to 60 days, so while the clock says
+  2037, an auditor who asks about one month after another can take it there with no confirmation.
+- An office that's already misdated isn't repaired. If its latest time is 2037, it stays so, and
+  later changes are recorded after it. Moving it back would break rule 5.
 - A change, a new field or a mark that's wrong in itself gets that refusal, and not
-  `clock_unconfirmed`. A read gets `clock_unconfirmed` ahead of a 404.
+  `clock_unconfirmed`. A read gets `clock_unconfirmed` ahead of a 404, and a search ahead of any
+  refusal that depends on the fields and people that were known.
 - A read about a time since the last change may have to save that it was asked. It then waits for
   other writes, and fails if the disk can't be written.
-- A `cursor` from another list can't be read, even if that's the history of another person or field.
+- A `cursor` from another list can't be read, even if that's the history of another person or field,
+  or a search with other conditions.
+- What a search looks for has the limits of a value, so a text has at most 1,000 bytes, and a bound
+  at most 4 digits after the point.
+- A search's refusal names `through` if that comes without `from`, and a condition's unknown name
+  itself, as in `where[0].equals`.
 - A change whose checks take over 5 s of CPU, or a mark's over 20 s, gets 422 and saves nothing.
   Other writes wait meanwhile. One that needs over 256 MiB of memory gets 413.
 - Everyone who is signed in can read every field of every record.
