@@ -8,7 +8,7 @@ import ./access { Clerk }
 import ./change { Change, Edit }
 import ./field { FieldName }
 import ./period { Day, last_day, Period }
-import ./query { NoQuery }
+import ./query { bad_input, NoQuery }
 import ./state { database, Snapshot }
 import ./timeline { Timeline }
 import ./value { PersonId, Value, Words }
@@ -184,8 +184,4 @@ fn NewEdit.to_period(self, so_far: Timeline, path: Str) -> Period {
   through = @through?.day_number() else last_day
   if through < from { fail bad_input("{path}.through", "can't be before `from`") }
   Period { from, through }
-}
-
-fn bad_input(path: Str, problem: Literal) -> error.Error {
-  error.with_field(error.bad_request("{problem}"), path)
 }

@@ -27,6 +27,7 @@ import ./clock_routes
 import ./field_routes
 import ./history_routes
 import ./record_routes
+import ./search_routes
 import ./state { database }
 
 fn add_routes(edit router: http.Router<Text>) {
@@ -42,6 +43,7 @@ fn add_routes(edit router: http.Router<Text>) {
   change_routes.add_routes(edit router)
   clock_routes.add_routes(edit router)
   record_routes.add_routes(edit router)
+  search_routes.add_routes(edit router)
   history_routes.add_routes(edit router)
   router.health("/healthz", () => true)
 }

@@ -80,11 +80,13 @@ fn set_up_customer(name: Str) -> Customer {
     _ = auditor.get("/people/{name}{path}")
   }
 
+  _ = auditor.post("/search", "\{\"where\":[\{\"field\":\"{field}\",\"is_not\":\"{boss}\"}]}")
+
   Customer {
     people: [admin, clerk, auditor],
     refused: [
-      (clerk, "POST PATCH /* except /changes /login /logout /password"),
-      (auditor, "POST PATCH /* except /login /logout /password"),
+      (clerk, "POST PATCH /* except /changes /login /logout /password /search"),
+      (auditor, "POST PATCH /* except /login /logout /password /search"),
     ],
   }
 }
@@ -98,5 +100,5 @@ test "each route refuses strangers, and roles that may not use it" {
 // a panic or gets a 500.
 test "no sequence of requests breaks a rule" (seed: request_search.Seed) {
   set_time_limit(120s)
-  request_search.run(with_server, seed, set_up_customer)
+  request_search.run(with_server, seed, set_up_customer, except: ["POST /search"])
 }

@@ -16,9 +16,7 @@ pub Only<A: http.Query, B: http.Query, C: http.Query> is http.Input {
   fn read(request: http.Request, _name: Str) -> Only<A, B, C> {
     taken = names_in<A>() + names_in<B>() + names_in<C>()
     for sent in url.parse_query(request.target().cut('?').1 else "") {
-      if not taken.has(sent.name) {
-        fail error.with_field(error.bad_request("this route doesn't take it"), sent.name)
-      }
+      if not taken.has(sent.name) { fail bad_input(sent.name, "this route doesn't take it") }
     }
 
     Only {}
@@ -27,4 +25,9 @@ pub Only<A: http.Query, B: http.Query, C: http.Query> is http.Input {
 
 fn names_in<T: http.Query>() -> List<Str> {
   format.names_of<T, http.InQuery>() catch _ { panic("a query is a record") }
+}
+
+// `path` is a query's name, or a place in the request's body.
+pub fn bad_input(path: Str, problem: Literal) -> error.Error {
+  error.with_field(error.bad_request("{problem}"), path)
 }

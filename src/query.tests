@@ -39,6 +39,7 @@ table names_taken(route: Str) -> Str {
   "GET /people/:id/fields/:name"         => "known_on known_at"
   "GET /people/:id/fields/:name/history" => "known_on known_at cursor limit"
   "GET /history"                         => "known_on known_at cursor limit"
+  "POST /search"                         => "known_on known_at on from through cursor limit"
   else                                   => ""
 }
 
@@ -54,10 +55,15 @@ fn office_with_history() -> TestClient {
   admin
 }
 
+fn body_for(method: Str, target: Str) -> Str {
+  if target.starts_with("/search") { return `{"where":[{"field":"employed","is":null}]}` }
+  if method == "GET" { "" } else { "\{}" }
+}
+
 // Expects a 400 about this name, and that nothing is saved, not even a seal.
 fn expect_refusal(client: TestClient, method: Str, target: Str, name: Str) {
   saved = stored_rows()
-  reply = client.call(method, target, if method == "GET" { "" } else { "\{}" })
+  reply = client.call(method, target, body_for(method, target))
   expect reply.status() == 400 and reply.text_at("field") == name
   expect stored_rows() == saved
 }
@@ -72,10 +78,11 @@ test "every route refuses each name that it doesn't take, and each value that it
       path = pattern.replace(":id", "ann").replace(":name", "desk")
       taken = names_taken("{method} {pattern}").words().list()
       for name in [
-        "known_on", "known_at", "on", "cursor", "limit", "known_date", "ON", "on[]", "id",
+        "known_on", "known_at", "on", "from", "through", "cursor", "limit", "known_date", "ON",
+        "on[]", "id",
       ] {
         // This asks about a time that isn't sealed yet.
-        other = if method == "GET" and not name.starts_with("known_") {
+        other = if taken.has("known_on") and not name.starts_with("known_") {
           "known_on=2027-03-01&"
         } else {
           ""
@@ -98,7 +105,7 @@ test "every route refuses each name that it doesn't take, and each value that it
         expect anonymous().call(method, "{path}?x=1", "").status() == 401
       }
 
-      if method != "GET" and pattern is not "/login" | "/logout" | "/password" {
+      if method != "GET" and pattern is not "/login" | "/logout" | "/password" | "/search" {
         expect auditor.call(method, "{path}?x=1", "\{}").status() == 403
       }
     }

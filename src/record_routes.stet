@@ -21,7 +21,7 @@ OnDay is http.Query { null_is_none = false }
 
 fn OnDay.date(self) -> Date { @on else time.date(Clock.now()) }
 
-fn values_json(snapshot: Snapshot, id: Str, on: Date) -> Map<Text, RawJson> {
+pub fn values_json(snapshot: Snapshot, id: Str, on: Date) -> Map<Text, RawJson> {
   values = snapshot.values_on(id, on.day_number())
   Map.of_pairs(values.map((name, value) => (copy name, value.to_json())))
 }

@@ -205,14 +205,15 @@ fn moves_on<K: store.SavedKey + Equal, V: Copy + Owned, O: store.Order<K, V, sto
   rows.page<K>(cursor, 1, (key, _) => key).items != rows.page<K>("", 1, (key, _) => key).items
 }
 
-// Returns a page of the staff records, in the order of their ids.
+// Returns a page of the staff records, in the order of their ids. It leaves out those for which
+// `to_item` returns none.
 pub fn Snapshot.people_page<Item: Owned>(
   self,
   paging: Paging,
-  to_item: fn(Str) -> Item,
+  to_item: fn(Str) -> Item?,
 ) -> Page<Item> {
   claim every item in result.items {
-    any id: Text { @knows_person(id) and identical(item, to_item(id)) }
+    any id: Text { @knows_person(id) and identical(some(item), to_item(id)) }
   }
 
   @state.people.all().page<Item>(paging.cursor, paging.limit, (id, added_at) => {

@@ -1,0 +1,154 @@
+// The route that finds people by their values.
+import error
+import json { Json, RawJson }
+import time { Date }
+import server/http { Request }
+import server/verbs { Verbs }
+import ./access { Auditor }
+import ./days { Days }
+import ./field { FieldName, Kind }
+import ./knowledge { Known }
+import ./period { last_day, Period }
+import ./query { bad_input, Only }
+import ./record_routes { values_json }
+import ./search { Condition, Test }
+import ./state { database, State, Paging, Snapshot }
+import ./value { Value }
+
+pub fn add_routes(edit router: http.Router<Text>) {
+  router.write("POST /search", list_matches)  // It's a `write` because of `Known.seal`.
+}
+
+data Searched { on: Date?, from: Date?, through: Date? }
+Searched is http.Query { null_is_none = false }
+
+fn Searched.to_period(self, today: Date) -> Period {
+  if @on is not none and (@from is not none or @through is not none) {
+    fail bad_input("on", "can't go with `from` or `through`")
+  }
+
+  first = @from else {
+    if @through is not none { fail bad_input("through", "can't go without `from`") }
+    day = (@on else today).day_number()
+    return Period { from: day, through: day }
+  }
+
+  through = @through?.day_number() else last_day
+  if through < first.day_number() { fail bad_input("through", "can't be before `from`") }
+  Period { from: first.day_number(), through }
+}
+
+// A test that's left out is none, and one that's null isn't.
+data SentCondition { field: FieldName, equals: RawJson?, is_not: RawJson? }
+SentCondition is Json { equals as "is" }
+
+type SentConditions = List<SentCondition> where 1 <= it.size <= 10, "must have 1 to 10 conditions"
+
+data SentSearch { conditions: SentConditions }
+SentSearch is Json { conditions as "where" }
+
+table TestName | label: Str {
+  equals       | "is"
+  is_not       | "is_not"
+}
+
+// A condition that has just one test. `path` is where it is in the request's body.
+data Question { path: Text, field: Text, test: TestName, operand: RawJson }
+
+fn SentCondition.to_question(self, path: Str) -> Question {
+  questions = TestName.all.filter_map(test => {
+    operand = try match test {
+      :equals => @equals
+      :is_not => @is_not
+    }
+
+    Question { path, field: @field, test, operand }
+  })
+
+  [only] = questions else fail bad_input(path, "must have exactly one test")
+  only
+}
+
+// Fails unless the field was known, and the test suited it.
+fn Question.to_condition(self, known: Snapshot) -> Condition {
+  defined = known.field(@field) else fail bad_input("{@path}.field", "isn't a known field")
+  test: Test = match @test {
+    :equals => :has_key(@key(known, defined.kind))
+    :is_not => :lacks_key(@key(known, defined.kind))
+  }
+
+  Condition { field: @field, test }
+}
+
+// Returns none for a null.
+fn Question.key(self, known: Snapshot, kind: Kind) -> Text? {
+  if @operand.text() == "null" { none } else { @value(known, kind).key() }
+}
+
+fn Question.value(self, known: Snapshot, kind: Kind) -> Value {
+  given = Value.from_json(kind, @operand) else fail @refusal(value.expected_json(kind))
+  if given is :person(id) and not known.has_person(id) { fail @refusal("isn't a known person") }
+  given
+}
+
+fn Question.refusal(self, problem: Literal) -> error.Error {
+  bad_input("{@path}.{@test.label}", problem)
+}
+
+data PeriodReply { from: Date, through: Date? }
+PeriodReply is Json { writes_null = true }
+
+data Match { id: Text, periods: List<PeriodReply>, values: Map<Text, RawJson> }
+
+fn Match.new(known: Snapshot, id: Str, matched: Days) -> Match {
+  periods = matched.periods.map(period => {
+    PeriodReply { from: period.first_date(), through: period.last_date() }
+  })
+
+  Match { id, periods, values: values_json(known, id, periods[0].from) }
+}
+
+data MatchesReply {
+  known_at: Moment,
+  from: Date,
+  through: Date?,
+  total: Int??,  // It's left out after the first page.
+  people: List<Match>,
+  next: Text?,
+}
+
+MatchesReply is Json { writes_null = true }
+
+fn list_matches(
+  caller: Auditor,
+  _: Only<Searched, Known, Paging>,
+  request: Request,
+  asked: Searched,
+  known: Known,
+  paging: Paging,
+  sent: SentSearch,
+) -> MatchesReply {
+  claim before State.as_known_at(_, at) { last Known.seal returned sealed and at == sealed }
+
+  // What's wrong at any time of knowledge is refused before the seal, so that it saves nothing.
+  searched = asked.to_period(time.date(Clock.now()))
+  questions =
+    List.filled_by(sent.conditions.size, at => sent.conditions[at].to_question("where[{at}]"))
+  database.state().check_cursor(:people, paging)
+
+  known_at = known.seal(caller)
+  database.read(request, state => {
+    snapshot = state.as_known_at(known_at)
+    conditions = questions.map(question => question.to_condition(snapshot))
+    found = search.find(snapshot, conditions, searched)
+    page = snapshot.people_page<Match>(paging, id => Match(snapshot, id, try found.get(id)))
+    MatchesReply {
+      known_at,
+      from: searched.first_date(),
+      through: searched.last_date(),
+      total: if paging.cursor.is_empty() { some(some(found.size)) } else { none },
+      people: page.items,
+      next: page.next,
+    }
+  })
+}

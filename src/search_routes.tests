@@ -1,0 +1,182 @@
+import server/scenarios { Reply, TestClient, anonymous, kill, start }
+import ./office { hire, new_account, set, signed_in, with_server }
+
+with scenarios
+
+const in_2026 = "from=2026-01-01&through=2026-12-31"
+const in_july = "on=2026-07-01"
+
+// Returns an administrator's client, and the time at which the five people were recorded.
+fn office_of_five() -> (TestClient, Text) {
+  admin = signed_in("admin")
+  for defined in [
+    `{"name":"dept","kind":"text"}`,
+    `{"name":"salary","kind":"number"}`,
+    `{"name":"manager","kind":"person","reporting_line":true}`,
+  ] {
+    expect admin.post("/fields", defined).status() == 201
+  }
+
+  hired = hire(
+    admin,
+    ["ann", "bo", "cy", "di", "ed"],
+    [
+      set("ann", "employed", "2025-01-01..", "true"),
+      set("ann", "dept", "2025-01-01..", `"Sales"`),
+      set("ann", "salary", "2025-01-01..", "90000"),
+      set("bo", "employed", "2025-01-01..", "true"),
+      set("bo", "dept", "2025-01-01..2026-03-31", `"sales"`),
+      set("bo", "dept", "2026-04-01..2026-08-31", `"Legal"`),
+      set("bo", "dept", "2026-09-01..", `"Sales"`),
+      set("bo", "salary", "2025-01-01..2026-05-31", "50000"),
+      set("bo", "salary", "2026-06-01..", "60000"),
+      set("bo", "manager", "2025-01-01..2026-03-31", `"ann"`),
+      set("cy", "employed", "2025-01-01..", "true"),
+      set("cy", "dept", "2025-01-01..", `"Legal"`),
+      set("cy", "salary", "2025-01-01..", "60000.5"),
+      set("cy", "manager", "2026-02-01..", `"bo"`),
+      set("di", "employed", "2025-01-01..2026-06-30", "true"),
+      set("di", "dept", "2025-01-01..", `"Sales"`),
+      set("di", "salary", "2025-01-01..", "40000"),
+      set("di", "manager", "2025-01-01..2026-03-31", `"cy"`),
+      set("di", "manager", "2026-04-01..", `"ann"`),
+    ],
+  )
+
+  (admin, hired.text_at("recorded_at"))
+}
+
+// Returns the JSON of a condition. `operand` is JSON.
+fn when(name: Str, test: Str, operand: Str) -> Text {
+  "\{\"field\":\"{name}\",\"{test}\":{operand}}"
+}
+
+fn ask(client: TestClient, target: Str, conditions: [Text]) -> Reply {
+  client.post("/search?{target}", "\{\"where\":[{conditions.join(",")}]}")
+}
+
+fn ids(reply: Reply) -> List<Text> {
+  List.filled_by(reply.int_at("people.size"), at => reply.text_at("people.{at}.id"))
+}
+
+// Returns each person on the page, as "ID FROM..THROUGH FROM..THROUGH".
+fn matches(reply: Reply) -> List<Text> {
+  List.filled_by(reply.int_at("people.size"), at => {
+    var line = reply.text_at("people.{at}.id")
+    for place in 0..reply.int_at("people.{at}.periods.size") {
+      path = "people.{at}.periods.{place}"
+      through = reply.json_at("{path}.through").replace("null", "")
+      line.add(" {reply.text_at("{path}.from")}..{through.trim_chars(`"`)}")
+    }
+
+    line
+  })
+}
+
+fn refused_at(reply: Reply) -> Text {
+  expect reply.status() == 400
+  reply.text_at("field")
+}
+
+test "a search on one day finds people by a value, or by having none" {
+  with_server(() => {
+    (_, known_at) = office_of_five()
+    auditor = new_account("aldo", "auditor")
+    in_sales = when("dept", "is", `" SALES"`)
+    reply = ask(auditor, in_july, [in_sales])
+    expect matches(reply) == ["ann 2026-07-01..2026-07-01", "di 2026-07-01..2026-07-01"]
+    expect reply.int_at("total") == 2
+
+    expect ids(ask(auditor, in_july, [in_sales, when("employed", "is", "true")])) == ["ann"]
+    expect ids(ask(auditor, in_july, [when("employed", "is", "null")])) == ["di", "ed"]
+    expect ids(ask(auditor, in_july, [when("dept", "is_not", `"Legal"`)])) == ["ann", "di", "ed"]
+    leavers = [when("employed", "is_not", "true"), when("dept", "is_not", "null")]
+    expect ids(ask(auditor, in_july, leavers)) == ["di"]
+
+    expect ask(auditor, in_july, [when("employed", "is", "false")]).body
+      == "\{\"known_at\":\"{known_at}\","
+        + `"from":"2026-07-01","through":"2026-07-01","total":0,"people":[],"next":null}`
+
+    // With no day named, it's today.
+    expect matches(ask(auditor, "", [when("salary", "is", "6.0e4")]))
+      == ["bo 2027-03-01..2027-03-01"]
+  })
+}
+
+test "a search over a period gives the days that match, and the record on the first of them" {
+  with_server(() => {
+    (admin, _) = office_of_five()
+    reply = ask(admin, in_2026, [when("dept", "is", `"Sales"`)])
+    expect matches(reply) == [
+      "ann 2026-01-01..2026-12-31",
+      "bo 2026-01-01..2026-03-31 2026-09-01..2026-12-31",
+      "di 2026-01-01..2026-12-31",
+    ]
+    expect reply.json_at("people.1.values")
+      == `{"dept":"sales","employed":true,"manager":"ann","salary":50000}`
+
+    // Bo had each of these in that year, but never both at once.
+    apart = [when("dept", "is", `"Legal"`), when("manager", "is", `"ann"`)]
+    expect ids(ask(admin, in_2026, apart)).is_empty()
+
+    endless = ask(admin, "from=0000-01-01", [when("manager", "is", "null")])
+    expect endless.json_at("through") == "null"
+    expect matches(endless)[..2] == ["ann 0000-01-01..", "bo 0000-01-01..2024-12-31 2026-04-01.."]
+  })
+}
+
+test "the pages of a search about an earlier time leave out what was entered later" {
+  with_server(() => {
+    (admin, known_at) = office_of_five()
+    in_sales = [when("dept", "is", `"Sales"`)]
+    joining = ["cy", "al"].map(id => set(id, "dept", "2026-01-01..", `"Sales"`))
+    expect hire(new_account("cleo", "clerk"), ["al"], joining).status() == 201
+
+    for _ in 0..2 {
+      expect ids(ask(admin, in_july, in_sales)) == ["al", "ann", "cy", "di"]
+
+      earlier = "{in_july}&known_at={known_at}&limit=1"
+      first = ask(admin, earlier, in_sales)
+      expect ids(first) == ["ann"] and first.int_at("total") == 2
+      second = ask(admin, "{earlier}&cursor={first.text_at("next")}", in_sales)
+      expect ids(second) == ["di"] and second.json_at("next") == "null"
+      expect not second.contains("total")
+
+      kill()
+      start([])
+    }
+  })
+}
+
+test "a mistake is refused, with its place" {
+  with_server(() => {
+    (admin, _) = office_of_five()
+    fine = when("dept", "is", `"Sales"`)
+    mistakes: List<(Text, List<Text>, Text)> = [
+      ("", [when("salary", "is", `"60000"`)], "where[0].is"),
+      ("", [fine, when("dept", "is_not", `" "`)], "where[1].is_not"),
+      ("", [when("manager", "is", `"zed"`)], "where[0].is"),
+      ("", [when("manager", "is_not", `"zed"`)], "where[0].is_not"),
+      ("", [when("employed", "is", "false"), when("room", "is", "null")], "where[1].field"),
+      ("", [`{"is":null}`], "where[0].field"),
+      ("", [`{"field":"dept","is":"Sales","is_not":null}`], "where[0]"),
+      ("", [`{"field":"dept","is":"Sales","is":"Legal"}`], "where[0].is"),
+      ("", [fine, `{"field":"dept"}`], "where[1]"),
+      ("", [when("dept", "equals", `"Sales"`)], "where[0].equals"),
+      ("", [], "where"),
+      ("", List.filled(11, fine), "where"),
+      ("on=2026-01-01&from=2026-01-01", [fine], "on"),
+      ("on=2026-01-01&through=2026-01-01", [fine], "on"),
+      ("through=2026-01-01", [fine], "through"),
+      ("from=2026-02-01&through=2026-01-31", [fine], "through"),
+    ]
+
+    for (target, conditions, place) in mistakes {
+      expect refused_at(ask(admin, target, conditions)) == place
+      expect ask(anonymous(), target, conditions).status() == 401
+    }
+
+    expect refused_at(admin.post("/search", "\{}")) == "where"
+    expect ask(admin, "from=2026-02-01&through=2026-02-01", List.filled(10, fine)).status() == 200
+  })
+}
