@@ -4,8 +4,13 @@ import ./period { Period }
 import ./state { Snapshot }
 import ./value { Value }
 
-// A `key` is a `Value.key`, and none stands for no value.
-pub type Test = has_key(Text?) | lacks_key(Text?)
+// A key is a `Value.key`, and none stands for no value.
+pub type Test =
+  | has_key(Text?)
+  | lacks_key(Text?)
+  | key_contains(Text)
+  | at_least(Value)
+  | at_most(Value)
 
 pub data Condition { field: Text, test: Test }
 
@@ -13,6 +18,9 @@ fn Test.passes(self, value: Value?) -> Bool {
   match self {
     :has_key(key) => value?.key() == key
     :lacks_key(key) => value?.key() != key
+    :key_contains(part) => value is some(held) and held.key().contains(part)
+    :at_least(bound) => value is some(held) and bound.is_at_most(held)
+    :at_most(bound) => value is some(held) and held.is_at_most(bound)
   }
 }
 

@@ -6,7 +6,7 @@ import server/http { Request }
 import server/verbs { Verbs }
 import ./access { Auditor }
 import ./days { Days }
-import ./field { FieldName, Kind }
+import ./field { Field, FieldName, Kind }
 import ./knowledge { Known }
 import ./period { last_day, Period }
 import ./query { bad_input, Only }
@@ -39,7 +39,15 @@ fn Searched.to_period(self, today: Date) -> Period {
 }
 
 // A test that's left out is none, and one that's null isn't.
-data SentCondition { field: FieldName, equals: RawJson?, is_not: RawJson? }
+data SentCondition {
+  field: FieldName,
+  equals: RawJson?,
+  is_not: RawJson?,
+  contains: RawJson?,
+  at_least: RawJson?,
+  at_most: RawJson?,
+}
+
 SentCondition is Json { equals as "is" }
 
 type SentConditions = List<SentCondition> where 1 <= it.size <= 10, "must have 1 to 10 conditions"
@@ -50,6 +58,17 @@ SentSearch is Json { conditions as "where" }
 table TestName | label: Str {
   equals       | "is"
   is_not       | "is_not"
+  contains     | "contains"
+  at_least     | "at_least"
+  at_most      | "at_most"
+}
+
+fn suits(test: TestName, defined: Field) -> Bool {
+  match test {
+    :equals | :is_not => true
+    :contains => defined.kind == :text
+    :at_least | :at_most => defined.kind is :number | :date
+  }
 }
 
 // A condition that has just one test. `path` is where it is in the request's body.
@@ -60,6 +79,9 @@ fn SentCondition.to_question(self, path: Str) -> Question {
     operand = try match test {
       :equals => @equals
       :is_not => @is_not
+      :contains => @contains
+      :at_least => @at_least
+      :at_most => @at_most
     }
 
     Question { path, field: @field, test, operand }
@@ -72,9 +94,14 @@ fn SentCondition.to_question(self, path: Str) -> Question {
 // Fails unless the field was known, and the test suited it.
 fn Question.to_condition(self, known: Snapshot) -> Condition {
   defined = known.field(@field) else fail bad_input("{@path}.field", "isn't a known field")
+  if not suits(@test, defined) { fail @refusal("doesn't suit the field") }
+
   test: Test = match @test {
     :equals => :has_key(@key(known, defined.kind))
     :is_not => :lacks_key(@key(known, defined.kind))
+    :contains => :key_contains(@value(known, defined.kind).key())
+    :at_least => :at_least(@value(known, defined.kind))
+    :at_most => :at_most(@value(known, defined.kind))
   }
 
   Condition { field: @field, test }

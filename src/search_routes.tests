@@ -1,5 +1,5 @@
 import server/scenarios { Reply, TestClient, anonymous, kill, start }
-import ./office { hire, new_account, set, signed_in, with_server }
+import ./office { enter, hire, new_account, set, signed_in, with_server }
 
 with scenarios
 
@@ -125,6 +125,44 @@ test "a search over a period gives the days that match, and the record on the fi
   })
 }
 
+test "a bound is included, and holds on the same days as the other conditions" {
+  with_server(() => {
+    (admin, _) = office_of_five()
+    paid = ask(admin, in_2026, [when("dept", "is", `"Sales"`), when("salary", "at_least", "60000")])
+    expect matches(paid) == ["ann 2026-01-01..2026-12-31", "bo 2026-09-01..2026-12-31"]
+    expect paid.int_at("people.1.values.salary") == 60_000
+
+    in_legal = [when("dept", "is", `"Legal"`), when("salary", "at_most", "60000")]
+    expect matches(ask(admin, in_2026, in_legal)) == ["bo 2026-04-01..2026-08-31"]
+
+    expect admin.post("/fields", `{"name":"review","kind":"date"}`).status() == 201
+    expect enter(admin, [
+      set("ann", "review", "2025-01-01..", `"1969-12-31"`),
+      set("bo", "review", "2025-01-01..", `"2026-05-01"`),
+      set("cy", "review", "2025-01-01..", `"2026-05-02"`),
+    ]).status() == 201
+    expect ids(ask(admin, in_july, [when("review", "at_most", `"2026-05-01"`)])) == ["ann", "bo"]
+    expect ids(ask(admin, in_july, [when("review", "at_least", `"2026-05-01"`)])) == ["bo", "cy"]
+  })
+}
+
+test "a text is looked for inside a value as it's seen" {
+  with_server(() => {
+    (admin, _) = office_of_five()
+    expect ids(ask(admin, in_july, [when("dept", "contains", `"LEG"`)])) == ["bo", "cy"]
+
+    dept = json.quote("Le\u{a0} Ca\u{200b}fe\u{301} ΟΔΟΣΑ Straße")
+    expect enter(admin, [set("ed", "dept", "2025-01-01..", dept)]).status() == 201
+    for part in [" E CAFÉ ", "f\u{feff}é\tο", "ΟΔΟΣ", "STRASSE"] {
+      expect ids(ask(admin, in_july, [when("dept", "contains", json.quote(part))])) == ["ed"]
+    }
+
+    for part in ["cafe", "leca", "ca fé"] {
+      expect ids(ask(admin, in_july, [when("dept", "contains", json.quote(part))])).is_empty()
+    }
+  })
+}
+
 test "the pages of a search about an earlier time leave out what was entered later" {
   with_server(() => {
     (admin, known_at) = office_of_five()
@@ -155,6 +193,14 @@ test "a mistake is refused, with its place" {
     mistakes: List<(Text, List<Text>, Text)> = [
       ("", [when("salary", "is", `"60000"`)], "where[0].is"),
       ("", [fine, when("dept", "is_not", `" "`)], "where[1].is_not"),
+      ("", [when("dept", "at_least", `"A"`)], "where[0].at_least"),
+      ("", [when("employed", "at_most", "true")], "where[0].at_most"),
+      ("", [when("salary", "at_most", "null")], "where[0].at_most"),
+      ("", [when("salary", "at_least", `"2026-01-01"`)], "where[0].at_least"),
+      ("", [when("salary", "contains", "6")], "where[0].contains"),
+      ("", [when("manager", "contains", `"ann"`)], "where[0].contains"),
+      ("", [when("dept", "contains", "null")], "where[0].contains"),
+      ("", [when("dept", "contains", `" \u200b"`)], "where[0].contains"),
       ("", [when("manager", "is", `"zed"`)], "where[0].is"),
       ("", [when("manager", "is_not", `"zed"`)], "where[0].is_not"),
       ("", [when("employed", "is", "false"), when("room", "is", "null")], "where[1].field"),

@@ -59,6 +59,12 @@ pub fn Value.to_json(self) -> RawJson {
   }
 }
 
+// Only two numbers, or two dates, are ever in order.
+pub fn Value.is_at_most(self, other: Value) -> Bool {
+  (self is :number(number) and other is :number(limit) and number <= limit)
+    or (self is :date(date) and other is :date(latest) and date <= latest)
+}
+
 // Two values of one kind are duplicates if their keys are equal.
 pub fn Value.key(self) -> Text {
   match self {
