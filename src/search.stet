@@ -1,4 +1,5 @@
 // Finds the people whose values meet some conditions, and the days on which they do.
+import ./chart { Link }
 import ./days { Days }
 import ./period { Period }
 import ./state { Snapshot }
@@ -12,7 +13,7 @@ pub type Test =
   | at_least(Value)
   | at_most(Value)
 
-pub data Condition { field: Text, test: Test }
+pub type Condition = passes(field: Text, test: Test) | under(field: Text, head: Text)
 
 fn Test.passes(self, value: Value?) -> Bool {
   match self {
@@ -27,18 +28,60 @@ fn Test.passes(self, value: Value?) -> Bool {
 // Returns everyone who meets all of the conditions on some day of the period, with those days.
 pub fn find(known: Snapshot, conditions: [Condition], searched: Period) -> Map<Text, Days> {
   var found = Map.of(known.people(), id => (copy id, Days.of(searched)))
-  for condition in conditions { found = narrow(known, condition, found) }
+  for condition in conditions {
+    found = match condition {
+      :passes(name, test) => narrow(found, (id, among) => {
+        known.timeline(id, name).days_where(among, value => test.passes(value))
+      })
+      :under(name, head) => {
+        numbers = number_people(known)
+        links = links_in(known, name, numbers, searched)
+        under = chart.days_under(numbers[head], links, numbers.size)
+        narrow(found, (id, among) => among.intersection(under[numbers[id]]))
+      }
+    }
+  }
+
   found
 }
 
-// Keeps just the days on which the condition holds, and the people who have any left.
-fn narrow(known: Snapshot, condition: Condition, found: Map<Text, Days>) -> Map<Text, Days> {
+// Keeps the days that `keep` returns for each person, and the people who have any left.
+fn narrow(found: Map<Text, Days>, keep: fn(Str, Days) -> Days) -> Map<Text, Days> {
   var kept = Map<Text, Days>()
   for id, among in found {
-    values = known.timeline(id, condition.field)
-    left = values.days_where(among, value => condition.test.passes(value))
+    left = keep(id, among)
     if not left.periods.is_empty() { kept[id] = left }
   }
 
   kept
+}
+
+fn number_people(known: Snapshot) -> Map<Text, Size> {
+  var numbers = Map<Text, Size>()
+  for number, id in known.people() { numbers[id] = number }
+  numbers
+}
+
+// Returns everyone's links in a reporting line during a period, in the order of their first days.
+fn links_in(known: Snapshot, name: Str, numbers: Map<Text, Size>, searched: Period) -> List<Link> {
+  var links = List<Link>()
+  for id, person in numbers {
+    line = known.timeline(id, name)
+    var from = searched.from
+    loop {
+      through = min(searched.through, line.steady_through(from))
+      manager: Size? = if line.value_on(from) is some(:person(other)) {
+        numbers[other]
+      } else {
+        none
+      }
+
+      links.push(Link { person, manager, period: Period { from, through } })
+      if through == searched.through { break }
+      from = through + 1
+    }
+  }
+
+  links.sort_by_int(link => link.period.from)
+  links
 }

@@ -46,6 +46,7 @@ data SentCondition {
   contains: RawJson?,
   at_least: RawJson?,
   at_most: RawJson?,
+  under: RawJson?,
 }
 
 SentCondition is Json { equals as "is" }
@@ -61,6 +62,7 @@ table TestName | label: Str {
   contains     | "contains"
   at_least     | "at_least"
   at_most      | "at_most"
+  under        | "under"
 }
 
 fn suits(test: TestName, defined: Field) -> Bool {
@@ -68,6 +70,7 @@ fn suits(test: TestName, defined: Field) -> Bool {
     :equals | :is_not => true
     :contains => defined.kind == :text
     :at_least | :at_most => defined.kind is :number | :date
+    :under => defined.reporting_line
   }
 }
 
@@ -82,6 +85,7 @@ fn SentCondition.to_question(self, path: Str) -> Question {
       :contains => @contains
       :at_least => @at_least
       :at_most => @at_most
+      :under => @under
     }
 
     Question { path, field: @field, test, operand }
@@ -102,9 +106,10 @@ fn Question.to_condition(self, known: Snapshot) -> Condition {
     :contains => :key_contains(@value(known, defined.kind).key())
     :at_least => :at_least(@value(known, defined.kind))
     :at_most => :at_most(@value(known, defined.kind))
+    :under => return :under(@field, @value(known, :person).key())
   }
 
-  Condition { field: @field, test }
+  :passes(@field, test)
 }
 
 // Returns none for a null.

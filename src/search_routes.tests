@@ -163,6 +163,52 @@ test "a text is looked for inside a value as it's seen" {
   })
 }
 
+const under_ann_in_2026: List<Text> = [
+  "bo 2026-01-01..2026-03-31",
+  "cy 2026-02-01..2026-03-31",
+  "di 2026-02-01..2026-12-31",
+]
+
+test "someone is under another on the days when every link between them is in force" {
+  with_server(() => {
+    (admin, _) = office_of_five()
+    under_ann = when("manager", "under", `"ann"`)
+    expect matches(ask(admin, in_2026, [under_ann])) == under_ann_in_2026
+    expect ids(ask(admin, "on=2025-06-01", [under_ann])) == ["bo"]
+
+    endless = ask(admin, "from=2026-01-01", [under_ann])
+    expect endless.json_at("through") == "null" and matches(endless)[2] == "di 2026-02-01.."
+
+    // Cy's link counts though cy isn't employed, and doesn't match.
+    expect enter(admin, [set("cy", "employed", "2025-01-01..", "false")]).status() == 201
+    both = [when("employed", "is", "true"), under_ann, when("manager", "under", `"bo"`)]
+    expect matches(ask(admin, in_2026, both)) == ["di 2026-02-01..2026-03-31"]
+  })
+}
+
+test "fields, marks and people count as they were known at the time asked about" {
+  with_server(() => {
+    (admin, known_at) = office_of_five()
+    expect admin.patch("/fields/manager", `{"reporting_line":false}`).status() == 200
+    expect admin.post("/fields", `{"name":"grade","kind":"number"}`).status() == 201
+    clerk = new_account("cleo", "clerk")
+    expect enter(clerk, [set("ann", "manager", "2026-01-01..", `"bo"`)]).status() == 201
+
+    (earlier, under_ann) = ("{in_2026}&known_at={known_at}", [when("manager", "under", `"ann"`)])
+    expect refused_at(ask(admin, in_2026, under_ann)) == "where[0].under"
+    expect matches(ask(admin, earlier, under_ann)) == under_ann_in_2026
+
+    ungraded = [when("grade", "is", "null")]
+    expect ids(ask(admin, in_2026, ungraded)) == ["ann", "bo", "cy", "di", "ed"]
+    expect refused_at(ask(admin, earlier, ungraded)) == "where[0].field"
+
+    expect hire(clerk, ["al"], []).status() == 201
+    for test in ["is", "is_not", "under"] {
+      expect refused_at(ask(admin, earlier, [when("manager", test, `"al"`)])) == "where[0].{test}"
+    }
+  })
+}
+
 test "the pages of a search about an earlier time leave out what was entered later" {
   with_server(() => {
     (admin, known_at) = office_of_five()
@@ -201,6 +247,9 @@ test "a mistake is refused, with its place" {
       ("", [when("manager", "contains", `"ann"`)], "where[0].contains"),
       ("", [when("dept", "contains", "null")], "where[0].contains"),
       ("", [when("dept", "contains", `" \u200b"`)], "where[0].contains"),
+      ("", [when("manager", "under", `"zed"`)], "where[0].under"),
+      ("", [when("manager", "under", "null")], "where[0].under"),
+      ("", [when("dept", "under", `"ann"`)], "where[0].under"),
       ("", [when("manager", "is", `"zed"`)], "where[0].is"),
       ("", [when("manager", "is_not", `"zed"`)], "where[0].is_not"),
       ("", [when("employed", "is", "false"), when("room", "is", "null")], "where[1].field"),
