@@ -1,5 +1,7 @@
 import time
-import server/scenarios { TestClient, anonymous, day, move_clock, served_routes, stored_rows }
+import server/scenarios {
+  Reply, TestClient, anonymous, day, move_clock, served_routes, stored_rows,
+}
 import ./office { enter, new_account, open_office, set, with_server }
 
 with scenarios
@@ -114,23 +116,32 @@ test "every route refuses each name that it doesn't take, and each value that it
 
 const lists: List<Text> = [
   "/people", "/history", "/people/ann/fields/desk/history", "/people/bo/fields/desk/history",
+  "/search",
 ]
+
+fn method_for(list: Str) -> Str {
+  if list == "/search" { "POST" } else { "GET" }
+}
+
+fn get_page(client: TestClient, list: Str, options: Str) -> Reply {
+  client.call(method_for(list), "{list}?{options}", body_for(method_for(list), list))
+}
 
 test "a list takes each cursor that it gave, at any time of knowledge, and no other" {
   (list, limit) = (each(lists), each(1, 2))
   with_server(() => {
     admin = office_with_history()
-    cursor = admin.get("{list}?limit={limit}").text_at("next")
+    cursor = get_page(admin, list, "limit={limit}").text_at("next")
     for other in lists {
       if other != list {
-        expect_refusal(admin, "GET", "{other}?cursor={cursor}", "cursor")
+        expect_refusal(admin, method_for(other), "{other}?cursor={cursor}", "cursor")
       }
     }
 
     for at in 1..cursor.size {
       mistyped = "{cursor[..at - 1]}{if cursor[at - 1] == 'x' { "y" } else { "x" }}{cursor[at..]}"
       for damaged in [cursor[..at], cursor[at..], mistyped] {
-        expect_refusal(admin, "GET", "{list}?cursor={damaged}", "cursor")
+        expect_refusal(admin, method_for(list), "{list}?cursor={damaged}", "cursor")
       }
     }
 
@@ -138,7 +149,7 @@ test "a list takes each cursor that it gave, at any time of knowledge, and no ot
     first_edit =
       time.parse(admin.get("/history").text_at("edits.0.recorded_at")) else panic("it's a time")
     for known_at in [first_edit - 1us, first_edit, first_edit + 1h] {
-      expect admin.get("{list}?cursor={cursor}&known_at={known_at}").status() == 200
+      expect get_page(admin, list, "cursor={cursor}&known_at={known_at}").status() == 200
     }
   })
 }

@@ -1,4 +1,5 @@
 // The route that finds people by their values.
+import crc
 import error
 import json { Json, RawJson }
 import time { Date }
@@ -127,6 +128,23 @@ fn Question.refusal(self, problem: Literal) -> error.Error {
   bad_input("{@path}.{@test.label}", problem)
 }
 
+// A search's cursor is one for the list of people, after a tag that tells it from other lists'.
+fn cursor_tag(questions: [Question]) -> Text {
+  lines = questions.map(asked => "{asked.field} {asked.test.label} {asked.operand.text()}\n")
+  "{crc.crc32(0, lines.join("")).hex(8)}-"
+}
+
+fn without_tag(paging: Paging, tag: Str) -> Paging {
+  if paging.cursor.is_empty() { return paging }
+
+  rest = paging.cursor.strip_prefix(tag) else ""
+  if rest.is_empty() {
+    fail bad_input("cursor", "must be the `next` of a page of this search")
+  }
+
+  Paging { ..paging, cursor: rest }
+}
+
 data PeriodReply { from: Date, through: Date? }
 PeriodReply is Json { writes_null = true }
 
@@ -166,21 +184,23 @@ fn list_matches(
   searched = asked.to_period(time.date(Clock.now()))
   questions =
     List.filled_by(sent.conditions.size, at => sent.conditions[at].to_question("where[{at}]"))
-  database.state().check_cursor(:people, paging)
+  tag = cursor_tag(questions)
+  among_people = without_tag(paging, tag)
+  database.state().check_cursor(:people, among_people)
 
   known_at = known.seal(caller)
   database.read(request, state => {
     snapshot = state.as_known_at(known_at)
     conditions = questions.map(question => question.to_condition(snapshot))
     found = search.find(snapshot, conditions, searched)
-    page = snapshot.people_page<Match>(paging, id => Match(snapshot, id, try found.get(id)))
+    page = snapshot.people_page<Match>(among_people, id => Match(snapshot, id, try found.get(id)))
     MatchesReply {
       known_at,
       from: searched.first_date(),
       through: searched.last_date(),
       total: if paging.cursor.is_empty() { some(some(found.size)) } else { none },
       people: page.items,
-      next: page.next,
+      next: page.next.map(cursor => "{tag}{cursor}"),
     }
   })
 }

@@ -232,6 +232,19 @@ test "the pages of a search about an earlier time leave out what was entered lat
   })
 }
 
+test "a cursor only continues a search with the same conditions" {
+  with_server(() => {
+    (admin, _) = office_of_five()
+    cursor = ask(admin, "limit=1", [when("dept", "is", `"Sales"`)]).text_at("next")
+    reworded = `{ "is": "Sales", "field": "dept" }`
+    expect ids(ask(admin, "cursor={cursor}", [reworded])) == ["bo", "di"]
+
+    for other in [when("dept", "is", `"Legal"`), when("dept", "is_not", `"Sales"`)] {
+      expect refused_at(ask(admin, "cursor={cursor}", [other])) == "cursor"
+    }
+  })
+}
+
 test "a mistake is refused, with its place" {
   with_server(() => {
     (admin, _) = office_of_five()
