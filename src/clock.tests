@@ -68,6 +68,8 @@ test "a change is refused once the clock is over 60 days past the latest time" {
   })
 }
 
+const without_desk = `{"where":[{"field":"desk","is":null}]}`
+
 test "a clock that's years ahead stops only what would move the latest time" {
   with_server(() => {
     open_january_office()
@@ -78,6 +80,7 @@ test "a clock that's years ahead stops only what would move the latest time" {
       admin.post("/fields", `{"name":"room","kind":"text"}`),
       admin.patch("/fields/desk", `{"unique":true}`),
       admin.get("/people/ann?known_on=2030-01-01"),
+      admin.post("/search?known_at=2030-01-01T00:00:00Z", without_desk),
     ] {
       expect verdict(reply) == "clock_unconfirmed 2037-01-06"
     }
@@ -85,6 +88,7 @@ test "a clock that's years ahead stops only what would move the latest time" {
     expect verdict(confirm(admin, "2027-01-07")) == "clock_differs 2037-01-06"
     expect stored_rows() == saved
 
+    expect admin.post("/search", without_desk).int_at("total") == 3
     expect admin.get("/people/ann").status() == 200
     expect admin.get("/people/ann?known_at=2027-01-06T12:00:00Z").status() == 200
     expect admin.get("/people/ann?known_on=2038-01-01").text_at("error") == "not_yet_known"

@@ -7,6 +7,7 @@ import server/request_search
 import server/scenarios { Reply, TestClient }
 import ./model { Model }
 import ./model_answers { expect_answers }
+import ./model_search { expect_search }
 import ./office { hire, new_account, open_office, set, with_server }
 
 with scenarios
@@ -24,7 +25,12 @@ test "the server agrees with the model, now and as known at each earlier time" {
     }
 
     expect_answers(expected, admin, "")
-    for at, was in versions { expect_answers(was, admin, "known_at={expected.times[at]}") }
+    for _ in 0..20 { expect_search(expected, admin, "", edit rng) }
+    for at, was in versions {
+      known = "known_at={expected.times[at]}"
+      expect_answers(was, admin, known)
+      for _ in 0..5 { expect_search(was, admin, known, edit rng) }
+    }
   })
 }
 

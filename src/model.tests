@@ -28,9 +28,9 @@ pub type Mark = required | unique | reporting_line
 // A value, as the JSON that's `sent` and that's `shown`. Duplicates have the same `meaning`.
 pub data Sample { sent: Text, shown: Text, meaning: Text }
 
-fn Sample.new(sent: Str, meaning: Str) -> Sample { Sample { sent, shown: sent, meaning } }
+pub fn Sample.new(sent: Str, meaning: Str) -> Sample { Sample { sent, shown: sent, meaning } }
 
-fn Sample.draw(edit rng: Rng, name: Name, person: Person) -> Sample {
+pub fn Sample.draw(edit rng: Rng, name: Name, person: Person) -> Sample {
   match name {
     :employed => if rng.below(3) > 0 { Sample("true", "true") } else { Sample("false", "false") }
     :boss | :buddy => Sample(json.quote(person.name), person.name)
@@ -82,7 +82,7 @@ pub fn Model.shown(self, person: Person, name: Name, day: Int) -> Text? {
   (try @cells.get((person, name, day)))?.shown
 }
 
-fn Model.meaning(self, person: Person, name: Name, day: Int) -> Text? {
+pub fn Model.meaning(self, person: Person, name: Name, day: Int) -> Text? {
   (try @cells.get((person, name, day)))?.meaning
 }
 
@@ -185,7 +185,7 @@ pub fn Model.draw_action(self, edit rng: Rng, grows: Bool) -> Action {
 }
 
 // Picks one that's `known`, or in an office that grows, now and then one that may not be yet.
-fn pick<T: Copy>(edit rng: Rng, known: [T], all: [T], grows: Bool) -> T {
+pub fn pick<T: Copy>(edit rng: Rng, known: [T], all: [T], grows: Bool) -> T {
   if grows and rng.below(30) == 0 { all[rng.below(all.size)] } else { known[rng.below(known.size)] }
 }
 

@@ -29,14 +29,14 @@ fn expect_fields(expected: Model, client: TestClient, known: Str) {
   expect json.decode<FieldsShown>(client.get("/fields?{known}").body).fields == fields
 }
 
-data Record is Json { id: Text, values: Map<Text, RawJson> }
+pub data Record is Json { id: Text, values: Map<Text, RawJson> }
 data RecordsPage is Json { people: List<Record>, next: Text? }
 
-fn Record.text(self) -> Text {
+pub fn Record.text(self) -> Text {
   "{@id} {@values.map((name, value) => "{name}={value.text()}")}"
 }
 
-fn record_of(expected: Model, person: Person, day: Int) -> Text {
+pub fn record_of(expected: Model, person: Person, day: Int) -> Text {
   values = Name.all.filter_map(name => "{name.name}={try expected.shown(person, name, day)}")
   "{person.name} {values.sorted()}"
 }

@@ -1,5 +1,8 @@
-import server/scenarios { Reply, TestClient, anonymous, kill, start }
-import ./office { enter, hire, new_account, set, signed_in, with_server }
+import tasks
+import server/scenarios {
+  Reply, TestClient, anonymous, checkpoint, day, kill, move_clock, start, stored_rows, wait,
+}
+import ./office { enter, hire, new_account, open_office, set, signed_in, with_server }
 
 with scenarios
 
@@ -229,6 +232,66 @@ test "the pages of a search about an earlier time leave out what was entered lat
       kill()
       start([])
     }
+  })
+}
+
+test "a search saves nothing, but for the seal on a time that it's the first to ask about" {
+  with_server(() => {
+    (admin, _) = office_of_five()
+    move_clock(day)
+    (saved, under_ann) = (stored_rows(), [when("manager", "under", `"ann"`)])
+    expect ask(admin, in_2026, under_ann).status() == 200
+    expect refused_at(ask(admin, "known_on=2027-03-01", [`{"field":"dept"}`])) == "where[0]"
+    expect stored_rows() == saved
+
+    expect ask(admin, "known_on=2027-03-01", under_ann).text_at("known_at")
+      == admin.get("/fields").text_at("known_at")
+  })
+}
+
+test "whatever fails, a search that races changes gives its answer again" {
+  with_server(() => {
+    (admin, _) = office_of_five()
+    wait(1s)
+    (now, under_ann) = (Moment.from_ms(checkpoint().at), [when("manager", "under", `"ann"`)])
+    moves = ["cy", "ed"].map(id => set(id, "manager", "2026-06-01..", `"di"`))
+    (_, answers) = simulate(
+      () => tasks.all(
+        () => tasks.map_index(2, at => enter(admin, [moves[at]])),
+        () => [ask(admin, "{in_2026}&known_at={now}", under_ann), ask(admin, in_2026, under_ann)],
+      )
+    )
+
+    expect enter(admin, [set("di", "manager", "2025-01-01..", "null")]).status() == 201
+    for answer in answers {
+      if answer.end is :status(200) {
+        again = ask(admin, "{in_2026}&known_at={answer.text_at("known_at")}", under_ann)
+        expect again.body == answer.body
+      }
+    }
+  })
+}
+
+test "large records end a page early, and the later pages leave nobody out" {
+  with_server(() => {
+    names = List.filled_by(50, at => "note_{at}")
+    admin = open_office(names.map(name => (name[..], "text")))
+    hired = List.filled_by(30, at => "p{at.zero_pad(2)}")
+    for id in hired {
+      edits = names.map(name => set(id, name, "2027-01-01..", json.quote("x".repeat(1_000))))
+      expect hire(admin, [id], edits).status() == 201
+    }
+
+    var listed = List<Text>(), cursor = ""
+    loop {
+      page = ask(admin, "limit=200&cursor={cursor}", [when("note_0", "contains", `"x"`)])
+      expect page.int_at("people.size") < hired.size
+      listed.append(ids(page))
+      if page.json_at("next") == "null" { break }
+      cursor = page.text_at("next")
+    }
+
+    expect listed == hired
   })
 }
 
