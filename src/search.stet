@@ -13,32 +13,36 @@ pub type Test =
   | at_least(Value)
   | at_most(Value)
 
-pub type Condition = passes(field: Text, test: Test) | under(field: Text, head: Text)
+// A search's conditions by field, so that each field's edits are replayed once for all of them.
+// `heads` has the people whom a match is under.
+pub data Search { tests: Map<Text, List<Test>> = Map(), heads: Map<Text, List<Text>> = Map() }
 
-fn Test.passes(self, value: Value?) -> Bool {
-  match self {
-    :has_key(key) => value?.key() == key
-    :lacks_key(key) => value?.key() != key
-    :key_contains(part) => value is some(held) and held.key().contains(part)
+fn passes_all(tests: [Test], value: Value?) -> Bool {
+  own_key = value?.key()
+  tests.all(test => match test {
+    :has_key(key) => own_key == key
+    :lacks_key(key) => own_key != key
+    :key_contains(part) => own_key is some(key) and key.contains(part)
     :at_least(bound) => value is some(held) and bound.is_at_most(held)
     :at_most(bound) => value is some(held) and held.is_at_most(bound)
-  }
+  })
 }
 
 // Returns everyone who meets all of the conditions on some day of the period, with those days.
-pub fn find(known: Snapshot, conditions: [Condition], searched: Period) -> Map<Text, Days> {
+pub fn Search.find(self, known: Snapshot, searched: Period) -> Map<Text, Days> {
   var found = Map.of(known.people(), id => (copy id, Days.of(searched)))
-  for condition in conditions {
-    found = match condition {
-      :passes(name, test) => narrow(found, (id, among) => {
-        known.timeline(id, name).days_where(among, value => test.passes(value))
-      })
-      :under(name, head) => {
-        numbers = number_people(known)
-        links = links_in(known, name, numbers, searched)
-        under = chart.days_under(numbers[head], links, numbers.size)
-        narrow(found, (id, among) => among.intersection(under[numbers[id]]))
-      }
+  for name, tests in @tests {
+    found = narrow(found, (id, among) => {
+      known.timeline(id, name).days_where(among, value => passes_all(tests, value))
+    })
+  }
+
+  for name, heads in @heads {
+    numbers = number_people(known)
+    links = links_in(known, name, numbers, searched)
+    for head in heads {
+      under = chart.days_under(numbers[head], links, numbers.size)
+      found = narrow(found, (id, among) => among.intersection(under[numbers[id]]))
     }
   }
 

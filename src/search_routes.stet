@@ -12,7 +12,7 @@ import ./knowledge { Known }
 import ./period { last_day, Period }
 import ./query { bad_input, Only }
 import ./record_routes { values_json }
-import ./search { Condition, Test }
+import ./search { Search, Test }
 import ./state { database, State, Paging, Snapshot }
 import ./value { Value }
 
@@ -97,7 +97,7 @@ fn SentCondition.to_question(self, path: Str) -> Question {
 }
 
 // Fails unless the field was known, and the test suited it.
-fn Question.to_condition(self, known: Snapshot) -> Condition {
+fn Question.add_to(self, edit wanted: Search, known: Snapshot) {
   defined = known.field(@field) else fail bad_input("{@path}.field", "isn't a known field")
   if not suits(@test, defined) { fail @refusal("doesn't suit the field") }
 
@@ -107,10 +107,10 @@ fn Question.to_condition(self, known: Snapshot) -> Condition {
     :contains => :key_contains(@value(known, defined.kind).key())
     :at_least => :at_least(@value(known, defined.kind))
     :at_most => :at_most(@value(known, defined.kind))
-    :under => return :under(@field, @value(known, :person).key())
+    :under => return wanted.heads.get_or_insert(@field, []).push(@value(known, :person).key())
   }
 
-  :passes(@field, test)
+  wanted.tests.get_or_insert(@field, []).push(test)
 }
 
 // Returns none for a null.
@@ -191,8 +191,10 @@ fn list_matches(
   known_at = known.seal(caller)
   database.read(request, state => {
     snapshot = state.as_known_at(known_at)
-    conditions = questions.map(question => question.to_condition(snapshot))
-    found = search.find(snapshot, conditions, searched)
+    var wanted = Search {}
+    for question in questions { question.add_to(edit wanted, snapshot) }
+
+    found = wanted.find(snapshot, searched)
     page = snapshot.people_page<Match>(among_people, id => Match(snapshot, id, try found.get(id)))
     MatchesReply {
       known_at,
