@@ -66,7 +66,13 @@ pub fn Snapshot.has_person(self, id: Str) -> Bool {
 pub fn Snapshot.people(self) -> List<Text> {
   claim every id: Text { result.has(id) == @knows_person(id) }
 
-  @state.people.all().keys().filter(id => @has_person(id))
+  // A list of all the keys would grow with records that were added later.
+  var ids = List<Text>()
+  for row in @state.people.all() {
+    if row.value() <= @known_at { ids.push(row.key()) }
+  }
+
+  ids
 }
 
 // Works out the values of a person's field from its edits. No timeline is stored, so none can

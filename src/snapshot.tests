@@ -1,6 +1,7 @@
 // A request has a limit on its memory, and the history has none on its length. These tests use a
 // small limit, so that a short history is enough.
 import tasks
+import ./search { Search }
 
 fn within_memory<Answer: Copy + Owned>(ask: concurrent fn() -> Answer fails Violation) -> Answer {
   tasks.isolated(limits: tasks.Limits { memory: 256 << 10 }, ask)
@@ -58,7 +59,10 @@ fn grow(edit state: State, growth: Growth) {
 // Asks what each route does.
 fn answers(known: Snapshot) -> List<Text> {
   paging = Paging {}
+  var at_desk = Search {}
+  at_desk.tests["desk"] = [:has_key("a1")]
   [
+    "{at_desk.find(known, Period { from: 0, through: 20_000 }).map((id, found) => (copy id, copy found.periods))}",
     "{known.fields()}",
     "{known.field("desk") == Field { kind: :text, unique: true }}",
     "{known.people_page(paging, id => (copy id, known.values_on(id, 0).size)).items}",
