@@ -1,0 +1,111 @@
+// A check that the built server searches 20,000 staff, with ten years of changes each, in time.
+import exec
+import json { Json, RawJson }
+import random
+import tasks
+import time { Date }
+import web
+import ./built_server
+
+const staff_count = 20_000
+const max_edits = 1_000
+const depts: List<Text> = ["Sales", "Legal", "Research and Development", "Opérations"]
+
+data Edit is Json { person: Text, field: Text, from: Date, value: RawJson }
+data Change is Json { new_people: List<Text> = [], edits: List<Edit> = [] }
+
+// Everyone has values from the first day of 2017, which change on a day of their own each year.
+fn add_values(api: web.Client, name: Str, value_for: fn(Int) -> RawJson) {
+  var rng = random.new(1)
+  first_day = (Date.of(2017, 1, 1) else panic("it's a date")).day_number()
+  for first in 1..staff_count by max_edits / 10 {
+    var edits = List<Edit>()
+    for id in first..min(first + max_edits / 10, staff_count) {
+      for year in 0..10 {
+        from =
+          Date.from_day_number(first_day + year * 365 + if year > 0 { rng.below(365) } else { 0 })
+        edits.push(Edit { person: "p{id}", field: name, from, value: value_for(id) })
+      }
+    }
+
+    _ = api.post("/changes", :json(json.encode(Change { edits })))
+  }
+}
+
+// The head of the office is p0. The line `manager` is a tree, and `mentor` is thousands deep.
+fn add_staff(api: web.Client) {
+  for first in 0..staff_count by max_edits {
+    new_people = List.filled_by(max_edits, at => "p{first + at}")
+    _ = api.post("/changes", :json(json.encode(Change { new_people })))
+  }
+
+  _ = api.post("/fields", :json(`{"name":"dept","kind":"text"}`))
+  _ = api.post("/fields", :json(`{"name":"salary","kind":"number"}`))
+  _ = api.post("/fields", :json(`{"name":"manager","kind":"person","reporting_line":true}`))
+  var rng = random.new(2)
+  add_values(api, "dept", _ => json.encode_raw(depts[rng.below(depts.size)]))
+  add_values(api, "salary", _ => json.encode_raw(30_000 + rng.below(60_000)))
+  add_values(api, "manager", id => json.encode_raw("p{rng.below(1 + id / 8)}"))
+
+  // It's linked from the bottom up, so that the check for loops never has far to climb.
+  _ = api.post("/fields", :json(`{"name":"mentor","kind":"person","reporting_line":true}`))
+  from = Date.of(2017, 1, 1) else panic("it's a date")
+  for done in 1..staff_count by 100 {
+    edits = List.filled_by(min(100, staff_count - done), at => {
+      id = staff_count - done - at
+      Edit { person: "p{id}", field: "mentor", from, value: json.encode_raw("p{id - 1}") }
+    })
+
+    _ = api.post("/changes", :json(json.encode(Change { edits })))
+  }
+}
+
+data Match { id: Text }
+data MatchesPage is Json { total: Int?, people: List<Match>, next: Text? }
+
+fn ask(api: web.Client, conditions: Str, cursor: Str = "") -> MatchesPage {
+  body: Text = "\{\"where\":[{conditions}]}"
+  api.post_json<MatchesPage>(
+    "/search?from=2017-01-01&through=2026-12-31&limit=200&cursor={cursor}",
+    body,
+  )
+}
+
+// Scripts run side by side, so this takes the best of a few tries.
+fn expect_in_time(api: web.Client, conditions: Str, total: Int) {
+  for _ in 0..5 {
+    began = Clock.monotonic()
+    if ask(api, conditions).total != total { panic("the total is wrong") }
+    if Clock.monotonic() - began < 2s { return }
+  }
+
+  panic("a page took over two seconds")
+}
+
+fn main() {
+  var server = built_server.start()
+  api = built_server.sign_in()
+  add_staff(api)
+
+  under_head = `{"field":"manager","under":"p0"}`
+  expect_in_time(api, under_head, staff_count - 1)
+  expect_in_time(api, `{"field":"mentor","under":"p0"}`, staff_count - 1)
+  expect_in_time(api, `{"field":"mentor","under":"p19990"}`, 9)
+  most = List.filled(4, `{"field":"dept","is_not":"Nowhere"}`)
+    + List.filled(3, `{"field":"salary","at_least":30000}`)
+    + List.filled(3, under_head)
+  expect_in_time(api, most.join(","), staff_count - 1)
+
+  // Several auditors search at once, and a page reaches past thousands who don't match.
+  pages = tasks.map_index(8, _ => ask(api, under_head))
+  if pages.any(page => page.total != staff_count - 1) { panic("the total is wrong") }
+
+  juniors = `{"field":"mentor","under":"p19699"}`
+  first = ask(api, juniors)
+  second = ask(api, juniors, first.next else panic("there's a second page"))
+  if first.people.size != 200 or second.people.size != 100 or second.next is not none {
+    panic("the pages are wrong")
+  }
+
+  if exec.stop(server, :term, 10s) is not :exited(0) { panic("the server didn't stop cleanly") }
+}
