@@ -24,8 +24,8 @@ fn draw_managers(edit rng: random.Rng) -> List<List<Size?>> {
   by_day
 }
 
-fn leads_to(managers: [Size?], person: Size, head: Size) -> Bool {
-  managers[person] is some(manager) and (manager == head or leads_to(managers, manager, head))
+fn climbs_to(managers: [Size?], person: Size, head: Size) -> Bool {
+  managers[person] is some(manager) and (manager == head or climbs_to(managers, manager, head))
 }
 
 test "replaying the moves gives the same days as following each line up on each day" {
@@ -44,7 +44,7 @@ test "replaying the moves gives the same days as following each line up on each 
   for head in 0..headcount {
     for person, found in days_under(head, links, headcount) {
       for day, managers in by_day {
-        expect found.periods.any(period => period.has(day)) == leads_to(managers, person, head)
+        expect found.periods.any(period => period.has(day)) == climbs_to(managers, person, head)
       }
     }
   }

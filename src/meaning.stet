@@ -69,7 +69,7 @@ spec fn Snapshot.knows_edit(self, shown: RecordedEdit) -> Bool {
 
 // Whether this state is `earlier` with more history: no time has been unsealed, and the rows that
 // were recorded by then are just the same.
-spec fn State.continues(self, earlier: State) -> Bool {
+pub spec fn State.continues(self, earlier: State) -> Bool {
   sealed = earlier.sealed_through
   sealed <= @sealed_through
     and (every key: (Text, Moment) {
@@ -110,6 +110,7 @@ pub proof fn answers_never_change(
   spec now = later.as_known_at(known_at)
 
   claim now.has_person(person) == then.has_person(person)
+  claim now.value(person, name, day) == then.value(person, name, day)
   claim now.field(name) == then.field(name)
   claim now.fields().get(name) == then.fields().get(name)
   claim now.values_on(person, day).get(name) == then.values_on(person, day).get(name)

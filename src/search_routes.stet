@@ -180,6 +180,11 @@ fn list_matches(
 ) -> MatchesReply {
   claim before State.as_known_at(_, at) { last Known.seal returned sealed and at == sealed }
 
+  // Rule 11. These are the only ways to add a row.
+  claim State.record never called
+    and State.define_field never called
+    and State.mark_field never called
+
   // What's wrong at any time of knowledge is refused before the seal, so that it saves nothing.
   searched = asked.to_period(time.date(Clock.now()))
   questions =

@@ -69,6 +69,10 @@ pub fn Snapshot.people(self) -> List<Text> {
   // A list of all the keys would grow with records that were added later.
   var ids = List<Text>()
   for row in @state.people.all() {
+    invariant every id: Text {
+      ids.has(id) == (@knows_person(id) and not _rest.rows_left().has(id))
+    }
+
     if row.value() <= @known_at { ids.push(row.key()) }
   }
 

@@ -69,6 +69,7 @@ fn State.check_clock(self, now: Moment, moment: Moment) {
 
 // Seals a time that a read asks about.
 pub fn State.seal_through(edit self, now: Moment, moment: Moment) {
+  claim identical(self, State { ..old self, sealed_through: @sealed_through })
   claim not jumps(old self, @sealed_through)
   claim if (old self).is_valid() { @validly_follows(old self) }
 

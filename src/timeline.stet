@@ -1,6 +1,5 @@
 // The values that one field of one person has, over all days.
 import sorted { SortedMap }
-import ./days { Days }
 import ./period { Day, first_day, last_day, Period }
 import ./value { Value }
 
@@ -133,22 +132,6 @@ proof fn new_steps_are_right(before: [Step], after: [Step], period: Period, valu
       or value == following
       or after.has(Step { key: period.through + 1, value: following })
   }
-}
-
-// Returns those of the days on which the field's value, or its lack of one, passes a test.
-pub fn Timeline.days_where(self, among: Days, passes: fn(Value?) -> Bool) -> Days {
-  var found = Days()
-  for period in among.periods {
-    var from = period.from
-    loop {
-      through = min(period.through, @steady_through(from))
-      if passes(@value_on(from)) { found.push(Period { from, through }) }
-      if through == period.through { break }
-      from = through + 1
-    }
-  }
-
-  found
 }
 
 // A value, and a period in which the field has it.

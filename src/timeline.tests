@@ -83,32 +83,3 @@ test "a long history is quick to replay, in whatever order it's entered and corr
     expect timeline.stretches().size == 1
   })
 }
-
-fn drawn(strokes: [Stroke]) -> Timeline {
-  var timeline = Timeline()
-  for Stroke { one_end, other_end, value } in strokes {
-    period = days(min(one_end, other_end), max(one_end, other_end))
-    timeline.set(period, value.map(flag => Value.boolean(flag)))
-  }
-
-  timeline
-}
-
-test "the days that pass two tests come in periods that are as long as they can be" (
-  one: List<Stroke>,
-  other: List<Stroke>,
-) {
-  (first, second, all) = (drawn(one), drawn(other), Days.of(days(1, 8)))
-  among = first.days_where(all, value => value is not none)
-  found = second.days_where(among, value => value is not some(:boolean(true)))
-
-  passing = List
-    .filled_by(8, at => 1 + at)
-    .filter(day => first.value_on(day) is not none and second.value_on(day) != Value.boolean(true))
-  expect found.periods.map(period => (Int(period.from), Int(period.through)))
-    == passing.filter(day => not passing.has(day - 1)).map(from => {
-      var through = from
-      while passing.has(through + 1) { through += 1 }
-      (from, through)
-    })
-}
