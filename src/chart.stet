@@ -86,6 +86,7 @@ pub fn days_under(head: Size, links: [Link], headcount: Size) -> List<Days> {
         }
     }
 
+    // A move only alters its own day and later ones, so what the earlier links gave stays right.
     invariant every at in 0..done {
       every day: Day {
         if links[at].period.has(day) {

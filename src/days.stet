@@ -60,7 +60,6 @@ pub fn Days.set_from(edit self, day: Day, is_in: Bool) {
   }
 
   while @periods.last() is some(last) and last.through >= day {
-    invariant are_apart(@periods)
     invariant every other: Day {
       other >= day or covers(@periods, other) == (old self).has(other)
     }
@@ -77,7 +76,6 @@ pub fn Days.intersection(self, other: Days) -> Days {
 
   var shared = Days(), at = 0, other_at = 0
   while at < @periods.size and other_at < other.periods.size {
-    invariant 0 <= at <= @periods.size and 0 <= other_at <= other.periods.size
     invariant if at < @periods.size and other_at < other.periods.size {
       shared.end_before(max(@periods[at].from, other.periods[other_at].from))
     }

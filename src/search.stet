@@ -81,6 +81,7 @@ pub fn Search.find(self, known: Snapshot, searched: Period) -> Map<Text, Days> {
   found
 }
 
+// Each `keep_` function narrows everyone's days, and drops the people who have none left.
 fn keep_passing(
   known: Snapshot,
   name: Str,
@@ -97,8 +98,6 @@ fn keep_passing(
 
   var kept = Map<Text, Days>()
   for id, among in found {
-    invariant every _, matched in kept { not matched.periods.is_empty() }
-    invariant every other, _ in kept { not _rest.has(other) }
     invariant every other: Text {
       every day: Day {
         is_found(kept, other, day)
@@ -109,10 +108,6 @@ fn keep_passing(
     }
 
     left = passing_days(known.timeline(id, name), among, tests)
-    prove every day: Day {
-      left.has(day) == (among.has(day) and passes_on(known, name, tests, id, day))
-    }
-
     if not left.periods.is_empty() { kept[id] = left }
   }
 
@@ -127,7 +122,6 @@ fn passing_days(values: Timeline, among: Days, tests: [Test]) -> Days {
 
   var found = Days()
   for at, period in among.periods {
-    invariant if at < among.periods.size { found.end_before(among.periods[at].from) }
     invariant every day: Day {
       found.has(day)
         == (among.has(day)
@@ -202,24 +196,14 @@ fn keep_under(
       links_give_line(known, name, head, numbers, links, under, day)
     }
 
-    prove if has_no_loop(known, name) {
-      every id, number in numbers {
-        every day: Day {
-          if searched.has(day) {
-            under[number].has(day) == is_under(known, name, id, head, day)
-          }
+    prove every id, number in numbers {
+      every day: Day {
+        if searched.has(day) and has_no_loop(known, name) {
+          under[number].has(day) == is_under(known, name, id, head, day)
         }
       }
     } by {
-      prove every id, number in numbers {
-        every day: Day {
-          if searched.has(day) {
-            under[number].has(day) == is_under(known, name, id, head, day)
-          }
-        }
-      } by {
-        line_decides(known, name, head, numbers, under, day, id)
-      }
+      line_decides(known, name, head, numbers, under, day, id)
     }
 
     found = keep_shared(found, numbers, under)

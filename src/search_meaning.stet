@@ -93,8 +93,6 @@ pub proof fn searches_never_change(
     every name: Text {
       now.value(person, name, day) == then.value(person, name, day)
     }
-  } by {
-    state.answers_never_change(earlier, later, known_at, person, name, day)
   }
 
   prove every name: Text {
@@ -166,8 +164,6 @@ proof fn true_links_agree(
   claim if one.person == other.person and one.period.has(other.period.from) {
     one.manager == other.manager
   }
-
-  prove other.period.has(other.period.from)
 }
 
 spec fn has_link(links: [Link], person: Size, day: Day) -> Bool {
