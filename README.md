@@ -3,7 +3,7 @@
 An HTTP service for custom staff records in which each value has a period of validity.
 Administrators define fields, and mark them as required, unique or forming a reporting line. Clerks
 enter changes for any period, and one that would break a rule on any date is refused. Auditors ask
-what was true on one date, as the office knew it on another.
+what was true on one date, as the office knew it on another, and search for people by their values.
 
 ## Running it
 
@@ -34,6 +34,9 @@ api /changes --json '{"reason": "late raise", "edits": [
 api '/people/ann?on=2026-04-01'                  # Her salary was 55000,
 api "/people/ann?on=2026-04-01&known_at=$hired"  # but the office used to think 50000.
 
+# Who will be under Bo, and when?
+api '/search?from=2026-01-01' --json '{"where": [{"field": "manager", "under": "bo"}]}'
+
 # This is refused, since it would make a loop on 2030-01-01.
 api /changes --json '{"edits": [{"person": "bo", "field": "manager", "from": "2026-01-01", "value": "ann"}]}'
 ```
@@ -54,6 +57,7 @@ A clerk may also do what an auditor may, and an administrator may do everything.
 | `POST /changes` | clerk | `edits`, `new_people`, `reason`. Gives `recorded_at` |
 | `GET /fields` | auditor | The fields and their marks |
 | `GET /people`, `GET /people/:id` | auditor | The values on the date `on`, or else today |
+| `POST /search` | auditor | `where`. Gives the people who match, and on which days |
 | `GET /people/:id/fields/:name` | auditor | Each value of the field, with its period |
 | `GET /history`, `GET /people/:id/fields/:name/history` | auditor | The edits, with who entered them, when and why |
 
@@ -74,10 +78,28 @@ value is still stored and shown just as it was sent.
 **Refusals.** A broken rule gets 409, and nothing is saved. `error` is `missing_value`,
 `duplicate_value` or `reporting_loop`, and `field_name`, `on` and `people` give one case of it.
 
-**What was known.** Each `GET` above takes `known_on`, a date, for the end of that day in UTC, or
-`known_at`, an RFC 3339 time. A time that hasn't come is refused. With neither, it answers from all
-that's known. Every reply has a `known_at`. Send that, and the same `on`, to get the same answer
-again.
+**Searches.** A search is a read. It covers the day `on`, or else today, or the days `from` and
+`through`, both included. `from` alone has no end. `where` has 1 to 10 conditions, each with a `field`
+and one test, and a person matches on a day when they all hold. Leavers and empty records count too.
+
+| Test | For | Holds when |
+|-|-|-|
+| `is` | any field | The value would be a duplicate of this one, or for null, there's no value |
+| `is_not` | any field | `is` doesn't |
+| `contains` | text | This text is inside the value, with both compared as for duplicates |
+| `at_least`, `at_most` | number, date | There's a value, and it's this one or on that side of it |
+| `under` | reporting line | That day's links lead up to the person with this id, whoever is employed |
+
+The reply has the `from` and `through` that were searched, and `people` in the order of their ids.
+Each has an `id`, the `periods` in which they match, cut to the days searched, and their `values` on
+the first of those days. The first page also has `total`. A mistake gets 400, with its place in
+`field`, such as `where[0].is`. That includes a field, a mark or a person that wasn't known at the
+time asked about.
+
+**What was known.** A search and each `GET` above take `known_on`, a date, for the end of that day in
+UTC, or `known_at`, an RFC 3339 time. A time that hasn't come is refused. With neither, it answers
+from all that's known. Every reply has a `known_at`. Send that, and the same days, to get the same
+answer again.
 
 **The clock.** The office's *latest time* is the `known_at` of a read that names no time. While the
 clock is more than 60 days past it, a change, a new field or a mark gets 409 `clock_unconfirmed`,
@@ -88,9 +110,9 @@ and never back. Any date but the clock's gets 409 `clock_differs`, also with `to
 no field and no change is never refused. So a clock that's ahead by 60 days or less, or wrong from
 the first day, isn't caught.
 
-**Lists** of people and edits take `limit`, up to 200, and `cursor`, the last page's `next`. Send the
-first page's `known_at` and `on` too, and all the pages agree. Large records end a page early, so go
-on until `next` is null.
+**Lists** of people, matches and edits take `limit`, up to 200, and `cursor`, the last page's `next`.
+Send the first page's `known_at` and days too, and all the pages agree. Large records end a page
+early, so go on until `next` is null.
 
 **Queries.** On every route but `GET /healthz`, a query name that the route doesn't take gets 400, with
 that name in `field`, and nothing is saved. So does a value that's empty or can't be read, except
@@ -123,8 +145,14 @@ Proved:
   as long as they can be. A page has no person or edit that wasn't known yet.
 - **Earlier answers stand (5).** No route alters or removes a row, records one at a sealed time, or
   unseals a time. So after any number of changes, a sealed time has the same people, fields, marks,
-  values, periods and edits. Each of today's `GET` routes reads at the time that it was asked about,
-  or else from all that's known, and seals no later time than that.
+  values, periods and edits. Each of today's `GET` routes, and a search, reads at the time that it
+  was asked about, or else from all that's known, and seals no later time than that.
+- **A search finds just the right people and days (9, 10).** Someone is found on a day just when
+  they had a record, the day was searched, and every condition holds of that day's values. Their
+  periods are in order and as long as they can be, and nobody is found with none. At a sealed time,
+  the same conditions hold of the same people and days after any number of changes. Cutting what's
+  found into pages is only tested.
+- **A search enters no change, and defines or marks no field (11).** Sealing a time alters no row.
 - **The latest time doesn't jump (8).** Once the office has a field or a change, nothing is recorded
   more than 60 days past its latest time, and no read moves it further than that. Confirming the
   clock succeeds just when the date is the clock's, and moves the latest time up to now, never back.
@@ -137,13 +165,16 @@ Where the proofs stop:
   the server starts, so it may hold look-alike texts from before they counted as duplicates.
 - They're about the functions that the handlers call, and not about the JSON. That a handler passes
   on the person, day, marks or change that it was sent, and replies with the result, is only tested.
-- They go by `Value.key` for which values are duplicates.
+- They go by `Value.key` for which values are duplicates, and for what a search compares.
+- A search with `under` is proved right if that line had no loop at the time asked about. Rule 3 is
+  proved of each state as it's saved, but no proof joins the two.
 
 Checked at run time: a read only uses a time that is sealed, only administrators save fields or move
 the latest time by more than 60 days, and only clerks and administrators save changes.
 
 Only tested:
 - That a list's pages leave nothing out and come in order, and the order of fields.
+- Reading a search's conditions and days, its refusals, its `total`, and which day's `values` it shows.
 - Reading values and marks from JSON, writing replies, which texts are blank, which values count as
   duplicates, and that a well-formed request isn't refused as a bad one.
 - That each route refuses the query names that it doesn't take, and each list a damaged cursor or
@@ -152,7 +183,8 @@ Only tested:
 - That data from before look-alikes counted still opens, with the same values.
 - That a value has its field's kind, and that a `person` value names a record.
 - That the routes agree with a plain day-by-day model, in what they accept and in what they show at
-  every earlier time. Its office has five days, and up to five people and five fields.
+  every earlier time, including drawn searches. Its office has five days, and up to five people and
+  five fields.
 - Signing in, and which role each route asks for.
 - That the rules and earlier answers hold through concurrent clerks, crashes, power failures, a slow
   disk and a clock that's set back, and that a change is on the disk, whole, once it's acknowledged.
@@ -160,3 +192,5 @@ Only tested:
   memory after many later changes.
 - That the built server handles 50,000 staff, with five managers each, the largest change, and
   100,000 edits to one field.
+- That it gives a page of a search within two seconds, for 20,000 staff with ten changes to each field
+  over ten years. That includes ten conditions at once, and a reporting line 20,000 deep.

@@ -6,8 +6,11 @@
 // - state stores every edit, and never alters one. Its part snapshot reads them as they were known
 //   at some time, and knowledge makes sure that such a time is settled. clock has the refusals
 //   for a clock that may be wrong.
-// - Three files are only for proofs. meaning says what the rows mean, field_rules states the three
+// - search finds people by their values in a snapshot. days is a set of days, and chart works out
+//   who is under someone.
+// - Four files are only for proofs. meaning says what the rows mean, field_rules states the three
 //   rules for a whole office, and validity shows that each kind of change keeps them.
+//   search_meaning says what a search should find.
 // - accounts and the *_routes modules are the API. access has its roles, and query refuses the
 //   names that a route doesn't take.
 

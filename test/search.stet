@@ -32,7 +32,7 @@ fn add_values(api: web.Client, name: Str, value_for: fn(Int) -> RawJson) {
   }
 }
 
-// The head of the office is p0. The line `manager` is a tree, and `mentor` is thousands deep.
+// The head of the office is p0. The line `manager` is a tree, and `mentor` is one long chain.
 fn add_staff(api: web.Client) {
   for first in 0..staff_count by max_edits {
     new_people = List.filled_by(max_edits, at => "p{first + at}")
