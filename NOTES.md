@@ -1,7 +1,9 @@
 # Notes
 
 ## Open questions
-None.
+- Should a read about a time before a rename use the new name? The ticket says that a field goes by
+  its new name "everywhere", but that would change earlier answers, against rules 5 and 10 and
+  SPEC.md. So such a read takes and shows the names of that time, in the history too.
 
 ## Rules that must always hold
 1. A field has at most one value on any day, and a change alters only the days that it names.
@@ -11,14 +13,17 @@ None.
 4. Nobody lacks a required value on a day when they're employed.
 5. An answer about what the office knew at some time never changes afterward.
 6. A change is saved whole or not at all, and one that was acknowledged is never lost.
-7. Only administrators define fields, only clerks and administrators enter changes, and nobody
-   reads a record without signing in.
+7. Only administrators define or rename fields, only clerks and administrators enter changes, and
+   nobody reads a record without signing in.
 8. Once the office has records, its latest time never jumps by more than 60 days unless an
    administrator confirms the date.
 9. A search's pages give exactly the people and days that reading every record, day by day at the
    same `known_at`, would give.
-10. A search about an earlier time keeps its answer, whatever is entered, defined or marked later.
+10. A search about an earlier time keeps its answer, whatever is entered, defined, marked or renamed
+    later.
 11. A search alters no record, value or field.
+12. A rename alters nobody's value on any day, and no field's kind or marks.
+13. No two fields have the same name at once.
 
 ## Other rules
 - A required field is required on every day that the person is employed, past or future. So a field
@@ -29,12 +34,19 @@ None.
 - A reporting line can also be required, and then nobody who is employed is let off.
 - The office is in UTC, for "today" and for the end of a day of knowledge.
 - Nothing can be erased, since that would alter what was known earlier.
-- The history shows only edits, and not who defined or marked a field, or added a record.
+- The history shows only edits, and not who defined, marked or renamed a field, or added a record.
 - A clerk has no quota. One can fill the server's memory, or hold up other writes for 5 s at a time.
   Over about 200 MB of text in one field of one person is too much for a request, so its periods
   can't be listed as known at that time.
 - A field's name is 1 to 64 lower-case letters, digits or underscores. An office has at most 1,000
-  fields. A field can't be removed, renamed or given another kind, and `employed` can't be marked.
+  fields. A field can't be removed or given another kind, and `employed` can't be marked or renamed.
+- A field can be renamed any number of times, and keeps its kind, marks, values and edits. Its old
+  name is then unknown, and free for a rename or for a new field, which has no values or history.
+- A read or a search takes and shows each field's name as it was at the time asked about.
+- A name and marks that are sent together are saved together, or not at all, and a refusal uses the
+  name that the field keeps. Sending a field's own name is like leaving it out.
+- A `PATCH` of `employed` gets `built_in` whatever name it sends, and a name that's in use gets
+  `field_exists` ahead of any refusal of the marks.
 - A mark can be taken off again, and the list of fields shows the marks as they were known.
 - A person's id is 1 to 64 letters, digits, hyphens or underscores, and its case counts. A record
   can't be removed or renamed.
@@ -58,13 +70,14 @@ None.
   2037, an auditor who asks about one month after another can take it there with no confirmation.
 - An office that's already misdated isn't repaired. If its latest time is 2037, it stays so, and
   later changes are recorded after it. Moving it back would break rule 5.
-- A change, a new field or a mark that's wrong in itself gets that refusal, and not
+- A change, a new field, a mark or a rename that's wrong in itself gets that refusal, and not
   `clock_unconfirmed`. A read gets `clock_unconfirmed` ahead of a 404, and a search ahead of any
   refusal that depends on the fields and people that were known.
 - A read about a time since the last change may have to save that it was asked. It then waits for
   other writes, and fails if the disk can't be written.
 - A `cursor` from another list can't be read, even if that's the history of another person or field,
-  or a search with other conditions.
+  or a search with other conditions. A history's cursor stays with its field through a rename, and
+  not with the name. A search's conditions include the names that it sent.
 - What a search looks for has the limits of a value, so a text has at most 1,000 bytes, and a bound
   at most 4 digits after the point.
 - Each page of a search works out everyone's periods. A few million of those are too much for a
