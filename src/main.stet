@@ -4,8 +4,8 @@
 // - timeline holds the values of one person's field over all days. required, uniqueness and
 //   reporting each judge timelines by one rule, and checks finds the ones that they have to see.
 // - state stores every edit, and never alters one. Its part snapshot reads them as they were known
-//   at some time, and knowledge makes sure that such a time is settled. clock has the refusals
-//   for a clock that may be wrong.
+//   at some time, and knowledge makes sure that such a time is settled. names says what each field
+//   was called then. clock has the refusals for a clock that may be wrong.
 // - search finds people by their values in a snapshot. days is a set of days, and chart works out
 //   who is under someone.
 // - Four files are only for proofs. meaning says what the rows mean, field_rules states the three

@@ -6,52 +6,52 @@ spec fn Snapshot.known_edit(self, key: EditKey) -> SavedEdit? {
   if key.2 <= @known_at { @state.edits.row(key) } else { none }
 }
 
-spec fn Snapshot.covers(self, key: EditKey, person: Str, name: Str, day: Day) -> Bool {
-  key.0 == person and key.1 == name and @known_edit(key) is some(saved) and saved.period.has(day)
+spec fn Snapshot.covers(self, key: EditKey, person: Str, column: Str, day: Day) -> Bool {
+  key.0 == person and key.1 == column and @known_edit(key) is some(saved) and saved.period.has(day)
 }
 
 // Of the known edits to a person's field that cover a day, returns the one that was entered last.
-spec fn Snapshot.deciding_edit(self, person: Str, name: Str, day: Day) -> EditKey? {
+spec fn Snapshot.deciding_edit(self, person: Str, column: Str, day: Day) -> EditKey? {
   opaque
 
-  claim if result is some(key) { @covers(key, person, name, day) }
+  claim if result is some(key) { @covers(key, person, column, day) }
   claim every other: EditKey {
-    if @covers(other, person, name, day) {
+    if @covers(other, person, column, day) {
       result is some(key) and (other.2, other.3) <= (key.2, key.3)
     }
   }
 
   rows = @state.edits.entries()
-  rows[try rows.find_last_where(row => @covers(row.0, person, name, day))].0
+  rows[try rows.find_last_where(row => @covers(row.0, person, column, day))].0
 }
 
 // The value that a person's field had on a day, as far as the office knew.
 pub spec fn Snapshot.value(self, person: Str, name: Str, day: Day) -> Value? {
-  saved = try @known_edit(try @deciding_edit(person, name, day))
+  saved = try @known_edit(try @deciding_edit(person, @column_of(name), day))
   saved.value
 }
 
-spec fn Snapshot.is_version_of(self, key: (Text, Moment), name: Str) -> Bool {
-  key.0 == name and key.1 <= @known_at and @state.fields.row(key) is not none
+spec fn Snapshot.is_version_of(self, key: (Text, Moment), column: Str) -> Bool {
+  key.0 == column and key.1 <= @known_at and @state.fields.row(key) is not none
 }
 
 // Of a field's known versions, returns the one that was recorded last.
-spec fn Snapshot.last_version(self, name: Str) -> (Text, Moment)? {
+spec fn Snapshot.last_version(self, column: Str) -> (Text, Moment)? {
   opaque
 
-  claim if result is some(key) { @is_version_of(key, name) }
+  claim if result is some(key) { @is_version_of(key, column) }
   claim every other: (Text, Moment) {
-    if @is_version_of(other, name) { result is some(key) and other.1 <= key.1 }
+    if @is_version_of(other, column) { result is some(key) and other.1 <= key.1 }
   }
 
   rows = @state.fields.entries()
-  rows[try rows.find_last_where(row => @is_version_of(row.0, name))].0
+  rows[try rows.find_last_where(row => @is_version_of(row.0, column))].0
 }
 
 // A field's kind and marks, if the office had such a field.
 pub spec fn Snapshot.definition(self, name: Str) -> Field? {
   if name == field.employed { return field.employed_field }
-  @state.fields.row(try @last_version(name))
+  @state.fields.row(try @last_version(@column_of(name)))
 }
 
 pub spec fn Snapshot.knows_person(self, id: Text) -> Bool {
@@ -62,7 +62,7 @@ pub spec fn Snapshot.knows_person(self, id: Text) -> Bool {
 spec fn Snapshot.knows_edit(self, shown: RecordedEdit) -> Bool {
   made = shown.made
   @state.entries.row(shown.recorded_at) == some(shown.entry) and any key: EditKey {
-    (key.0, key.1, key.2) == (made.person, made.field, shown.recorded_at)
+    (key.0, @name_of(key.1), key.2) == (made.person, made.field, shown.recorded_at)
       and @known_edit(key) == some(SavedEdit { period: made.period, value: made.value })
   }
 }

@@ -18,12 +18,21 @@ pub fn State.latest(self) -> Snapshot {
   @as_known_at(@sealed_through)
 }
 
+fn Snapshot.column_of(self, name: Str) -> Text { @state.names.column_of(name, @known_at) }
+
+fn Snapshot.name_of(self, column: Str) -> Text { @state.names.name_of(column, @known_at) }
+
+fn Snapshot.sorted_names(self, columns: Set<Text>) -> List<Text> {
+  columns.keys().map(column => @name_of(column)).sorted()
+}
+
 pub fn Snapshot.field(self, name: Str) -> Field? {
   claim result == @definition(name)
 
   if name == field.employed { return field.employed_field }
 
-  for row in @state.fields.all().under(name).through((name, @known_at)).reversed() {
+  column: Str = @column_of(name)
+  for row in @state.fields.all().under(column).through((column, @known_at)).reversed() {
     return row.value()
   }
 
@@ -34,24 +43,16 @@ pub fn Snapshot.field(self, name: Str) -> Field? {
 pub fn Snapshot.fields(self) -> Map<Text, Field> {
   claim every name: Text { result.get(name) == @definition(name) }
 
+  var columns = Set<Text>()
+  for row in @state.fields.all() {
+    (column, recorded_at) = row.key()
+    if recorded_at <= @known_at { columns.add(column) }
+  }
+
   var found = Map<Text, Field>()
   found[field.employed] = field.employed_field
-  spec var last: (Text, Moment)? = none
-  for row in @state.fields.all() {
-    invariant every key: (Text, Moment) {
-      _rest.rows_left().has(key)
-        == (@state.fields.row(key) is not none
-          and if last is some(done) { done < key } else { true })
-    }
-
-    invariant every name: Text {
-      (name != field.employed and @last_version(name) is some(key) and _rest.rows_left().has(key))
-        or found.get(name) == @definition(name)
-    }
-
-    spec last = some(row.key())
-    (name, recorded_at) = row.key()
-    if recorded_at <= @known_at and name != field.employed { found[name] = row.value() }
+  for name in @sorted_names(columns) {
+    found[name] = @field(name) else panic("a column's name leads back to it")
   }
 
   found
@@ -86,21 +87,24 @@ pub fn Snapshot.timeline(self, person: Str, name: Str) -> Timeline {
 
   var values = Timeline()
   spec var last: EditKey? = none
-  for row in @state.edits.all().under((person, name)) {
+  column: Str = @column_of(name)
+  for row in @state.edits.all().under((person, column)) {
     // The edits that are left are those after the last one that was replayed.
     invariant every key: EditKey {
       _rest.rows_left().has(key)
         == (key.0 == person
-          and key.1 == name
+          and key.1 == column
           and @state.edits.row(key) is not none
           and if last is some(done) { done < key } else { true })
     }
 
-    invariant if last is some(done) { done.0 == person and done.1 == name and done.2 <= @known_at }
+    invariant if last is some(done) {
+      done.0 == person and done.1 == column and done.2 <= @known_at
+    }
 
     // A day has its value once the edit that decides it has been replayed.
     invariant every day: Day {
-      if @deciding_edit(person, name, day) is some(key) {
+      if @deciding_edit(person, column, day) is some(key) {
         _rest.rows_left().has(key) or values.value_on(day) == @value(person, name, day)
       } else {
         values.value_on(day) is none
@@ -108,7 +112,7 @@ pub fn Snapshot.timeline(self, person: Str, name: Str) -> Timeline {
     }
 
     at = row.key()
-    prove at.0 == person and at.1 == name
+    prove at.0 == person and at.1 == column
     prove @state.edits.row(at) == some(row.value())
     if at.2 > @known_at { break }  // A proof can't follow `through` to a key's third part.
 
@@ -129,12 +133,13 @@ pub fn Snapshot.people_given(self, name: Str, value_key: Str) -> Set<Text> {
   }
 
   var people = Set<Text>()
-  for row in @state.edits.all_with_key(it => it.field_and_value, (name, value_key)) {
+  column: Str = @column_of(name)
+  for row in @state.edits.all_with_key(it => it.field_and_value, (column, value_key)) {
     invariant every person: Text {
       every day: Day {
         if @value(person, name, day) is some(held) and held.key() == value_key {
           people.has(person)
-            or (@deciding_edit(person, name, day) is some(key) and _rest.rows_left().has(key))
+            or (@deciding_edit(person, column, day) is some(key) and _rest.rows_left().has(key))
         }
       }
     }
@@ -151,10 +156,10 @@ pub fn Snapshot.values_on(self, person: Str, day: Day) -> Map<Text, Value> {
   claim every name: Text { result.get(name) == @value(person, name, day) }
 
   var values = Map<Text, Value>()
-  edited = @edited_fields(person)
-  for name in edited {
+  edited = @sorted_names(@edited_columns(person))
+  for done, name in edited {
     invariant every other: Text {
-      values.get(other) == if _rest.has(other) { none } else { @value(person, other, day) }
+      values.get(other) == if edited[..done].has(other) { @value(person, other, day) } else { none }
     }
 
     if @timeline(person, name).value_on(day) is some(value) { values[name] = value }
@@ -163,25 +168,25 @@ pub fn Snapshot.values_on(self, person: Str, day: Day) -> Map<Text, Value> {
   values
 }
 
-// Returns each field in which the person has an edit, known or not. There's no limit on the number
+// Returns each column in which the person has an edit, known or not. There's no limit on the number
 // of edits, so it doesn't make a list of them.
-fn Snapshot.edited_fields(self, person: Str) -> Set<Text> {
+fn Snapshot.edited_columns(self, person: Str) -> Set<Text> {
   claim every key: EditKey {
     if key.0 == person and @state.edits.row(key) is not none { result.has(key.1) }
   }
 
-  var names = Set<Text>()
+  var columns = Set<Text>()
   for row in @state.edits.all().under(person) {
     invariant every key: EditKey {
       if key.0 == person and @state.edits.row(key) is not none {
-        names.has(key.1) or _rest.rows_left().has(key)
+        columns.has(key.1) or _rest.rows_left().has(key)
       }
     }
 
-    names.add(row.key().1)
+    columns.add(row.key().1)
   }
 
-  names
+  columns
 }
 
 // Which page of a list a client wants. `cursor` is the `next` of the page before it.
@@ -247,10 +252,11 @@ pub fn Snapshot.field_history(self, person: Str, name: Str, paging: Paging) -> P
     @knows_edit(shown) and shown.made.person == person and shown.made.field == name
   }
 
-  rows = @state.edits.all().under((person, name)).through((person, name, @known_at))
+  column: Str = @column_of(name)
+  rows = @state.edits.all().under((person, column)).through((person, column, @known_at))
   prove every key: EditKey {
     if rows.plan.rows.get(key) is some(saved) {
-      key.0 == person and key.1 == name and @state.edits.row(key) == some(saved)
+      key.0 == person and key.1 == column and @state.edits.row(key) == some(saved)
     }
   }
 
@@ -261,14 +267,14 @@ pub fn Snapshot.field_history(self, person: Str, name: Str, paging: Paging) -> P
 fn Snapshot.recorded_edit(self, key: EditKey, saved: SavedEdit) -> RecordedEdit? {
   claim if result is some(shown) {
     shown.made.person == key.0
-      and shown.made.field == key.1
+      and shown.made.field == @name_of(key.1)
       and if @state.edits.row(key) == some(saved) { @knows_edit(shown) }
   }
 
-  (person, name, recorded_at, _) = key
+  (person, column, recorded_at, _) = key
   if recorded_at > @known_at { return none }
 
   entry = @state.entries.get(recorded_at) else panic("an edit is saved with its change's entry")
-  made = Edit { person, field: name, period: saved.period, value: saved.value }
+  made = Edit { person, field: @name_of(column), period: saved.period, value: saved.value }
   RecordedEdit { recorded_at, entry, made }
 }

@@ -15,6 +15,7 @@ import ./checks
 import ./clock
 import ./field { Field }
 import ./field_rules
+import ./names { Names }
 import ./period { Day, Period }
 import ./timeline { Timeline }
 import ./value { Value }
@@ -23,8 +24,8 @@ import ./violation { Violation }
 // Who entered a change, and why.
 pub data Entry { by: Text, reason: Text? }
 
-// An edit's person and field, the time of its change, and its position in that change. So the edits
-// to one field of one person are next to each other, in the order in which they apply.
+// An edit's person and column, the time of its change, and its position in that change. So the
+// edits to one field of one person are next to each other, in the order in which they apply.
 type EditKey = (Text, Text, Moment, Int)
 data SavedEdit { period: Period, value: Value? }
 
@@ -37,9 +38,9 @@ data EditIndexes {
 
 EditIndexes is store.Indexes<EditKey, SavedEdit> {
   fn add_keys(edit self, key: EditKey, saved: SavedEdit) {
-    (_, name, recorded_at, position) = key
+    (_, column, recorded_at, position) = key
     @recorded_order.add((recorded_at, position))
-    if saved.value is some(given) { @field_and_value.add((name, given.key())) }
+    if saved.value is some(given) { @field_and_value.add((column, given.key())) }
   }
 }
 
@@ -47,7 +48,10 @@ pub type State {
   // The office's latest time. Whatever is recorded from now on gets a later one.
   pub readonly sealed_through: Moment = Moment.epoch(),
 
-  // Each version of each field, by its name and the time when that version was recorded.
+  // The other tables know a field by its column. Other modules only ever see its name.
+  names: Names = Names(),
+
+  // Each version of each field, by its column and the time when that version was recorded.
   fields: store.Table<(Text, Moment), Field> = store.Table(),
 
   people: store.Table<Text, Moment> = store.Table(),  // when each record was added, by its id
@@ -219,7 +223,7 @@ fn State.with_change(self, now: Moment, by: Str, entered: Change) -> State {
 
     invariant if @is_all_known() { has_just(next, recorded_at, entered.edits[..position]) }
 
-    key = (made.person, made.field, recorded_at, position)
+    key = (made.person, @latest().column_of(made.field), recorded_at, position)
     next.edits.insert(key, SavedEdit { period: made.period, value: made.value })
   }
 
@@ -283,8 +287,9 @@ fn State.add_field_version(
     @latest().people(),
   )
   @check_clock(now, now)
+  column = @latest().column_of(name)
   recorded_at = @next_stamp(now)
-  @fields.insert((name, recorded_at), version)
+  @fields.insert((column, recorded_at), version)
   prove if (old self).is_valid() { @validly_follows(old self) } by {
     // Only those with a record were checked.
     strangers_obey((old self).latest(), name, version)
@@ -304,13 +309,17 @@ pub State is saved_state.Stored {
   // This runs after every change, whichever route made it. If a rule is broken, nothing is saved.
   fn rules(before: State, after: State, edit tx: Tx) {
     // A new table won't compile until it's listed here.
-    State { sealed_through, fields, people, entries, edits } = after
+    State { sealed_through, names, fields, people, entries, edits } = after
 
     stays_sealed = before.sealed_through <= sealed_through
     kept_seal = tx.keeps_rule("a time that is sealed stays sealed", stays_sealed)
     proved require kept_seal
 
     // No row is edited or removed, and none is added at a time that was already sealed.
+    names_added = names.all_changes(before.names, ((_, at), was, _) => {
+      was is none and seals(before, after, at)
+    })
+
     fields_added = fields.all_changes(before.fields, ((_, at), was, _) => {
       was is none and seals(before, after, at)
     })
@@ -327,13 +336,14 @@ pub State is saved_state.Stored {
       was is none and seals(before, after, at)
     })
 
-    only_added = fields_added and people_added and entries_added and edits_added
+    only_added = names_added and fields_added and people_added and entries_added and edits_added
     kept_history = tx.keeps_rule("what was known earlier never changes", only_added)
     proved require kept_history
 
     // The latest time only jumps in a change that records nothing, as a confirmation doesn't.
     is_jump = jumps(before, sealed_through)
-    records_nothing = fields.all_changes(before.fields, (_, _, _) => false)
+    records_nothing = names.all_changes(before.names, (_, _, _) => false)
+      and fields.all_changes(before.fields, (_, _, _) => false)
       and people.all_changes(before.people, (_, _, _) => false)
       and entries.all_changes(before.entries, (_, _, _) => false)
       and edits.all_changes(before.edits, (_, _, _) => false)
@@ -350,8 +360,9 @@ pub State is saved_state.Stored {
     }
 
     is_administrator = tx.role >= Role.administrator.rank
-    by_administrator = fields.all_changes(before.fields, (_, _, _) => is_administrator)
-    tx.guard_rule("only an administrator defines fields", by_administrator)
+    by_administrator = names.all_changes(before.names, (_, _, _) => is_administrator)
+      and fields.all_changes(before.fields, (_, _, _) => is_administrator)
+    tx.guard_rule("only an administrator defines or renames fields", by_administrator)
     tx.guard_rule("only an administrator confirms the clock", not is_jump or is_administrator)
 
     is_clerk = tx.role >= Role.clerk.rank

@@ -22,6 +22,7 @@ fn add_row(edit state: State, table_of: ClerksTable, id: Str, recorded_at: Momen
 fn is_allowed(role: Role, make_edit: fn(edit State)) -> Bool {
   var before = State { sealed_through: at(10) }
   before.fields.put(("desk", at(5)), text_field)
+  before.names.swap("deks", "desk", at(5))
   for table_of in ClerksTable.all { add_row(edit before, table_of, "ann", at(5)) }
 
   var after = copy before, tx = saved_state.fake_tx("someone", at(20), role.rank)
@@ -48,6 +49,18 @@ test "what was known of the fields never changes" {
 
 test "only an administrator defines fields" {
   expect not is_allowed(:clerk, state => state.fields.put(("desk", at(20)), text_field))
+}
+
+test "what was known of the names never changes, and only an administrator adds to it" {
+  expect is_allowed(:administrator, state => state.names.swap("desk", "seat", at(20)))
+  expect not is_allowed(:clerk, state => state.names.swap("desk", "seat", at(20)))
+  expect not is_allowed(:administrator, state => state.names.swap("desk", "seat", at(10)))
+  expect not is_allowed(:administrator, state => state.names.swap("desk", "seat", at(21)))
+  expect not is_allowed(:administrator, state => state.names = Names())
+  expect not is_allowed(:administrator, state => {
+    state.sealed_through = at(11) + 24h * 60
+    state.names.swap("desk", "seat", state.sealed_through)
+  })
 }
 
 test "nothing is entered at a sealed time, or left unsealed" {
