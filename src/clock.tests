@@ -79,6 +79,7 @@ test "a clock that's years ahead stops only what would move the latest time" {
       give_desk(admin),
       admin.post("/fields", `{"name":"room","kind":"text"}`),
       admin.patch("/fields/desk", `{"unique":true}`),
+      admin.patch("/fields/desk", `{"name":"seat"}`),
       admin.get("/people/ann?known_on=2030-01-01"),
       admin.post("/search?known_at=2030-01-01T00:00:00Z", without_desk),
     ] {
@@ -115,6 +116,7 @@ test "what would be refused anyway is refused for its own fault, and not for the
     expect hire(later, ["ann"], []).text_at("error") == "person_exists"
     expect later.post("/fields", `{"name":"desk","kind":"text"}`).text_at("error") == "field_exists"
     expect later.patch("/fields/desk", `{"required":true}`).text_at("error") == "missing_value"
+    expect later.patch("/fields/desk", `{"name":"employed"}`).text_at("error") == "field_exists"
     expect later.patch("/fields/room", `{"required":true}`).status() == 404
   })
 }

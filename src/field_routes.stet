@@ -1,4 +1,4 @@
-// The routes that define and list fields.
+// The routes that define, mark, rename and list fields.
 import error
 import json { Json }
 import server/http { Created, Reply, Request, Response }
@@ -16,7 +16,7 @@ pub fn add_routes(edit router: http.Router<Text>) {
   // These check every record in one change, which the caller can't split into smaller ones.
   router.with(http.Options { cpu: 20s }, group => {
     group.write("POST /fields", define)
-    group.write("PATCH /fields/:name", mark)
+    group.write("PATCH /fields/:name", amend)
   })
 }
 
@@ -78,29 +78,37 @@ fn define(caller: Administrator, _: NoQuery, request: Request, new: NewField) ->
   })
 }
 
-// A mark that's left out stays as it is.
-data Marks { required: Bool?, unique: Bool?, reporting_line: Bool? }
-Marks is Json { null_is_none = false }
+// A name or a mark that's left out stays as it is.
+data Amendment { name: FieldName?, required: Bool?, unique: Bool?, reporting_line: Bool? }
+Amendment is Json { null_is_none = false }
 
-fn mark(caller: Administrator, _: NoQuery, request: Request, name: Str, marks: Marks) -> Response {
+fn amend(
+  caller: Administrator,
+  _: NoQuery,
+  request: Request,
+  name: Str,
+  sent: Amendment,
+) -> Response {
   database.write(request, caller, (state, tx) => {
     was = error.found(state.latest().field(name))
+    new_name: Str = sent.name else name
     marked = Field {
       kind: was.kind,
-      required: marks.required else was.required,
-      unique: marks.unique else was.unique,
-      reporting_line: marks.reporting_line else was.reporting_line,
+      required: sent.required else was.required,
+      unique: sent.unique else was.unique,
+      reporting_line: sent.reporting_line else was.reporting_line,
     }
 
-    recorded_at = state.mark_field(
+    recorded_at = state.amend_field(
       tx.now,
       name,
+      new_name,
       marked,
-      leaves_unique_alone: marks.unique is none,
+      leaves_unique_alone: sent.unique is none,
     ) catch Violation(broken) {
       return broken.to_response()
     }
 
-    http.json_of(200, FieldReply(name, marked, recorded_at))
+    http.json_of(200, FieldReply(new_name, marked, recorded_at))
   })
 }

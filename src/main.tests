@@ -78,6 +78,8 @@ fn set_up_customer(name: Str) -> Customer {
     _ = admin.post("/fields", plain.put("name", "{name}_{kind}").put("kind", kind).finish())
   }
 
+  unmarked = json.object().put("unique", false).put("reporting_line", false)
+  _ = admin.patch("/fields/{name}_date", unmarked.put("name", "{name}_day").finish())
   _ = hire(clerk, [name, boss], [set(name, field, "2027-01-01..2027-12-31", json.quote(boss))])
   away = set(name, "employed", "2027-01-01..", "false")
     .replace(`"through":null`, `"until_next_change":true`)

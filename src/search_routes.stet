@@ -183,7 +183,7 @@ fn list_matches(
   // Rule 11. These are the only ways to add a row.
   claim State.record never called
     and State.define_field never called
-    and State.mark_field never called
+    and State.amend_field never called
 
   // What's wrong at any time of knowledge is refused before the seal, so that it saves nothing.
   searched = asked.to_period(time.date(Clock.now()))

@@ -30,7 +30,7 @@ test "an earlier record can still be read after many corrections" {
     == [Value.text("A1")]
 }
 
-type Growth = same_value | new_values | new_days | other_person | new_people | new_marks
+type Growth = same_value | new_values | new_days | other_person | new_people | new_marks | new_names
 
 // Adds 20,000 rows.
 fn grow(edit state: State, growth: Growth) {
@@ -47,7 +47,16 @@ fn grow(edit state: State, growth: Growth) {
         :other_person => entered.edits.push(desk_for("bo", "B2"))
         :new_people => entered.new_people.push("p{row}")
         :new_marks => {
-          _ = state.mark_field(Moment.epoch(), "desk", Field { kind: :text })
+          _ = state.amend_field(Moment.epoch(), "desk", "desk", Field { kind: :text })
+        }
+        :new_names => {
+          (name, new_name): (Text, Text) = if row % 2 == 0 {
+            ("desk", "d{row}")
+          } else {
+            ("d{row - 1}", "desk")
+          }
+
+          _ = state.amend_field(Moment.epoch(), name, new_name, Field { kind: :text })
         }
       }
     }

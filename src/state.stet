@@ -113,6 +113,12 @@ fn State.next_stamp(edit self, now: Moment) -> Moment {
 // This bounds the size of a record, and of the list of fields.
 const max_fields = 1_000
 
+fn State.check_name_is_free(self, name: Str) {
+  if @latest().field(name) is not none {
+    fail error.conflict("that field exists", code: "field_exists")
+  }
+}
+
 // Each of the next three returns the time at which its change was recorded. If that would break one
 // of a field's rules, it fails with a Violation and changes nothing. The clock is
 // checked last, so that nobody confirms it for a change that would be refused anyway.
@@ -122,10 +128,7 @@ pub fn State.define_field(edit self, now: Moment, name: Str, defined: Field) -> 
     (old self).latest().definition(name) is none and @latest().definition(name) == some(defined)
   }
 
-  if @latest().field(name) is not none {
-    fail error.conflict("that field exists", code: "field_exists")
-  }
-
+  @check_name_is_free(name)
   if @latest().fields().size >= max_fields {
     fail error.conflict("an office has at most {max_fields} fields", code: "too_many_fields")
   }
@@ -133,19 +136,20 @@ pub fn State.define_field(edit self, now: Moment, name: Str, defined: Field) -> 
   @add_field_version(now, name, defined, leaves_unique_alone: false)
 }
 
-// Changes a field's rules. They apply to all days, so every record has to obey them already. But if
-// the field is unique and `leaves_unique_alone`, duplicates that it holds don't block its other
-// marks.
-pub fn State.mark_field(
+// Changes a field's name and rules together. The rules apply to all days, so every record has to
+// obey them already. But if the field is unique and `leaves_unique_alone`, duplicates that it holds
+// don't block its other marks, or its new name.
+pub fn State.amend_field(
   edit self,
   now: Moment,
   name: Str,
+  new_name: Str,
   marked: Field,
   leaves_unique_alone: Bool = false,
 ) -> Moment {
   claim if succeeds and (old self).is_all_known() {
     (old self).latest().definition(name)?.kind == marked.kind
-      and @latest().definition(name) == some(marked)
+      and @latest().definition(new_name) == some(marked)
   }
 
   if @latest().field(name)?.kind != marked.kind { panic("a field keeps its kind") }
@@ -153,7 +157,10 @@ pub fn State.mark_field(
     fail error.conflict("that field is built in", code: "built_in")
   }
 
-  @add_field_version(now, name, marked, leaves_unique_alone)
+  if new_name != name { @check_name_is_free(new_name) }
+  recorded_at = @add_field_version(now, name, marked, leaves_unique_alone)
+  if new_name != name { @names.swap(name, new_name, recorded_at) }
+  recorded_at
 }
 
 pub fn State.record(edit self, now: Moment, by: Str, entered: Change) -> Moment {

@@ -123,6 +123,7 @@ test "an office has at most 1,000 fields, counting `employed`" {
   var state = State { sealed_through: at(5) }
   for number in 0..998 { state.fields.put(("f{number}", at(5)), text_field) }
   _ = state.define_field(at(6), "last", text_field)
+  _ = state.amend_field(at(6), "last", "renamed", text_field)
   expect state.define_field(at(7), "extra", text_field) fails error.Error { status: 409, .. }
 }
 
