@@ -1,7 +1,7 @@
 import json
 import time
 import server/scenarios { TestClient, anonymous, kill, start, stored_rows }
-import ./office { enter, new_account, outcome, periods, set, signed_in, with_server }
+import ./office { enter, new_account, outcome, periods, rename, set, signed_in, with_server }
 
 with scenarios
 
@@ -72,10 +72,6 @@ fn office_with_a_slip() -> (TestClient, TestClient) {
   body = `{"reason":"hires","new_people":["ann","bo"],"edits":[` + edits.join(",") + "]}"
   expect cleo.post("/changes", body).status() == 201
   (admin, cleo)
-}
-
-fn rename(admin: TestClient, name: Str, new_name: Str) -> scenarios.Reply {
-  admin.patch("/fields/{name}", json.object().put("name", new_name).finish())
 }
 
 fn search(client: TestClient, condition: Str, known: Str = "") -> scenarios.Reply {

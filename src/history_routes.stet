@@ -75,9 +75,12 @@ fn list_for_field(
 ) -> HistoryReply {
   claim before State.as_known_at(_, at) { last Known.seal returned sealed and at == sealed }
 
-  database.state().check_cursor(:field_history(id, name), paging)
+  database.state().check_cursor(:field_history(id, name, known.moment()), paging)
   known_at = known.seal(caller)
   database.read(request, state => {
+    // A rename may have given the name to another field since the check above.
+    state.check_cursor(:field_history(id, name, known_at), paging)
+
     snapshot = state.as_known_at(known_at)
     if not snapshot.has_person(id) or snapshot.field(name) is none { fail error.not_found() }
     HistoryReply(known_at, snapshot.field_history(id, name, paging))

@@ -1,5 +1,6 @@
-import server/scenarios { Reply }
-import ./office { enter, new_account, open_office, set, with_server }
+import tasks
+import server/scenarios { Reply, TestClient, checkpoint, set_disk_fault, stored_rows, wait }
+import ./office { enter, new_account, open_office, rename, set, with_server }
 
 with scenarios
 
@@ -43,5 +44,59 @@ test "the history keeps what was corrected, in order, in pages, and as it was kn
 
     expect admin.get("/people/di/fields/salary/history").status() == 404
     expect admin.get("/people/ann/fields/desk/history").status() == 404
+  })
+}
+
+fn anns_history(client: TestClient, name: Str, options: Str) -> Reply {
+  client.get("/people/ann/fields/{name}/history?{options}")
+}
+
+// Returns an administrator's client, and the first of two pages of the history of Ann's `pay`.
+fn office_in_mid_history() -> (TestClient, Reply) {
+  admin = open_office([("pay", "number"), ("bonus", "number")])
+  for (name, value) in [("pay", "1"), ("pay", "2"), ("bonus", "3"), ("bonus", "4")] {
+    expect enter(admin, [set("ann", name, "2027-01-01..", value)]).status() == 201
+  }
+
+  (admin, anns_history(admin, "pay", "limit=1"))
+}
+
+test "a cursor stays with its field through a rename, and not with the name" {
+  with_server(() => {
+    (admin, page) = office_in_mid_history()
+    (cursor, then) = ("cursor={page.text_at("next")}", "known_at={page.text_at("known_at")}")
+    _ = rename(admin, "pay", "salary")
+    _ = rename(admin, "bonus", "pay")
+    expect values(anns_history(admin, "salary", cursor)) == ["2"]
+    expect values(anns_history(admin, "pay", "{cursor}&{then}")) == ["2"]
+
+    wait(1s)
+    saved = stored_rows()
+    for known in ["", "known_at={Moment.from_ms(checkpoint().at)}"] {
+      expect anns_history(admin, "pay", "{cursor}&{known}").text_at("field") == "cursor"
+    }
+
+    expect stored_rows() == saved
+  })
+}
+
+test "a cursor is refused if its name goes to another field while the read waits" {
+  with_server(() => {
+    (admin, page) = office_in_mid_history()
+    set_disk_fault(:slow(5s))
+    options = "cursor={page.text_at("next")}&known_at={Moment.from_ms(checkpoint().at) + 1s}"
+    (_, _, reply) = tasks.all(
+      () => rename(admin, "pay", "salary"),
+      () => {
+        wait(100ms)
+        rename(admin, "bonus", "pay")
+      },
+      () => {
+        wait(2s)
+        anns_history(admin, "pay", options)
+      },
+    )
+
+    expect reply.status() == 400 and reply.text_at("field") == "cursor"
   })
 }

@@ -28,6 +28,7 @@ pub fn Known.seal(self, caller: Auditor) -> Moment {
       or (@known_on is some(date) and moment < date.start_of_day() + 24h)
   }
 
+  error.check(@known_on is none or @known_at is none, "give known_on or known_at, and not both")
   sealed_through = database.state().sealed_through
   asked = @moment() else return sealed_through
   if asked <= sealed_through { return asked }
@@ -47,7 +48,6 @@ pub fn Known.seal(self, caller: Auditor) -> Moment {
   asked
 }
 
-fn Known.moment(self) -> Moment? {
-  error.check(@known_on is none or @known_at is none, "give known_on or known_at, and not both")
+pub fn Known.moment(self) -> Moment? {
   @known_at else @known_on.map(date => date.start_of_day() + 24h - 1us)
 }

@@ -34,6 +34,10 @@ fn define(admin: TestClient, name: Str, kind: Str) {
   expect admin.post("/fields", body).status() == 201
 }
 
+pub fn rename(admin: TestClient, name: Str, new_name: Str) -> Reply {
+  admin.patch("/fields/{name}", json.object().put("name", new_name).finish())
+}
+
 // Returns the JSON of an edit. `days` is "FROM..THROUGH", or "FROM.." for no end, and `value` is
 // JSON.
 pub fn set(person: Str, field: Str, days: Str, value: Str) -> Text {

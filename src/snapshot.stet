@@ -193,7 +193,8 @@ fn Snapshot.edited_columns(self, person: Str) -> Set<Text> {
 pub data Paging is http.Query { cursor: Text = "", limit: PageSize = 50 }
 type PageSize = Int where 1 <= it <= 200
 
-pub type PagedList = people | history | field_history(person: Str, name: Str)
+// `name` is the field's name at `known_at`, or else now.
+pub type PagedList = people | history | field_history(person: Str, name: Str, known_at: Moment?)
 
 // Fails unless the cursor is empty or is one of this list's, at whatever time of knowledge. Call it
 // before `Known.seal`, so that a refusal saves nothing.
@@ -203,7 +204,10 @@ pub fn State.check_cursor(self, list: PagedList, paging: Paging) {
   is_read = match list {
     :people => moves_on(@people.all(), paging.cursor)
     :history => moves_on(@edits.all_by(it => it.recorded_order), paging.cursor)
-    :field_history(person, name) => moves_on(@edits.all().under((person, name)), paging.cursor)
+    :field_history(person, name, known_at) => {
+      column = @names.column_of(name, known_at else @sealed_through)
+      moves_on(@edits.all().under((person, column)), paging.cursor)
+    }
   }
 
   if not is_read {
