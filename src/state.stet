@@ -285,14 +285,19 @@ fn State.add_field_version(
     version.kind == :person or not version.reporting_line,
     "only a field of people can be a reporting line",
   )
-  stays_unique = leaves_unique_alone and @latest().field(name)?.unique == true
-  checks.check_field(
-    if stays_unique { @latest() } else { none },
-    @latest(),
-    name,
-    version,
-    @latest().people(),
-  )
+
+  // Marks that stay are obeyed already. Checking them again could take too long to allow a rename.
+  if not leaves_unique_alone or @latest().field(name) != version {
+    stays_unique = leaves_unique_alone and @latest().field(name)?.unique == true
+    checks.check_field(
+      if stays_unique { @latest() } else { none },
+      @latest(),
+      name,
+      version,
+      @latest().people(),
+    )
+  }
+
   @check_clock(now, now)
   column = @latest().column_of(name)
   recorded_at = @next_stamp(now)

@@ -91,6 +91,20 @@ fn main() {
     "duplicate_value 2026-01-01 ann,bo",
   )
 
+  // Nor does it block a rename, after which it's still let be, and still found.
+  expect_outcome(api, "PATCH", "/fields/desk", `{"name":"seat"}`, "ok")
+  expect_answers(api)
+  expect_edit(api, Edit { ..desk("ann", "2026-01-01", "D 1"), field: "seat" }, "ok")
+  expect_outcome(
+    api,
+    "PATCH",
+    "/fields/seat",
+    `{"name":"desk","unique":true}`,
+    "duplicate_value 2026-01-01 ann,bo",
+  )
+  expect_outcome(api, "PATCH", "/fields/seat", `{"name":"desk","required":true}`, "ok")
+  expect_outcome(api, "PATCH", "/fields/desk", `{"required":false}`, "ok")
+
   expect_edit(api, desk("bo", "2027-01-01", none), "ok")
   expect_edit(api, desk("ann", "2026-01-01", "D 2"), "ok")
   expect_outcome(api, "PATCH", "/fields/desk", `{"unique":true}`, "ok")

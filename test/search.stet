@@ -96,11 +96,20 @@ fn main() {
     + List.filled(3, under_head)
   expect_in_time(api, most.join(","), staff_count - 1)
 
-  // Several auditors search at once, and a page reaches past thousands who don't match.
+  // Several auditors search at once.
   pages = tasks.map_index(8, _ => ask(api, under_head))
   if pages.any(page => page.total != staff_count - 1) { panic("the total is wrong") }
 
-  juniors = `{"field":"mentor","under":"p19699"}`
+  // A rename doesn't check the line again, which would take too long for one this deep.
+  _ = api.request("/fields/mentor", web.Request {
+    method: "PATCH",
+    body: :json(`{"name":"coach"}`),
+  })
+
+  expect_in_time(api, `{"field":"coach","under":"p0"}`, staff_count - 1)
+
+  // A page reaches past thousands who don't match.
+  juniors = `{"field":"coach","under":"p19699"}`
   first = ask(api, juniors)
   second = ask(api, juniors, first.next else panic("there's a second page"))
   if first.people.size != 200 or second.people.size != 100 or second.next is not none {
