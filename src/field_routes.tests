@@ -1,4 +1,5 @@
 import json
+import tasks
 import time
 import server/scenarios { TestClient, anonymous, kill, start, stored_rows }
 import ./office { enter, new_account, outcome, periods, rename, set, signed_in, with_server }
@@ -255,5 +256,33 @@ test "an answer about a time before a rename stands, even once the name is used 
     expect admin.post("/fields", `{"name":"deks","kind":"number"}`).status() == 201
     expect enter(admin, [set("ann", "deks", "2025-01-01..", "1")]).status() == 201
     expect answers(admin, known_at) == earlier
+  })
+}
+
+test "whatever fails, one field gets a name that several want, and an edit stays with its field" {
+  with_server(() => {
+    (admin, cleo) = office_with_a_slip()
+    replies = simulate(() => tasks.map_index(4, at => match at {
+      0 => admin.patch("/fields/deks", `{"name":"desk","unique":false}`)
+      1 => rename(admin, "grade", "desk")
+      2 => admin.post("/fields", `{"name":"desk","kind":"text"}`)
+      else => enter(cleo, [set("ann", "deks", "2026-01-01..", `"A3"`)])
+    }))
+
+    fields = admin.get("/fields")
+    winner = ["boss desk grade", "boss deks desk", "boss deks desk grade", "boss deks grade"].find(
+      names(fields)[1..].join(" ")
+    ) else panic("at most one of them has the name")
+    for at in 0..3 {
+      expect at == winner or replies[at].end is not :status(200 | 201)
+    }
+
+    expect fields.json_at("fields.2.unique") == "{winner != 0}"
+
+    desk =
+      admin.get("/people/ann?on=2026-01-01").text_at("values.{fields.text_at("fields.2.name")}")
+    is_edited = admin.get("/history").int_at("edits.size") == 6
+    expect desk == if is_edited { "A3" } else { "A1" }
+    expect is_edited or replies[3].end is not :status(201)
   })
 }

@@ -13,8 +13,9 @@ pub type EditDay = Int where 0 <= it < 4
 // Al and Di have no record at first. They come at either end of the list of people.
 pub type Person = al | ann | bo | cy | di
 
-// These are in the order in which they're listed. Both `boss` and `buddy` hold people, so that each
-// can have any of the marks. The last two aren't defined at first.
+// The model's own name for each field. The server knows it by `Model.label`. Both `boss` and
+// `buddy` hold people, so that each can have any of the marks. The last two aren't defined at
+// first.
 pub table Name | kind: Str {
   employed     | "boolean"
   boss         | "person"
@@ -22,6 +23,9 @@ pub table Name | kind: Str {
   desk         | "text"
   grade        | "number"
 }
+
+// There's one more than there are fields, so that one is always free.
+pub const all_labels: List<Text> = ["boss", "buddy", "desk", "grade", "aide", "employed"]
 
 pub type Mark = required | unique | reporting_line
 
@@ -55,14 +59,14 @@ pub fn Sample.draw(edit rng: Rng, name: Name, person: Person) -> Sample {
 pub type End = never_ends | through(EditDay) | until_next_change
 pub data Stroke { person: Person, name: Name, from: EditDay, end: End, value: Sample? }
 
-fn Stroke.to_json(self) -> Text {
+fn Stroke.to_json(self, label: Str) -> Text {
   end: Text = match @end {
     :never_ends => ""
     :through(day) => ",\"through\":\"{dates[day]}\""
     :until_next_change => `,"until_next_change":true`
   }
 
-  about = "\"person\":\"{@person.name}\",\"field\":\"{@name.name}\""
+  about = "\"person\":\"{@person.name}\",\"field\":\"{label}\""
   "\{{about},\"from\":\"{dates[@from]}\"{end},\"value\":{@value?.sent else "null"}}"
 }
 
@@ -71,11 +75,20 @@ pub data Logged { step: Int, stroke: Stroke, last_day: Int }
 
 pub data Model {
   people: Set<Person> = Set.of([Person.ann, :bo, :cy]),
-  fields: Set<Name> = Set.of([Name.employed, :boss, :buddy]),
+  fields: Map<Name, Text> = Map.of([Name.employed, :boss, :buddy], name => (name, Text(name.name))),
   marks: Set<(Name, Mark)> = Set(),
   cells: Map<(Person, Name, Int), Sample?> = Map(),
   log: List<Logged> = [],
   times: List<Text> = [],  // when each accepted step was recorded
+}
+
+pub fn Model.is_in_use(self, label: Str) -> Bool { @fields.any((_, used) => used == label) }
+
+// A field that isn't defined yet goes by the first free label, which may be another's old one.
+pub fn Model.label(self, name: Name) -> Text {
+  @fields.get(name)
+    else all_labels.first_where(label => not @is_in_use(label))
+    else panic("one is free")
 }
 
 pub fn Model.shown(self, person: Person, name: Name, day: Int) -> Text? {
@@ -150,7 +163,8 @@ fn Model.expect_refusal(self, reply: Reply) {
     else => panic("the refusal names a rule")
   }
 
-  name = Name.from_name(reply.text_at("field_name")) else panic("the refusal names a field")
+  name = @fields.keys().first_where(name => @label(name) == reply.text_at("field_name"))
+    else panic("the refusal names a field")
   day = dates.find(reply.text_at("on")) else panic("the refusal names a day")
   expect @marks.has((name, mark)) and reply.int_at("people.size") > 0
   for at in 0..reply.int_at("people.size") {
@@ -163,12 +177,13 @@ pub type Action =
   | change(new_people: List<Person>, strokes: List<Stroke>)
   | define(Name, marks: List<Mark>)
   | mark(Name, Mark, is_on: Bool)
+  | rename(Name, label: Text, marks: List<Mark>)
   | crash
   | set_clock_back
 
 // An office that doesn't grow stays crowded, so its edits meet each other more often.
 pub fn Model.draw_action(self, edit rng: Rng, grows: Bool) -> Action {
-  match rng.below(if grows { 56 } else { 50 }) {
+  match rng.below(if grows { 62 } else { 50 }) {
     0 => :crash
     1 => :set_clock_back
     2..=13 => {
@@ -180,6 +195,11 @@ pub fn Model.draw_action(self, edit rng: Rng, grows: Bool) -> Action {
       hired = Person.all[rng.below(Person.all.size)]
       :change([hired], draw_strokes(edit rng, @people.keys() + [hired], @fields.keys(), grows))
     }
+    53..=58 => :rename(
+      pick(edit rng, @fields.keys()[1..], Name.all, grows),
+      all_labels[rng.below(all_labels.size)],
+      Mark.all.filter(_ => rng.below(6) == 0),
+    )
     else => :define(Name.all[2 + rng.below(3)], Mark.all.filter(_ => rng.below(3) == 0))
   }
 }
@@ -224,12 +244,13 @@ pub fn Model.act(edit self, admin: TestClient, action: Action) -> Bool {
       if new_people.any(person => @people.has(person)) { refused_with = 409 }
       for stroke in strokes { next.paint(stroke) }
       ids = new_people.map(person => Text(person.name))
-      office.hire(admin, ids, strokes.map(stroke => stroke.to_json()))
+      office.hire(admin, ids, strokes.map(stroke => stroke.to_json(@label(stroke.name))))
     }
     :define(name, marks) => {
       if marks.has(:reporting_line) and name.kind != "person" { refused_with = 400 }
-      if not next.fields.add(name) { refused_with = 409 }
-      var body = json.object().put("name", name.name).put("kind", name.kind)
+      if @fields.has(name) { refused_with = 409 }
+      next.fields[name] = @label(name)
+      var body = json.object().put("name", @label(name)).put("kind", name.kind)
       for mark in marks {
         next.marks.add((name, mark))
         body = body.put(mark.name, true)
@@ -241,7 +262,20 @@ pub fn Model.act(edit self, admin: TestClient, action: Action) -> Bool {
       if is_on and mark == :reporting_line and name.kind != "person" { refused_with = 400 }
       if not @fields.has(name) { refused_with = 404 }
       if is_on { next.marks.add((name, mark)) } else { next.marks.swap_remove((name, mark)) }
-      admin.patch("/fields/{name.name}", json.object().put(mark.name, is_on).finish())
+      admin.patch("/fields/{@label(name)}", json.object().put(mark.name, is_on).finish())
+    }
+    :rename(name, label, marks) => {
+      if marks.has(:reporting_line) and name.kind != "person" { refused_with = 400 }
+      if name == :employed or (@is_in_use(label) and label != @label(name)) { refused_with = 409 }
+      if not @fields.has(name) { refused_with = 404 }
+      next.fields[name] = label
+      var body = json.object().put("name", label)
+      for mark in marks {
+        next.marks.add((name, mark))
+        body = body.put(mark.name, true)
+      }
+
+      admin.patch("/fields/{@label(name)}", body.finish())
     }
     :crash => {
       kill()
@@ -260,6 +294,7 @@ pub fn Model.act(edit self, admin: TestClient, action: Action) -> Bool {
   }
 
   if not next.is_valid() {
+    if action is :rename(_, _, _) { next.fields = @fields }  // The field keeps its name.
     next.expect_refusal(reply)
     return false
   }

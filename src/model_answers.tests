@@ -12,6 +12,10 @@ pub fn expect_answers(expected: Model, client: TestClient, known: Str) {
   for person in Person.all {
     for name in Name.all { expect_timeline(expected, client, person, name, known) }
   }
+
+  for label in model.all_labels.filter(label => not expected.is_in_use(label)) {
+    expect client.get("/people/ann/fields/{label}?{known}").status() == 404
+  }
 }
 
 data FieldShown { name: Text, kind: Text, required: Bool, unique: Bool, reporting_line: Bool }
@@ -19,14 +23,15 @@ data FieldsShown is Json { fields: List<FieldShown> }
 
 fn expect_fields(expected: Model, client: TestClient, known: Str) {
   fields = Name.all.filter(name => expected.fields.has(name)).map(name => FieldShown {
-    name: name.name,
+    name: expected.label(name),
     kind: name.kind,
     required: expected.marks.has((name, Mark.required)),
     unique: expected.marks.has((name, Mark.unique)),
     reporting_line: expected.marks.has((name, Mark.reporting_line)),
   })
 
-  expect json.decode<FieldsShown>(client.get("/fields?{known}").body).fields == fields
+  expect json.decode<FieldsShown>(client.get("/fields?{known}").body).fields
+    == fields.sorted_by(shown => (shown.name != "employed", shown.name[..]))
 }
 
 pub data Record is Json { id: Text, values: Map<Text, RawJson> }
@@ -37,8 +42,10 @@ pub fn Record.text(self) -> Text {
 }
 
 pub fn record_of(expected: Model, person: Person, day: Int) -> Text {
-  values = Name.all.filter_map(name => "{name.name}={try expected.shown(person, name, day)}")
-  "{person.name} {values.sorted()}"
+  values = Name.all
+    .sorted_by(name => expected.label(name))
+    .filter_map(name => "{expected.label(name)}={try expected.shown(person, name, day)}")
+  "{person.name} {values}"
 }
 
 fn expect_records(expected: Model, client: TestClient, known: Str) {
@@ -69,7 +76,7 @@ fn expect_records(expected: Model, client: TestClient, known: Str) {
 }
 
 fn expect_timeline(expected: Model, client: TestClient, person: Person, name: Name, known: Str) {
-  path = "/people/{person.name}/fields/{name.name}"
+  path = "/people/{person.name}/fields/{expected.label(name)}"
   if not expected.people.has(person) or not expected.fields.has(name) {
     expect client.get("{path}?{known}").status() == 404
     expect client.get("{path}/history?{known}").status() == 404
@@ -126,6 +133,6 @@ fn history(client: TestClient, path: Str) -> List<Text> {
 fn edits_of(expected: Model, log: [Logged]) -> List<Text> {
   log.map((Logged { step, stroke, last_day }) => {
     days = "{dates[stroke.from]}..{end_date(last_day) else ""}"
-    "{expected.times[step]} {stroke.person.name} {stroke.name.name} {days} {stroke.value?.shown else "null"}"
+    "{expected.times[step]} {stroke.person.name} {expected.label(stroke.name)} {days} {stroke.value?.shown else "null"}"
   })
 }

@@ -8,8 +8,8 @@ import ./model_answers { Record, record_of }
 // `operand` is none for a null.
 data Asked { name: Name, test: Text, operand: Sample? }
 
-fn Asked.to_json(self) -> Text {
-  "\{\"field\":\"{@name.name}\",\"{@test}\":{@operand?.sent else "null"}}"
+fn Asked.to_json(self, expected: Model) -> Text {
+  "\{\"field\":\"{expected.label(@name)}\",\"{@test}\":{@operand?.sent else "null"}}"
 }
 
 table tests_for(name: Name) -> Str {
@@ -105,7 +105,7 @@ fn MatchShown.text(self) -> Text {
 // `known` is the part of the query that says which time of knowledge it's about.
 pub fn expect_search(expected: Model, client: TestClient, known: Str, edit rng: Rng) {
   conditions = List.filled_by(1 + rng.below(3), _ => Asked.draw(edit rng, expected))
-  body = "\{\"where\":[{conditions.map(asked => asked.to_json()).join(",")}]}"
+  body = "\{\"where\":[{conditions.map(asked => asked.to_json(expected)).join(",")}]}"
   from = rng.below(4) - 1
   through = if rng.below(2) == 0 { dates.size - 1 } else { from + rng.below(4 - from) }
   end = if through == dates.size - 1 { "" } else { "&through={last_date(through)}" }
