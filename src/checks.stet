@@ -46,7 +46,7 @@ pub spec fn is_checked(before: Snapshot, after: Snapshot, change: Change) -> Boo
 
 // Fails with a Violation if the change, which `after` includes, has broken a rule.
 pub fn check_change(before: Snapshot, after: Snapshot, change: Change) {
-  claim if succeeds { is_checked(before, after, change) }
+  claim if succeeds and after.names_agree() { is_checked(before, after, change) }
   claim if fails Violation(refusal) {
     after.definition(refusal.field) is some(marks)
       and forbids(marks, refusal.problem)
@@ -79,7 +79,7 @@ pub fn check_change(before: Snapshot, after: Snapshot, change: Change) {
     fields = after.fields()
     for name, defined in fields {
       invariant every done: Text {
-        if not _rest.has(done) and after.definition(done) is some(marks) and marks.required {
+        if not _rest.has(done) and fields.get(done) is some(marks) and marks.required {
           every person in people { never_lacks(after, done, person) }
         }
       }

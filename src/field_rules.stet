@@ -91,8 +91,14 @@ pub spec fn is_unique(known: Snapshot, name: Str) -> Bool {
 pub spec fn adds_no_duplicate(before: Snapshot, after: Snapshot) -> Bool {
   every name: Text {
     every person: Text {
-      if is_unique(after, name) {
-        gains_no_duplicate(if is_unique(before, name) { before } else { none }, after, name, person)
+      every other: Text {
+        every day: Day {
+          if is_unique(after, name) and share_value(after, name, person, other, day) {
+            former = after.former_name(before, name)
+            is_unique(before, former)
+              and before.value(person, former, day) == after.value(person, name, day)
+          }
+        }
       }
     }
   }

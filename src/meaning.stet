@@ -1,6 +1,18 @@
 // What the rows mean, for claims. The reads in snapshot.stet are proved to give these answers.
 part of state
 
+spec fn Snapshot.column_for(self, name: Str) -> Text { @state.names.column_for(name, @known_at) }
+
+spec fn Snapshot.name_for(self, column: Str) -> Text { @state.names.name_for(column, @known_at) }
+
+// What the field that has this name was called `before`.
+pub spec fn Snapshot.former_name(self, before: Snapshot, name: Str) -> Text {
+  before.name_for(@column_for(name))
+}
+
+// This is true of every state that the routes can save, by `State.is_valid`.
+pub spec fn Snapshot.names_agree(self) -> Bool { @state.names.agree() }
+
 // Returns the edit with this key, if it was recorded by then.
 spec fn Snapshot.known_edit(self, key: EditKey) -> SavedEdit? {
   if key.2 <= @known_at { @state.edits.row(key) } else { none }
@@ -27,7 +39,7 @@ spec fn Snapshot.deciding_edit(self, person: Str, column: Str, day: Day) -> Edit
 
 // The value that a person's field had on a day, as far as the office knew.
 pub spec fn Snapshot.value(self, person: Str, name: Str, day: Day) -> Value? {
-  saved = try @known_edit(try @deciding_edit(person, @column_of(name), day))
+  saved = try @known_edit(try @deciding_edit(person, @column_for(name), day))
   saved.value
 }
 
@@ -51,7 +63,7 @@ spec fn Snapshot.last_version(self, column: Str) -> (Text, Moment)? {
 // A field's kind and marks, if the office had such a field.
 pub spec fn Snapshot.definition(self, name: Str) -> Field? {
   if name == field.employed { return field.employed_field }
-  @state.fields.row(try @last_version(@column_of(name)))
+  @state.fields.row(try @last_version(@column_for(name)))
 }
 
 pub spec fn Snapshot.knows_person(self, id: Text) -> Bool {
@@ -62,7 +74,7 @@ pub spec fn Snapshot.knows_person(self, id: Text) -> Bool {
 spec fn Snapshot.knows_edit(self, shown: RecordedEdit) -> Bool {
   made = shown.made
   @state.entries.row(shown.recorded_at) == some(shown.entry) and any key: EditKey {
-    (key.0, @name_of(key.1), key.2) == (made.person, made.field, shown.recorded_at)
+    (key.0, @name_for(key.1), key.2) == (made.person, made.field, shown.recorded_at)
       and @known_edit(key) == some(SavedEdit { period: made.period, value: made.value })
   }
 }
@@ -72,6 +84,7 @@ spec fn Snapshot.knows_edit(self, shown: RecordedEdit) -> Bool {
 pub spec fn State.continues(self, earlier: State) -> Bool {
   sealed = earlier.sealed_through
   sealed <= @sealed_through
+    and @names.match_through(earlier.names, sealed)
     and (every key: (Text, Moment) {
       if key.1 <= sealed { @fields.row(key) == earlier.fields.row(key) }
     })
@@ -108,15 +121,25 @@ pub proof fn answers_never_change(
 
   spec then = earlier.as_known_at(known_at)
   spec now = later.as_known_at(known_at)
+  spec names_agree = then.names_agree() and now.names_agree()
 
   claim now.has_person(person) == then.has_person(person)
   claim now.value(person, name, day) == then.value(person, name, day)
   claim now.field(name) == then.field(name)
-  claim now.fields().get(name) == then.fields().get(name)
+  claim if names_agree and now.fields() returns listed_now and then.fields() returns listed_then {
+    listed_now.get(name) == listed_then.get(name)
+  }
+
   claim now.values_on(person, day).get(name) == then.values_on(person, day).get(name)
+    or not names_agree
   claim now.timeline(person, name).stretches() == then.timeline(person, name).stretches()
   claim every shown: RecordedEdit { now.knows_edit(shown) == then.knows_edit(shown) }
 
+  prove every text: Text {
+    now.column_for(text) == then.column_for(text) and now.name_for(text) == then.name_for(text)
+  }
+
+  prove now.definition(name) == then.definition(name)
   prove every other: Day {
     now.value(person, name, other) == then.value(person, name, other)
   }
@@ -126,16 +149,22 @@ pub proof fn answers_never_change(
 
 // Whether no row has a time that isn't sealed yet, so that `latest` sees them all.
 pub spec fn State.is_all_known(self) -> Bool {
-  (every key: (Text, Moment) { @fields.row(key) is none or key.1 <= @sealed_through })
+  @names.end_by(@sealed_through)
+    and (every key: (Text, Moment) { @fields.row(key) is none or key.1 <= @sealed_through })
     and (every id: Text {
       if @people.row(id) is some(at) { at <= @sealed_through }
     })
     and every key: EditKey { @edits.row(key) is none or key.2 <= @sealed_through }
 }
 
+// What the claims about a change suppose of the rows before it.
+pub spec fn State.is_well_formed(self) -> Bool { @is_all_known() and @names.agree() }
+
 // Whether this is `before` with all of the change made, and nothing else.
 pub spec fn Snapshot.follows_from(self, before: Snapshot, entered: Change) -> Bool {
-  (every name: Text { @definition(name) == before.definition(name) })
+  (every name: Text {
+    @definition(name) == before.definition(name) and @former_name(before, name) == name
+  })
     and (every id: Text {
       @knows_person(id) == (before.knows_person(id) or entered.new_people.has(id))
     })
@@ -152,12 +181,12 @@ pub spec fn Snapshot.follows_from(self, before: Snapshot, entered: Change) -> Bo
 // Whether the rows at this time are just these edits, each under its position.
 spec fn has_just(state: State, at: Moment, edits: [Edit]) -> Bool {
   (every position, made in edits {
-    state.edits.row((made.person, made.field, at, position))
+    state.edits.row((made.person, state.names.column_for(made.field, at), at, position))
       == some(SavedEdit { period: made.period, value: made.value })
   })
     and every key: EditKey {
       if key.2 == at and state.edits.row(key) is not none {
-        0 <= key.3 < edits.size and edits[key.3].is_about(key.0, key.1)
+        0 <= key.3 < edits.size and edits[key.3].is_about(key.0, state.names.name_for(key.1, at))
       }
     }
 }
@@ -185,6 +214,7 @@ proof fn new_edits_decide(
   day: Day,
 ) {
   require before.is_all_known(), before.sealed_through < after.sealed_through
+  require before.names.agree(), identical(after.names, before.names)
   require has_just(after, after.sealed_through, edits)
   require every key: EditKey {
     key.2 == after.sealed_through or after.edits.row(key) == before.edits.row(key)
@@ -193,7 +223,8 @@ proof fn new_edits_decide(
   spec was = before.latest().value(person, name, day)
   claim after.latest().value(person, name, day) == change.applied(edits, person, name, day, was)
 
-  if after.latest().deciding_edit(person, name, day) is some(key)
+  prove after.latest().column_for(name) == before.latest().column_for(name)
+  if after.latest().deciding_edit(person, after.latest().column_for(name), day) is some(key)
       and key.2 == after.sealed_through {
     last_edit_decides(edits, person, name, day, was, key.3)
   }

@@ -18,11 +18,21 @@ pub Names is store.Tables
 
 pub fn Names.new() -> Names { Names {} }
 
-pub fn Names.column_of(self, name: Str, at: Moment) -> Text { look_up(@by_name, name, at) }
+pub fn Names.column_of(self, name: Str, at: Moment) -> Text {
+  claim result == @column_for(name, at)
 
-pub fn Names.name_of(self, column: Str, at: Moment) -> Text { look_up(@by_column, column, at) }
+  look_up(@by_name, name, at)
+}
+
+pub fn Names.name_of(self, column: Str, at: Moment) -> Text {
+  claim result == @name_for(column, at)
+
+  look_up(@by_column, column, at)
+}
 
 fn look_up(aliases: Aliases, text: Str, at: Moment) -> Text {
+  claim result == alias(aliases, text, at)
+
   for row in aliases.all().under(text).through((text, at)).reversed() { return row.value() }
 
   text
@@ -30,11 +40,35 @@ fn look_up(aliases: Aliases, text: Str, at: Moment) -> Text {
 
 // From this time on, each of the names has the other's column.
 pub fn Names.swap(edit self, one: Str, other: Str, at: Moment) {
-  (first, second) = (@column_of(one, at), @column_of(other, at))
-  @by_name.insert((one, at), second)
-  @by_name.insert((other, at), first)
-  @by_column.insert((second, at), one)
-  @by_column.insert((first, at), other)
+  claim if (old self).end_by(at) {
+    every name: Text {
+      @column_for(name, at) == (old self).column_for(swapped(name, one, other), at)
+    }
+  }
+
+  claim if (old self).end_by(at) and (old self).agree() { @agree() }
+
+  swap_aliases(edit @by_column, @column_of(one, at), @column_of(other, at), at)
+  swap_aliases(edit @by_name, one, other, at)
+}
+
+fn swap_aliases(edit aliases: Aliases, one: Str, other: Str, at: Moment) {
+  claim if rows_end_by(old aliases, at) {
+    every asked: Moment {
+      every text: Text {
+        alias(aliases, text, asked)
+          == if asked < at {
+            alias(old aliases, text, asked)
+          } else {
+            alias(old aliases, swapped(text, one, other), at)
+          }
+      }
+    }
+  }
+
+  (first, second) = (look_up(aliases, one, at), look_up(aliases, other, at))
+  aliases.insert((one, at), second)
+  aliases.insert((other, at), first)
 }
 
 // This is `Table.all_changes`, for both tables.
@@ -44,4 +78,66 @@ pub fn Names.all_changes(
   rule: fn((Text, Moment), Text?, Text?) -> Bool,
 ) -> Bool {
   @by_name.all_changes(before.by_name, rule) and @by_column.all_changes(before.by_column, rule)
+}
+
+// The rest is only for claims.
+
+spec fn is_row_for(aliases: Aliases, key: (Text, Moment), text: Str, at: Moment) -> Bool {
+  key.0 == text and key.1 <= at and aliases.row(key) is not none
+}
+
+spec fn last_row(aliases: Aliases, text: Str, at: Moment) -> (Text, Moment)? {
+  opaque
+
+  claim if result is some(key) { is_row_for(aliases, key, text, at) }
+  claim every other: (Text, Moment) {
+    if is_row_for(aliases, other, text, at) { result is some(key) and other.1 <= key.1 }
+  }
+
+  rows = aliases.entries()
+  rows[try rows.find_last_where(row => is_row_for(aliases, row.0, text, at))].0
+}
+
+spec fn alias(aliases: Aliases, text: Str, at: Moment) -> Text {
+  opaque
+
+  if last_row(aliases, text, at) is some(key) and aliases.row(key) is some(other) {
+    other
+  } else {
+    text
+  }
+}
+
+pub spec fn Names.column_for(self, name: Str, at: Moment) -> Text { alias(@by_name, name, at) }
+
+pub spec fn Names.name_for(self, column: Str, at: Moment) -> Text { alias(@by_column, column, at) }
+
+pub spec fn swapped(text: Str, one: Str, other: Str) -> Text {
+  if text == one { other } else if text == other { one } else { text }
+}
+
+// Rule 13: at every time, no two columns have the same name, and no two names the same column.
+pub spec fn Names.agree(self) -> Bool {
+  every at: Moment {
+    every text: Text {
+      @name_for(@column_for(text, at), at) == text and @column_for(@name_for(text, at), at) == text
+    }
+  }
+}
+
+spec fn rows_end_by(aliases: Aliases, at: Moment) -> Bool {
+  every key: (Text, Moment) { key.1 <= at or aliases.row(key) is none }
+}
+
+pub spec fn Names.end_by(self, at: Moment) -> Bool {
+  rows_end_by(@by_name, at) and rows_end_by(@by_column, at)
+}
+
+pub spec fn Names.match_through(self, other: Names, at: Moment) -> Bool {
+  every key: (Text, Moment) {
+    if key.1 <= at {
+      @by_name.row(key) == other.by_name.row(key)
+        and @by_column.row(key) == other.by_column.row(key)
+    }
+  }
 }

@@ -23,6 +23,10 @@ fn Snapshot.column_of(self, name: Str) -> Text { @state.names.column_of(name, @k
 fn Snapshot.name_of(self, column: Str) -> Text { @state.names.name_of(column, @known_at) }
 
 fn Snapshot.sorted_names(self, columns: Set<Text>) -> List<Text> {
+  claim if @names_agree() {
+    every name: Text { result.has(name) == columns.has(@column_for(name)) }
+  }
+
   columns.keys().map(column => @name_of(column)).sorted()
 }
 
@@ -41,17 +45,33 @@ pub fn Snapshot.field(self, name: Str) -> Field? {
 
 // Returns every field by its name, with `employed` first and the rest in order.
 pub fn Snapshot.fields(self) -> Map<Text, Field> {
-  claim every name: Text { result.get(name) == @definition(name) }
+  claim if @names_agree() {
+    every name: Text { result.get(name) == @definition(name) }
+  }
 
   var columns = Set<Text>()
   for row in @state.fields.all() {
+    invariant every key: (Text, Moment) {
+      if @is_version_of(key, key.0) { columns.has(key.0) or _rest.rows_left().has(key) }
+    }
+
     (column, recorded_at) = row.key()
     if recorded_at <= @known_at { columns.add(column) }
   }
 
   var found = Map<Text, Field>()
   found[field.employed] = field.employed_field
-  for name in @sorted_names(columns) {
+  defined = @sorted_names(columns)
+  for done, name in defined {
+    invariant every other: Text {
+      found.get(other)
+        == if other == field.employed or defined[..done].has(other) {
+          @definition(other)
+        } else {
+          none
+        }
+    }
+
     found[name] = @field(name) else panic("a column's name leads back to it")
   }
 
@@ -153,7 +173,9 @@ pub fn Snapshot.people_given(self, name: Str, value_key: Str) -> Set<Text> {
 
 // Returns the values that a person has on a day, in the order of their fields' names.
 pub fn Snapshot.values_on(self, person: Str, day: Day) -> Map<Text, Value> {
-  claim every name: Text { result.get(name) == @value(person, name, day) }
+  claim if @names_agree() {
+    every name: Text { result.get(name) == @value(person, name, day) }
+  }
 
   var values = Map<Text, Value>()
   edited = @sorted_names(@edited_columns(person))
@@ -253,7 +275,9 @@ pub fn Snapshot.history(self, paging: Paging) -> Page<RecordedEdit> {
 // The same, for one field of one person.
 pub fn Snapshot.field_history(self, person: Str, name: Str, paging: Paging) -> Page<RecordedEdit> {
   claim every shown in result.items {
-    @knows_edit(shown) and shown.made.person == person and shown.made.field == name
+    @knows_edit(shown)
+      and shown.made.person == person
+      and if @names_agree() { shown.made.field == name }
   }
 
   column: Str = @column_of(name)

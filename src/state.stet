@@ -124,8 +124,15 @@ fn State.check_name_is_free(self, name: Str) {
 // checked last, so that nobody confirms it for a change that would be refused anyway.
 
 pub fn State.define_field(edit self, now: Moment, name: Str, defined: Field) -> Moment {
-  claim if succeeds and (old self).is_all_known() {
+  claim if succeeds and (old self).is_well_formed() {
     (old self).latest().definition(name) is none and @latest().definition(name) == some(defined)
+  }
+
+  // It has no values, even if another field once had its name.
+  claim if succeeds and (old self).is_valid() {
+    every person: Text {
+      every day: Day { @latest().value(person, name, day) is none }
+    }
   }
 
   @check_name_is_free(name)
@@ -147,10 +154,30 @@ pub fn State.amend_field(
   marked: Field,
   leaves_unique_alone: Bool = false,
 ) -> Moment {
-  claim if succeeds and (old self).is_all_known() {
+  claim if succeeds and (old self).is_well_formed() {
     (old self).latest().definition(name)?.kind == marked.kind
       and @latest().definition(new_name) == some(marked)
   }
+
+  // A rename never takes another field's name, and it frees the old one.
+  claim if succeeds and (old self).is_well_formed() and new_name != name {
+    (old self).latest().definition(new_name) is none and @latest().definition(name) is none
+  }
+
+  // Rule 12: the field keeps its values, and every other field stays just as it was.
+  claim if succeeds and (old self).is_valid() {
+    has_values_of(@latest(), new_name, (old self).latest(), name) and every other: Text {
+      if other != name and other != new_name {
+        @latest().definition(other) == (old self).latest().definition(other)
+          and has_values_of(@latest(), other, (old self).latest(), other)
+      }
+    }
+  }
+
+  claim identical(@edits, old @edits) and identical(@people, old @people)
+  claim if fails { identical(self, old self) }
+  claim if fails Violation(refusal) { refusal.field == name }
+  claim if (old self).is_valid() { @validly_follows(old self) }
 
   if @latest().field(name)?.kind != marked.kind { panic("a field keeps its kind") }
   if name == field.employed {
@@ -159,7 +186,17 @@ pub fn State.amend_field(
 
   if new_name != name { @check_name_is_free(new_name) }
   recorded_at = @add_field_version(now, name, marked, leaves_unique_alone)
-  if new_name != name { @names.swap(name, new_name, recorded_at) }
+  if new_name != name {
+    spec unrenamed = self
+    @names.swap(name, new_name, recorded_at)
+    prove if (old self).is_valid() {
+      @validly_follows(old self) and @latest().is_swap_of(unrenamed.latest(), name, new_name)
+    } by {
+      swapped_names_stay_valid(unrenamed, self, name, new_name)
+      swap_adds_no_duplicate((old self).latest(), unrenamed.latest(), @latest(), name, new_name)
+    }
+  }
+
   recorded_at
 }
 
@@ -171,7 +208,7 @@ pub fn State.record(edit self, now: Moment, by: Str, entered: Change) -> Moment 
     @entries.row(result) is some(entry) and entry.by == by and entry.reason == entered.reason
   }
 
-  claim if succeeds and (old self).is_all_known() {
+  claim if succeeds and (old self).is_well_formed() {
     result == @sealed_through and @latest().follows_from((old self).latest(), entered)
   }
 
@@ -203,8 +240,8 @@ fn State.with_change(self, now: Moment, by: Str, entered: Change) -> State {
   claim result.entries.row(result.sealed_through) is some(entry)
     and entry.by == by
     and entry.reason == entered.reason
-  claim if @is_all_known() {
-    result.is_all_known() and result.latest().follows_from(@latest(), entered)
+  claim if @is_well_formed() {
+    result.is_well_formed() and result.latest().follows_from(@latest(), entered)
   }
 
   var next = copy self  // This shares the tables' rows, so it's cheap.
@@ -228,7 +265,7 @@ fn State.with_change(self, now: Moment, by: Str, entered: Change) -> State {
         or (@edits.row(other) is none and other.2 == recorded_at)
     }
 
-    invariant if @is_all_known() { has_just(next, recorded_at, entered.edits[..position]) }
+    invariant if @is_well_formed() { has_just(next, recorded_at, entered.edits[..position]) }
 
     key = (made.person, @latest().column_of(made.field), recorded_at, position)
     next.edits.insert(key, SavedEdit { period: made.period, value: made.value })
@@ -237,7 +274,7 @@ fn State.with_change(self, now: Moment, by: Str, entered: Change) -> State {
   prove every person: Text {
     every name: Text {
       every day: Day {
-        if @is_all_known() {
+        if @is_well_formed() {
           next.latest().value(person, name, day)
             == change.applied(entered.edits, person, name, day, @latest().value(person, name, day))
         }
@@ -247,7 +284,7 @@ fn State.with_change(self, now: Moment, by: Str, entered: Change) -> State {
     new_edits_decide(self, next, entered.edits, person, name, day)
   }
 
-  prove if @is_all_known() {
+  prove if @is_well_formed() {
     every name: Text { next.latest().definition(name) == @latest().definition(name) }
   }
 
@@ -263,13 +300,15 @@ fn State.add_field_version(
 ) -> Moment {
   claim if (old self).is_valid() { @validly_follows(old self) }
   claim if fails { identical(self, old self) }
+  claim if succeeds { result == @sealed_through }
+  claim if (old self).is_valid() { has_same_values((old self).latest(), @latest()) }
   claim not jumps(old self, @sealed_through)
   claim identical(@edits, old @edits) and identical(@people, old @people)
-  claim if succeeds and (old self).is_all_known() and name != field.employed {
+  claim if succeeds and (old self).is_well_formed() and name != field.employed {
     @latest().definition(name) == some(version)
   }
 
-  claim if (old self).is_all_known() {
+  claim if (old self).is_well_formed() {
     every other: Text {
       other == name or @latest().definition(other) == (old self).latest().definition(other)
     }
@@ -302,6 +341,12 @@ fn State.add_field_version(
   column = @latest().column_of(name)
   recorded_at = @next_stamp(now)
   @fields.insert((column, recorded_at), version)
+  prove if (old self).is_well_formed() {
+    every other: Text {
+      @latest().column_for(other) == (old self).latest().column_for(other)
+    }
+  }
+
   prove if (old self).is_valid() { @validly_follows(old self) } by {
     // Only those with a record were checked.
     strangers_obey((old self).latest(), name, version)

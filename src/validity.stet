@@ -2,15 +2,17 @@
 part of state
 
 spec fn State.is_valid(self) -> Bool {
-  @is_all_known() and has_no_strangers(@latest()) and field_rules.are_obeyed(@latest())
+  @is_well_formed() and has_no_strangers(@latest()) and field_rules.are_obeyed(@latest())
 }
 
-// Only those who have a record have values, so checking each record leaves nobody out.
+// Only those who have a record have values, so checking each record leaves nobody out. And they
+// only have them in fields that are defined, so a new field has none.
 spec fn has_no_strangers(known: Snapshot) -> Bool {
   every person: Text {
     every name: Text {
       every day: Day {
-        known.value(person, name, day) is none or known.knows_person(person)
+        known.value(person, name, day) is none
+          or (known.knows_person(person) and known.definition(name) is not none)
       }
     }
   }
@@ -108,6 +110,11 @@ pub spec fn Snapshot.knows_people_in(self, entered: Change) -> Bool {
 proof fn same_edits_stay_valid(before: State, after: State) {
   require before.is_valid(), after.is_all_known(), before.sealed_through <= after.sealed_through
   require identical(after.edits, before.edits), identical(after.people, before.people)
+  require identical(after.names, before.names)
+  require every name: Text {
+    before.latest().definition(name) is none or after.latest().definition(name) is not none
+  }
+
   require every name: Text {
     if after.latest().definition(name) is some(marks) {
       field_rules.all_obey(before.latest(), name, marks)
@@ -115,6 +122,22 @@ proof fn same_edits_stay_valid(before: State, after: State) {
   }
 
   claim after.is_valid() and has_same_values(before.latest(), after.latest())
+  claim every name: Text {
+    after.latest().column_for(name) == before.latest().column_for(name)
+  }
+
+  prove every name: Text {
+    after.latest().column_for(name) == before.latest().column_for(name)
+  }
+
+  prove every person: Text {
+    every column: Text {
+      every day: Day {
+        after.latest().deciding_edit(person, column, day)
+          == before.latest().deciding_edit(person, column, day)
+      }
+    }
+  }
 
   prove has_same_values(before.latest(), after.latest())
   prove every name: Text {
@@ -124,6 +147,77 @@ proof fn same_edits_stay_valid(before: State, after: State) {
   } by {
     if after.latest().definition(name) is some(marks) {
       checking_changes_is_enough(before.latest(), after.latest(), name, marks)
+    }
+  }
+}
+
+// Whether everyone has the values under `name` that they had under `former`, on all days.
+spec fn has_values_of(after: Snapshot, name: Str, before: Snapshot, former: Str) -> Bool {
+  every person: Text {
+    every day: Day {
+      after.value(person, name, day) == before.value(person, former, day)
+    }
+  }
+}
+
+spec fn Snapshot.is_swap_of(self, before: Snapshot, one: Str, other: Str) -> Bool {
+  every name: Text {
+    former = names.swapped(name, one, other)
+    @column_for(name) == before.column_for(former)
+      and @definition(name) == before.definition(former)
+      and has_values_of(self, name, before, former)
+  }
+}
+
+// A field's marks and values move to its new name together, so they're still obeyed.
+proof fn swapped_names_stay_valid(before: State, after: State, one: Str, other: Str) {
+  require before.is_valid(), after.is_well_formed(), one != field.employed, other != field.employed
+  require identical(after, State { ..before, names: after.names })
+  require every name: Text {
+    after.latest().column_for(name) == before.latest().column_for(names.swapped(name, one, other))
+  }
+
+  claim after.is_valid() and after.latest().is_swap_of(before.latest(), one, other)
+
+  prove after.latest().is_swap_of(before.latest(), one, other)
+  prove every name: Text {
+    if after.latest().definition(name) is some(marks) {
+      field_rules.all_obey(after.latest(), name, marks)
+    }
+  } by {
+    if after.latest().definition(name) is some(marks) {
+      same_values_obey(
+        after.latest(),
+        name,
+        before.latest(),
+        names.swapped(name, one, other),
+        marks,
+      )
+    }
+  }
+}
+
+proof fn swap_adds_no_duplicate(
+  first: Snapshot,
+  second: Snapshot,
+  third: Snapshot,
+  one: Str,
+  other: Str,
+) {
+  require field_rules.adds_no_duplicate(first, second), third.is_swap_of(second, one, other)
+  claim field_rules.adds_no_duplicate(first, third)
+}
+
+proof fn same_values_obey(after: Snapshot, name: Str, before: Snapshot, former: Str, marks: Field) {
+  require field_rules.all_obey(before, former, marks), has_values_of(after, name, before, former)
+  require has_values_of(after, field.employed, before, field.employed)
+  claim field_rules.all_obey(after, name, marks)
+
+  prove every people: List<Text> {
+    every day: Day {
+      if field_rules.form_loop(after, name, people, day) {
+        field_rules.form_loop(before, former, people, day)
+      }
     }
   }
 }
