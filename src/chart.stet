@@ -76,6 +76,7 @@ pub fn days_under(head: Size, links: [Link], headcount: Size) -> List<Days> {
   }
 
   for done, link in links {
+    // A move leaves the chart well formed.
     invariant chart.head == head and chart.under.size == headcount and chart.is_linked()
     invariant every person in 0..headcount { chart.is_right_for(person) }
     invariant if done < links.size { chart.is_steady_from(links[done].period.from) }

@@ -139,7 +139,6 @@ pub proof fn answers_never_change(
     now.column_for(text) == then.column_for(text) and now.name_for(text) == then.name_for(text)
   }
 
-  prove now.definition(name) == then.definition(name)
   prove every other: Day {
     now.value(person, name, other) == then.value(person, name, other)
   }

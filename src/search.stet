@@ -258,6 +258,8 @@ fn links_in(known: Snapshot, name: Str, numbers: Map<Text, Size>, searched: Peri
   var links = List<Link>()
   for id, person in numbers {
     invariant every link in links { is_true_link(known, name, numbers, link) }
+
+    // Everyone so far has a link on each day that's searched.
     invariant every done, number in numbers {
       every day: Day {
         if searched.has(day) and not _rest.has(done) { has_link(links, number, day) }

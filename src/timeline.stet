@@ -194,6 +194,8 @@ pub proof fn same_values_same_stretches(one: Timeline, other: Timeline) {
 
   // Each list has the other's stretches, and both are in order.
   prove every stretch in mine { theirs.has(stretch) } by { stretch_is_shared(one, other, stretch) }
+
+  // The same argument works the other way round.
   prove every stretch in theirs { mine.has(stretch) } by { stretch_is_shared(other, one, stretch) }
   prove every at in 0..min(mine.size, theirs.size) { mine[at] == theirs[at] }
 }

@@ -78,6 +78,7 @@ proof fn checking_changes_is_enough(before: Snapshot, after: Snapshot, name: Tex
       }
     }
   } by {
+    // Anyone whose values changed was checked, so isn't in the loop.
     prove every person in people { is_unchanged(before, after, person, name) }
   }
 }
