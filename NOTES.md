@@ -77,7 +77,8 @@
   other writes, and fails if the disk can't be written.
 - A `cursor` from another list can't be read, even if that's the history of another person or field,
   or a search with other conditions. A history's cursor stays with its field through a rename, and
-  not with the name. A search's conditions include the names that it sent.
+  not with the name. Sent with the old name, it gets 400 ahead of the 404, as for any unknown field.
+  A search's conditions include the names that it sent.
 - What a search looks for has the limits of a value, so a text has at most 1,000 bytes, and a bound
   at most 4 digits after the point.
 - Each page of a search works out everyone's periods. A few million of those are too much for a

@@ -52,7 +52,7 @@ A clerk may also do what an auditor may, and an administrator may do everything.
 | `POST /accounts` | administrator | `name`, `password`, and `role`: `auditor`, `clerk` or `administrator` |
 | `PATCH /accounts/:name` | administrator | `role`, `disabled` |
 | `POST /fields` | administrator | `name`, `kind`, and the marks `required`, `unique` and `reporting_line` |
-| `PATCH /fields/:name` | administrator | Any of the marks. Every record has to obey them already, on all dates |
+| `PATCH /fields/:name` | administrator | A new `name`, and any of the marks. Every record has to obey those already, on all dates |
 | `POST /clock` | administrator | `today`, to confirm the clock's date. Gives `known_at` |
 | `POST /changes` | clerk | `edits`, `new_people`, `reason`. Gives `recorded_at` |
 | `GET /fields` | auditor | The fields and their marks |
@@ -65,6 +65,12 @@ A clerk may also do what an auditor may, and an administrator may do everything.
 reporting line. The built-in boolean field `employed` says on which days required fields are
 required. If a reporting line is required, the head of the office needs a manager too. So end the
 line at the top with a record, such as the board, that is never employed.
+
+**Renames.** A renamed field keeps its kind, marks, values and edits, and goes by its new name
+everywhere, even in the history of earlier edits. But a read or a search about a time before the
+rename takes and shows the name of that time, since earlier answers never change. The old name is
+free for a rename or a new field. A name that's in use gets 409 `field_exists`, and renaming
+`employed` gets 409 `built_in`. If a mark that's sent with a name is refused, the field keeps its name.
 
 **Edits.** Each has a `person`, a `field`, a `from` date and a `value`, which is null to clear it. It
 covers the days from `from` to `through`, both included. With `"until_next_change": true` it stops
@@ -102,13 +108,13 @@ from all that's known. Every reply has a `known_at`. Send that, and the same day
 answer again.
 
 **The clock.** The office's *latest time* is the `known_at` of a read that names no time. While the
-clock is more than 60 days past it, a change, a new field or a mark gets 409 `clock_unconfirmed`,
-with the clock's date in `today`, and nothing is saved. So does a read about a time that has come,
-and is more than 60 days past it. If the clock is wrong, set it right. If the office was just quiet,
-an administrator sends today's date in UTC to `POST /clock`, which moves the latest time up to now,
-and never back. Any date but the clock's gets 409 `clock_differs`, also with `today`. An office with
-no field and no change is never refused. So a clock that's ahead by 60 days or less, or wrong from
-the first day, isn't caught.
+clock is more than 60 days past it, a change, a new field, a mark or a rename gets 409
+`clock_unconfirmed`, with the clock's date in `today`, and nothing is saved. So does a read about a
+time that has come, and is more than 60 days past it. If the clock is wrong, set it right. If the
+office was just quiet, an administrator sends today's date in UTC to `POST /clock`, which moves the
+latest time up to now, and never back. Any date but the clock's gets 409 `clock_differs`, also with
+`today`. An office with no field and no change is never refused. So a clock that's ahead by 60 days
+or less, or wrong from the first day, isn't caught.
 
 **Lists** of people, matches and edits take `limit`, up to 200, and `cursor`, the last page's `next`.
 Send the first page's `known_at` and days too, and all the pages agree. Large records end a page
@@ -132,6 +138,11 @@ Proved:
   have records, and no other value, record or field has changed. If it's refused, nothing has. An
   edit's value is the one that was read from the request, and only a null clears one.
 - **Defining a field never replaces one,** and marking one keeps its kind. Neither alters another.
+  A new field has no values, even if another once had its name.
+- **A rename alters only the name (12, 13).** The field keeps its kind and everyone's values on every
+  day, and has just the marks that are saved with the name. Every other field stays as it was, and no
+  edit is added. The new name was free, and the old one becomes so. If it's refused, nothing has
+  changed, and a refused mark is reported under the old name. No two fields share a name at any time.
 - **The whole office obeys its marks (2, 3, 4).** Whatever any route saves, there is no reporting
   loop and no missing required value, for anyone on any date. Two people share a unique value on a
   day only if both already had those very values, and the field was already unique. So an office
@@ -144,15 +155,16 @@ Proved:
   record exists if it had been added. A field's periods match those values, never overlap, and are
   as long as they can be. A page has no person or edit that wasn't known yet.
 - **Earlier answers stand (5).** No route alters or removes a row, records one at a sealed time, or
-  unseals a time. So after any number of changes, a sealed time has the same people, fields, marks,
-  values, periods and edits. Each of today's `GET` routes, and a search, reads at the time that it
-  was asked about, or else from all that's known, and seals no later time than that.
+  unseals a time. So after any number of changes, a sealed time has the same people, fields, names,
+  marks, values, periods and edits. Each of today's `GET` routes, and a search, reads at the time
+  that it was asked about, or else from all that's known, and seals no later time than that.
 - **A search finds just the right people and days (9, 10).** Someone is found on a day just when
   they had a record, the day was searched, and every condition holds of that day's values. Their
   periods are in order and as long as they can be, and nobody is found with none. At a sealed time,
   the same conditions hold of the same people and days after any number of changes. Cutting what's
   found into pages is only tested.
-- **A search enters no change, and defines or marks no field (11).** Sealing a time alters no row.
+- **A search enters no change, and defines, marks or renames no field (11).** Sealing a time alters
+  no row.
 - **The latest time doesn't jump (8).** Once the office has a field or a change, nothing is recorded
   more than 60 days past its latest time, and no read moves it further than that. Confirming the
   clock succeeds just when the date is the clock's, and moves the latest time up to now, never back.
@@ -163,6 +175,8 @@ Where the proofs stop:
   out of time or memory.
 - Rules 3 and 4 hold of a new store, and every change keeps them. Saved data isn't checked again when
   the server starts, so it may hold look-alike texts from before they counted as duplicates.
+- Those about changes and reads suppose that each field has one name at each time. That's proved of
+  every state that a route saves, and data from before renames has nothing that could break it.
 - They're about the functions that the handlers call, and not about the JSON. That a handler passes
   on the person, day, marks or change that it was sent, and replies with the result, is only tested.
 - They go by `Value.key` for which values are duplicates, and for what a search compares.
@@ -179,18 +193,23 @@ Only tested:
   duplicates, and that a well-formed request isn't refused as a bad one.
 - That each route refuses the query names that it doesn't take, and each list a damaged cursor or
   another list's.
+- That a `PATCH` keeps the marks that it leaves out, that a new field has no history, and that a
+  history's cursor stays with its field through a rename.
 - That the clock stops nothing else, and what its refusals say.
-- That data from before look-alikes counted still opens, with the same values.
+- That data from before look-alikes counted still opens, with the same values, and that its fields
+  can be renamed.
 - That a value has its field's kind, and that a `person` value names a record.
 - That the routes agree with a plain day-by-day model, in what they accept and in what they show at
-  every earlier time, including drawn searches. Its office has five days, and up to five people and
-  five fields.
+  every earlier time, including drawn searches and renames. Its office has five days, and up to five
+  people and five fields.
 - Signing in, and which role each route asks for.
-- That the rules and earlier answers hold through concurrent clerks, crashes, power failures, a slow
-  disk and a clock that's set back, and that a change is on the disk, whole, once it's acknowledged.
+- That the rules and earlier answers hold through concurrent clerks and renames, crashes, power
+  failures, a slow disk and a clock that's set back, and that a change is on the disk, whole, once
+  it's acknowledged.
 - That a long history is quick to replay in any order, and that an earlier answer still takes little
   memory after many later changes.
 - That the built server handles 50,000 staff, with five managers each, the largest change, and
   100,000 edits to one field.
-- That it gives a page of a search within two seconds, for 20,000 staff with ten changes to each field
-  over ten years. That includes ten conditions at once, and a reporting line 20,000 deep.
+- That it gives a page of a search within two seconds, for 20,000 staff with ten changes to each
+  field over ten years. That includes ten conditions at once, and a reporting line 20,000 deep, which
+  it also renames.
