@@ -129,72 +129,77 @@ After that, the change would be entered again, over any corrections.
 
 ## What's proved, and what's tested
 
-The numbers are those of the rules in NOTES.md.
+The numbers are those of the rules in NOTES.md. A time is *sealed* once it's no later than the
+office's latest time. A read seals the time that it asks about before it answers.
 
 Proved:
-- **A change does just what it says (1, 6).** Each edit covers the days that were asked for, and
-  `until_next_change` stops on the day before the value next differs, counting the change's earlier
-  edits. Once it's accepted, each day has the value of the last edit that covers it, its new people
-  have records, and no other value, record or field has changed. If it's refused, nothing has. An
-  edit's value is the one that was read from the request, and only a null clears one.
-- **Defining a field never replaces one,** and marking one keeps its kind. Neither alters another.
-  A new field has no values, even if another once had its name.
-- **A rename alters only the name (12, 13).** The field keeps its kind and everyone's values on every
-  day, and has just the marks that are saved with the name. Every other field stays as it was, and no
-  edit is added. The new name was free, and the old one becomes so. If it's refused, nothing has
-  changed, and a refused mark is reported under the old name. No two fields share a name at any time.
+- **A change does just what it says, or nothing (1, 6).** Each edit covers the days that were asked
+  for, and only a null clears a value. `until_next_change` stops on the day before the value next
+  differs, counting the change's earlier edits. Once a change is accepted, each day has the value of
+  the last edit that covers it, its new people have records, and nothing else in any record or field
+  has changed. That it then survives a crash is only tested.
+- **Defining a field never replaces one.** A new field has no values, even if another once had its
+  name.
+- **Renaming or marking a field alters no value (12),** on any day, and no other field. It adds no
+  edit, and if it's refused, nothing has changed. That the field keeps the marks that the `PATCH`
+  leaves out, and that its history follows it to the new name, is only tested.
+- **No two fields have the same name at once (13).** A rename takes only a free name, and frees the
+  old one.
 - **The whole office obeys its marks (2, 3, 4).** Whatever any route saves, there is no reporting
-  loop and no missing required value, for anyone on any date. Two people share a unique value on a
-  day only if both already had those very values, and the field was already unique. So an office
-  that has no duplicates, as a new one hasn't, never gets one.
+  loop and no missing required value, for anyone on any date. An office that has no duplicates in its
+  unique fields, as a new one hasn't, never gets one. In older data that has some, two people share a
+  value on a day only if both already had those very values, and the field was already unique.
 - **No refusal is made up.** When a change or a mark is refused for breaking a rule, the people that
-  it names really would break that mark, on the day that it names. A change is never refused for a
-  duplicate on a day when it leaves both values as they were.
-- **A read is the replay of what was known.** A value comes from the last edit that covers its day,
-  among those recorded by the time asked about. A field's marks are its last version by then, and a
-  record exists if it had been added. A field's periods match those values, never overlap, and are
+  it names really would break that rule, on the day that it names. A refused mark is reported under
+  the name that the field keeps. A change is never refused for a duplicate on a day when it leaves
+  both values as they were.
+- **A read shows what was known at the time asked about.** A value comes from the last edit that
+  covers its day, among those recorded by then. A field has the name and marks that it had then, and
+  a record exists if it had been added. A field's periods match those values, never overlap, and are
   as long as they can be. A page has no person or edit that wasn't known yet.
-- **Earlier answers stand (5).** No route alters or removes a row, records one at a sealed time, or
-  unseals a time. So after any number of changes, a sealed time has the same people, fields, names,
-  marks, values, periods and edits. Each of today's `GET` routes, and a search, reads at the time
-  that it was asked about, or else from all that's known, and seals no later time than that.
+- **Earlier answers stand (5).** No route alters or removes what was recorded, records anything at a
+  sealed time, or unseals a time. So after any number of changes, a sealed time has the same people,
+  fields, names, marks, values, periods and edits. A read seals no later time than it asks about.
 - **A search finds just the right people and days (9, 10).** Someone is found on a day just when
   they had a record, the day was searched, and every condition holds of that day's values. Their
   periods are in order and as long as they can be, and nobody is found with none. At a sealed time,
   the same conditions hold of the same people and days after any number of changes. Cutting what's
   found into pages is only tested.
-- **A search enters no change, and defines, marks or renames no field (11).** Sealing a time alters
-  no row.
-- **The latest time doesn't jump (8).** Once the office has a field or a change, nothing is recorded
-  more than 60 days past its latest time, and no read moves it further than that. Confirming the
-  clock succeeds just when the date is the clock's, and moves the latest time up to now, never back.
-- **Strangers reach no route (7)** but `POST /login` and `GET /healthz`.
+- **A search alters no record, value or field (11).**
+- **No one request moves the latest time by more than 60 days (8),** once a field has been defined
+  or a change entered, unless it confirms the clock. But several reads can, by 60 days each.
+  Confirming succeeds just when the date is the clock's, and moves the latest time up to now, never
+  back.
+- **Every route asks for a sign-in (7),** except `POST /login` and `GET /healthz`. Checking the
+  password or token, and which role each route asks for, is only tested.
 
 Where the proofs stop:
+- They don't cover getting from a request to the proved code, or from its answer to the reply. So
+  it's only tested that a route passes on the person, field, days, time of knowledge, marks or change
+  that it was sent, records the caller as the author, and replies with the result.
 - They take the store's word for its own operations, and don't cover a request that panics or runs
-  out of time or memory.
-- Rules 3 and 4 hold of a new store, and every change keeps them. Saved data isn't checked again when
-  the server starts, so it may hold look-alike texts from before they counted as duplicates.
-- Those about changes and reads suppose that each field has one name at each time. That's proved of
-  every state that a route saves, and data from before renames has nothing that could break it.
-- They're about the functions that the handlers call, and not about the JSON. That a handler passes
-  on the person, day, marks or change that it was sent, and replies with the result, is only tested.
-- They go by `Value.key` for which values are duplicates, and for what a search compares.
+  out of time or memory. So a change that breaks no rule may still be refused as too much work.
+- They start from data that obeys rules 3, 4 and 13. A new office does, and every route keeps it so,
+  but saved data isn't checked again when the server starts. It may also hold look-alike texts from
+  before those counted as duplicates.
+- Which values count as the same, in a unique field or a search, is only tested.
 - A search with `under` is proved right if that line had no loop at the time asked about. Rule 3 is
   proved of each state as it's saved, but no proof joins the two.
 
-Checked at run time: a read only uses a time that is sealed, only administrators save fields or move
-the latest time by more than 60 days, and only clerks and administrators save changes.
+Checked on every call:
+- A field keeps its kind when it's marked or renamed (12).
+- A read only uses a time that is sealed.
+- Only administrators save fields or move the latest time by more than 60 days at once, and only
+  clerks and administrators save changes (7, 8).
 
-Only tested:
+Only tested, besides what's named above:
 - That a list's pages leave nothing out and come in order, and the order of fields.
 - Reading a search's conditions and days, its refusals, its `total`, and which day's `values` it shows.
-- Reading values and marks from JSON, writing replies, which texts are blank, which values count as
-  duplicates, and that a well-formed request isn't refused as a bad one.
+- Reading values and marks from JSON, writing replies, which texts are blank, and that a
+  well-formed request isn't refused as a bad one.
 - That each route refuses the query names that it doesn't take, and each list a damaged cursor or
   another list's.
-- That a `PATCH` keeps the marks that it leaves out, that a new field has no history, and that a
-  history's cursor stays with its field through a rename.
+- That a new field has no history, and that a history's cursor stays with its field through a rename.
 - That the clock stops nothing else, and what its refusals say.
 - That data from before look-alikes counted still opens, with the same values, and that its fields
   can be renamed.
@@ -202,7 +207,6 @@ Only tested:
 - That the routes agree with a plain day-by-day model, in what they accept and in what they show at
   every earlier time, including drawn searches and renames. Its office has five days, and up to five
   people and five fields.
-- Signing in, and which role each route asks for.
 - That the rules and earlier answers hold through concurrent clerks and renames, crashes, power
   failures, a slow disk and a clock that's set back, and that a change is on the disk, whole, once
   it's acknowledged.
