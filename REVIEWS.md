@@ -1,5 +1,45 @@
 # Reviews
 
+## 2027-01-07, at c7f459e
+This one looked where the review below didn't, at the same code. It found one more bug.
+
+### Bug: an account that's named by an email address can never be disabled or given another role
+- **Input.** An administrator sends `POST /accounts` with `{"name": "cleo@example.com", "password":
+  "a long password", "role": "clerk"}`, which gets 201. When Cleo leaves, they send
+  `PATCH /accounts/cleo@example.com` with `{"disabled": true}`, or with `{"role": "auditor"}`.
+- **Right answer.** 200, and Cleo is shut out or demoted. NOTES.md says that an administrator "can
+  disable any account, or change its role, except their own", and nothing rules out such a name.
+- **What it did.** 404 `not_found`, also with `%40` for the `@`, with her id, and after a restart. Cleo
+  could still sign in, read Ann's salary and change it. No route removes an account or resets its
+  password, so nothing can shut her out. An administrator who was made this way, `eve@example.com`,
+  disabled the first one, and a new one from `ADMIN_NAME` got 404 for her too. So did `a@b` and
+  `cleo@`. But `@cleo`, `c.d`, and an address that came from `ADMIN_NAME` could all be disabled.
+
+### For the owner to decide
+- **Case does count for the Turkish ı and İ,** though README.md says that case doesn't. In a unique
+  field, "IŞIK" gets 201 beside "Işık", and "ipek" beside "İpek". A search for "ipek" doesn't find
+  "İpek". These are Unicode's default rules, and Turkish ones would part "I" from "i".
+- **Two accounts can look alike.** "сleo", with a Cyrillic first letter, gets 201 beside "Cleo". The
+  history names an author by that name alone. Only an administrator can make such an account.
+
+### What was tried, on the built server
+- About 35 odd account names, odd passwords, wrong logins, logging out, and restarts with a disabled
+  or a new `ADMIN_NAME`.
+- An `Idempotency-Key` on reads, from two callers, with another body, and after a kill, a rename and
+  a demotion. No retry was saved twice.
+- 6,000 pairs of letters that differ in case or in how an accent is typed, in a unique field. All but
+  ı and I were duplicates. Searches in Greek, Korean, German and Turkish.
+- `known_at` with offsets, with more digits than are kept, at a leap second and at the calendar's ends.
+- Full memory, and a limit on file size, each followed by a kill. Changes got 507, while reads,
+  signing in and disabling an account went on, and every acknowledged edit was kept.
+- A data folder that's replaced while in use, after which writes get 503. One flipped bit in the
+  journal, after which it refuses to start. SIGTERM during a rename with a mark, which saved both.
+- Reporting lines that change often: 20,000 staff in eight levels with 40 moves each, and 1,000 with a
+  new shift lead every day for 2,440 days. A mark took up to 6 s, a change of 1,000 edits 3.3 s, a
+  single edit 0.1 s and a search 1.5 s.
+- Twelve searches at once about the present moment, beside large changes and marks on those 20,000.
+  They took up to 17 s, and one mark got 503. The 25 that were asked again had the same answers.
+
 ## 2027-01-07, at f6975cf
 No wrong answer, lost change or panic was found. There is one bug, which takes a large history.
 
