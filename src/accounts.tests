@@ -1,6 +1,7 @@
+import json
 import tasks
-import server/scenarios { anonymous }
-import ./office { signed_in, new_account, with_server }
+import server/scenarios { anonymous, kill, start }
+import ./office { enter, try_login, new_account, open_office, set, signed_in, with_server }
 
 with scenarios
 
@@ -69,5 +70,67 @@ test "when two administrators shut each other out at once, one remains" {
       ),
     )
     expect [first, second].sorted() == [200, 401]
+  })
+}
+
+test "an account that's named by an email address can be demoted and shut out" {
+  with_server(() => {
+    (admin, cleo) = (open_office([]), new_account("cleo@example.com", "clerk"))
+    hired = [set("ann", "employed", "2025-01-01..", "true")]
+    expect enter(cleo, hired).status() == 201
+
+    expect admin.patch("/accounts/cleo@example.com", `{"role":"auditor"}`).status() == 200
+    expect enter(cleo, hired).status() == 403
+
+    expect admin.patch("/accounts/CLEO%40example.com", `{"disabled":true}`).status() == 200
+    for _ in 0..2 {
+      expect cleo.get("/fields").status() == 401
+      refused = try_login("cleo@example.com")
+      expect refused.status() == 403 and refused.text_at("error") == "shut_out"
+      kill()
+      start([])
+    }
+
+    expect admin.patch("/accounts/cleo@example.com", `{"disabled":false}`).status() == 200
+    expect try_login("cleo@example.com").status() == 200
+    expect admin.get("/history").text_at("edits.0.by") == "cleo@example.com"
+    expect admin.patch("/accounts/nobody@example.com", `{"disabled":true}`).status() == 404
+  })
+}
+
+test "whatever an account's name, another administrator can change it, and its owner can't" {
+  name = each(
+    "a@b",
+    "cleo@",
+    "@cleo",
+    "a+b@example.com",
+    "Zoë@Müller.de",
+    `"a b"@example.com`,
+    "a%2f?#;\\@example.com",
+    "...",
+    "*",
+    "İß",
+    "x".repeat(52) + "@example.com",
+  )
+
+  with_server(() => {
+    (admin, owner) = (signed_in("admin"), new_account(name, "administrator"))
+    path = "/accounts/{name.upper_ascii().percent_encode()}"
+    expect owner.patch(path, `{"disabled":true}`).text_at("error") == "own_account"
+
+    expect admin.patch(path, `{"role":"clerk"}`).text_at("name") == name
+    expect owner.post("/fields", desk).status() == 403
+    expect admin.patch(path, `{"disabled":true}`).status() == 200
+    expect owner.get("/fields").status() == 401
+  })
+}
+
+test "a name that no path could reach is refused" {
+  with_server(() => {
+    admin = signed_in("admin")
+    for name in ["", ".", "..", "a/b", "a/b@example.com"] {
+      body = json.object().put("name", name).put("password", "a long password").put("role", "clerk")
+      expect admin.post("/accounts", body.finish()).status() == 400
+    }
   })
 }

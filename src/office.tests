@@ -8,10 +8,12 @@ pub fn with_server(scene: fn()) {
   scenarios.run(main.main, settings: ["ADMIN_NAME=admin", "ADMIN_PASSWORD=admin password"], scene)
 }
 
-pub fn signed_in(name: Str) -> TestClient {
-  as_user(name)
-    .with_login(anonymous().post("/login", "name={name}&password={name}+password", :form))
+pub fn try_login(name: Str) -> Reply {
+  sent = name.percent_encode()
+  anonymous().post("/login", "name={sent}&password={sent}+password", :form)
 }
+
+pub fn signed_in(name: Str) -> TestClient { as_user(name).with_login(try_login(name)) }
 
 // Has the first administrator create an account, and logs in to it.
 pub fn new_account(name: Str, role: Str) -> TestClient {

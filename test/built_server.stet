@@ -25,11 +25,12 @@ pub fn start() -> exec.Child {
 
 data Session is Json { token: Text }
 
-// Returns the first administrator's client.
-pub fn sign_in() -> web.Client {
+// Returns an account's client. Every account has the same password.
+pub fn sign_in(name: Str = "admin") -> web.Client {
   url = settings.url("URL") else panic("URL isn't set")
   var api = web.Client { site: web.site(url), timeout: 60s }
-  token = api.post_json<Session>("/login", `{"name":"admin","password":"a long password"}`).token
+  login = json.object().put("name", name).put("password", "a long password").finish()
+  token = api.post_json<Session>("/login", login).token
   api.auth = web.bearer_from_secret(copy token, url)
   api
 }

@@ -1,0 +1,2 @@
+
+2341050527 5323 8 2 4133
