@@ -24,6 +24,7 @@
 11. A search alters no record, value or field.
 12. A rename alters nobody's value on any day, and no field's kind or marks.
 13. No two fields have the same name at once.
+14. An administrator can disable any other account, or change its role, whatever its name.
 
 ## Other rules
 - A required field is required on every day that the person is employed, past or future. So a field
@@ -89,5 +90,6 @@
 - A change whose checks take over 5 s of CPU, or a mark's over 20 s, gets 422 and saves nothing.
   Other writes wait meanwhile. One that needs over 256 MiB of memory gets 413.
 - Everyone who is signed in can read every field of every record.
-- An administrator chooses an account's first password, and can't reset it. They can disable any
-  account, or change its role, except their own. Accounts are never removed or renamed.
+- An administrator chooses an account's first password, and can't reset it. Nobody can disable
+  their own account, or change its role. Accounts are never removed or renamed.
+- An account's name has at most 64 bytes and no slash, and its case doesn't count.

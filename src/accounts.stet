@@ -72,7 +72,9 @@ fn change(
   wanted: AccountChange,
 ) -> Response {
   database.write(request, caller, (_, tx) => {
-    member = error.found(tx.members.by_name(name))
+    // `by_name` would miss a name that looks like an email address, since none is ever confirmed.
+    // Only administrators make accounts, so no stranger can have taken one.
+    member = error.found(tx.members.any_by_name(name))
     if member.id == tx.user_id {
       fail error.forbidden("another administrator has to do that", code: "own_account")
     }

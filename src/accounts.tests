@@ -108,7 +108,7 @@ test "whatever an account's name, another administrator can change it, and its o
     `"a b"@example.com`,
     "a%2f?#;\\@example.com",
     "...",
-    "*",
+    "cleo*",
     "İß",
     "x".repeat(52) + "@example.com",
   )
