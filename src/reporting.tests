@@ -95,3 +95,20 @@ test "a required reporting line ends with a record that is never employed" {
       == "ok"
   })
 }
+
+test "a mark that's put on is checked, whatever happens to the others" {
+  with_server(() => {
+    admin = open_office([("manager", "person")])
+    expect outcome(admin.patch("/fields/manager", `{"reporting_line":true}`)) == "ok"
+    under_ann = ["bo", "cy"].map(id => set(id, "manager", "2025-01-01..", `"ann"`))
+    expect outcome(enter(admin, under_ann)) == "ok"
+    expect outcome(admin.patch("/fields/manager", `{"unique":true}`))
+      == "duplicate_value manager 2025-01-01 bo,cy"
+
+    expect outcome(admin.patch("/fields/manager", `{"reporting_line":false}`)) == "ok"
+    cleo = new_account("cleo", "clerk")
+    expect outcome(enter(cleo, [set("ann", "manager", "2026-01-01..", `"bo"`)])) == "ok"
+    expect outcome(admin.patch("/fields/manager", `{"reporting_line":true,"unique":false}`))
+      == "reporting_loop manager 2026-01-01 ann,bo"
+  })
+}

@@ -1,4 +1,5 @@
-// A check that the built server searches 20,000 staff, with ten years of changes each, in time.
+// A check that the built server searches 20,000 staff, with ten years of changes each, in time, and
+// that it marks and renames the deepest of their reporting lines.
 import exec
 import json { Json, RawJson }
 import random
@@ -82,6 +83,15 @@ fn expect_in_time(api: web.Client, conditions: Str, total: Int) {
   panic("a page took over two seconds")
 }
 
+data Field { name: Text, unique: Bool, reporting_line: Bool }
+data Fields is Json { fields: List<Field> }
+
+fn expect_amended(api: web.Client, name: Str, body: Literal) {
+  began = Clock.monotonic()
+  _ = api.request("/fields/{name}", web.Request { method: "PATCH", body: :json(body) })
+  if Clock.monotonic() - began >= 1s { panic("amending a field took over a second") }
+}
+
 fn main() {
   var server = built_server.start()
   api = built_server.sign_in()
@@ -100,11 +110,16 @@ fn main() {
   pages = tasks.map_index(8, _ => ask(api, under_head))
   if pages.any(page => page.total != staff_count - 1) { panic("the total is wrong") }
 
-  // A rename doesn't check the line again, which would take too long for one this deep.
-  _ = api.request("/fields/mentor", web.Request {
-    method: "PATCH",
-    body: :json(`{"name":"coach"}`),
-  })
+  // None of these checks the line again, which would take too long for one this deep.
+  expect_amended(api, "mentor", `{"unique":false}`)
+  expect_amended(api, "mentor", `{"unique":true}`)
+  expect_amended(api, "mentor", `{"reporting_line":true,"required":true}`)
+  expect_amended(api, "mentor", `{"name":"boss","unique":false}`)
+  expect_amended(api, "boss", `{"name":"coach"}`)
+  coach = api.get_json<Fields>("/fields").fields.first_where(listed => listed.name == "coach")
+  if coach != Field { name: "coach", unique: false, reporting_line: true } {
+    panic("the marks are wrong")
+  }
 
   expect_in_time(api, `{"field":"coach","under":"p0"}`, staff_count - 1)
 
