@@ -1,5 +1,6 @@
 // These tests break each rule in `State.rules` on purpose. The routes never do, so nothing else
 // would notice if a rule were weakened or removed.
+import ./violation { Problem }
 
 fn at(seconds: u8) -> Moment { Moment.from_seconds(seconds) }
 
@@ -176,4 +177,50 @@ test "an old pair can't be lengthened, respelled, joined or used to hide another
   expect outcome_beside_old_pair([desk_for("cy", 25, 25, "D 1")]) == "25 ann,cy"
   expect outcome_beside_old_pair([desk_for("ann", 10, 20, "E 2"), desk_for("bo", 10, 20, "E 2")])
     == "10 ann,bo"
+}
+
+fn marked(problems: [Problem]) -> Field {
+  Field {
+    kind: :person,
+    required: problems.has(:missing_value),
+    unique: problems.has(:duplicate_value),
+    reporting_line: problems.has(:reporting_loop),
+  }
+}
+
+// The records break all three rules, and were saved with no check. So a refusal shows each check
+// that's made, however quick it is.
+test "only a mark that's put on is checked, or `unique` when it's asked for again" {
+  (was, wanted) =
+    (Problem.all.filter(_ => each(false, true)), Problem.all.filter(_ => each(false, true)))
+  (new_name, leaves_unique_alone) = (each("boss", "lead"), each(false, true))
+
+  var state = State {}
+  _ = state.define_field(at(1), "boss", marked(was))
+  period = Period { from: 0, through: 0 }
+  state = state.with_change(at(2), "cleo", Change {
+    new_people: ["ann", "bo", "cy"],
+    edits: [
+      Edit { person: "ann", field: "boss", period, value: :person("ann") },
+      Edit { person: "bo", field: "boss", period, value: :person("ann") },
+      Edit { person: "cy", field: "employed", period, value: :boolean(true) },
+    ],
+  })
+
+  checked = wanted.filter(problem => {
+    not was.has(problem) or (problem == :duplicate_value and not leaves_unique_alone)
+  })
+
+  _ = state.amend_field(
+    at(3),
+    "boss",
+    new_name,
+    marked(wanted),
+    leaves_unique_alone,
+  ) catch Violation(refusal) {
+    expect checked.first() == refusal.problem
+    return
+  }
+
+  expect checked.is_empty()
 }
