@@ -48,6 +48,9 @@
   name that the field keeps. Sending a field's own name is like leaving it out.
 - A `PATCH` of `employed` gets `built_in` whatever name it sends, and a name that's in use gets
   `field_exists` ahead of any refusal of the marks.
+- Only a mark that's being put on is checked, except that `"unique": true` always looks for
+  duplicates. So taking a mark off, or leaving it as it is, is as quick as a rename. Putting
+  `reporting_line` on a line that's 20,000 deep is too much work, and gets 422.
 - A mark can be taken off again, and the list of fields shows the marks as they were known.
 - A person's id is 1 to 64 letters, digits, hyphens or underscores, and its case counts. A record
   can't be removed or renamed.

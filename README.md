@@ -52,7 +52,7 @@ A clerk may also do what an auditor may, and an administrator may do everything.
 | `POST /accounts` | administrator | `name`, `password`, and `role`: `auditor`, `clerk` or `administrator` |
 | `PATCH /accounts/:name` | administrator | `role`, `disabled` |
 | `POST /fields` | administrator | `name`, `kind`, and the marks `required`, `unique` and `reporting_line` |
-| `PATCH /fields/:name` | administrator | A new `name`, and any of the marks. Every record has to obey those already, on all dates |
+| `PATCH /fields/:name` | administrator | A new `name`, and any of the marks. Every record has to obey those that are put on, on all dates |
 | `POST /clock` | administrator | `today`, to confirm the clock's date. Gives `known_at` |
 | `POST /changes` | clerk | `edits`, `new_people`, `reason`. Gives `recorded_at` |
 | `GET /fields` | auditor | The fields and their marks |

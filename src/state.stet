@@ -144,8 +144,8 @@ pub fn State.define_field(edit self, now: Moment, name: Str, defined: Field) -> 
 }
 
 // Changes a field's name and rules together. The rules apply to all days, so every record has to
-// obey them already. But if the field is unique and `leaves_unique_alone`, duplicates that it holds
-// don't block its other marks, or its new name.
+// obey those that are put on. A field that's already unique may hold old duplicates, so it's
+// checked for those again, unless `leaves_unique_alone`.
 pub fn State.amend_field(
   edit self,
   now: Moment,
@@ -325,16 +325,17 @@ fn State.add_field_version(
     "only a field of people can be a reporting line",
   )
 
-  // Marks that stay are obeyed already. Checking them again could take too long to allow a rename.
-  if not leaves_unique_alone or @latest().field(name) != version {
-    stays_unique = leaves_unique_alone and @latest().field(name)?.unique == true
-    checks.check_field(
-      if stays_unique { @latest() } else { none },
-      @latest(),
-      name,
-      version,
-      @latest().people(),
-    )
+  // Marks that stay are obeyed already, and checking one again can hold up other writes for long.
+  was = @latest().field(name) else Field { kind: version.kind }
+  put_on = Field {
+    kind: version.kind,
+    required: version.required and not was.required,
+    unique: version.unique and not (was.unique and leaves_unique_alone),
+    reporting_line: version.reporting_line and not was.reporting_line,
+  }
+
+  if put_on.required or put_on.unique or put_on.reporting_line {
+    checks.check_field(none, @latest(), name, put_on, @latest().people())
   }
 
   @check_clock(now, now)
