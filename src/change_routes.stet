@@ -111,6 +111,13 @@ fn NewChange.to_change(self, latest: Snapshot) -> Change {
     result.reason == @reason and every at, made in result.edits { @edits[at].gives(made, latest) }
   }
 
+  // A history may be long, and an edit that names its own days has no need of it.
+  claim before Snapshot.timeline(_, person, name) {
+    any sent in @edits {
+      sent.until_next_change and sent.person == person and sent.field == name
+    }
+  }
+
   var joining = Set<Text>()
   for id in @new_people {
     if latest.has_person(id) or not joining.add(id) {
