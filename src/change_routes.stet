@@ -93,6 +93,17 @@ spec fn value_so_far(
   change.applied(earlier, person, name, day, latest.value(person, name, day))
 }
 
+// By person and field.
+type Timelines = Map<(Text, Text), Timeline>
+
+spec fn are_up_to_date(timelines: Timelines, latest: Snapshot, earlier: [Edit]) -> Bool {
+  every key, values in timelines {
+    every day: Day {
+      values.value_on(day) == value_so_far(latest, earlier, key.0, key.1, day)
+    }
+  }
+}
+
 // Fails unless each edit is about a person and a field that exist, with a value of the right kind.
 fn NewChange.to_change(self, latest: Snapshot) -> Change {
   claim if succeeds { latest.knows_people_in(result) }
@@ -119,7 +130,11 @@ fn NewChange.to_change(self, latest: Snapshot) -> Change {
   }
 
   var joining = Set<Text>()
-  for id in @new_people {
+  for at, id in @new_people {
+    invariant every other: Text {
+      joining.has(other) == any sent in @new_people[..at] { sent == other }
+    }
+
     if latest.has_person(id) or not joining.add(id) {
       fail error.with_field(
         error.conflict("has an id that's in use", code: "person_exists"),
@@ -128,28 +143,29 @@ fn NewChange.to_change(self, latest: Snapshot) -> Change {
     }
   }
 
-  var edits = List<Edit>(), timelines = Map<(Text, Text), Timeline>()
+  // The values of each field that has an `until_next_change`, with this change's edits so far.
+  var timelines: Timelines = Map()
+  for at, sent in @edits {
+    invariant every earlier in @edits[..at] {
+      not earlier.until_next_change or timelines.has((earlier.person, earlier.field))
+    }
+
+    invariant are_up_to_date(timelines, latest, [])
+
+    key: (Text, Text) = (sent.person, sent.field)
+    if sent.until_next_change and not timelines.has(key) {
+      timelines[key] = latest.timeline(sent.person, sent.field)
+    }
+  }
+
+  var edits = List<Edit>()
   for at, sent in @edits {
     invariant edits.size == at
     invariant every done, made in edits { @edits[done].asks_for(made, latest, edits[..done]) }
     invariant every done, made in edits { @edits[done].gives(made, latest) }
-    invariant every made in edits { timelines.has((made.person, made.field)) }
-    invariant every key, values in timelines {
-      every day: Day {
-        values.value_on(day) == value_so_far(latest, edits, key.0, key.1, day)
-      }
-    }
+    invariant are_up_to_date(timelines, latest, edits)
 
-    // This includes the earlier edits of this change.
-    edit so_far = timelines.get_or_insert_by(
-      (sent.person, sent.field),
-      () => latest.timeline(sent.person, sent.field),
-    )
-    prove every day: Day {
-      so_far.value_on(day) == value_so_far(latest, edits, sent.person, sent.field, day)
-    }
-
-    parsed = sent.to_edit(latest, so_far, "edits[{at}]")
+    parsed = sent.to_edit(latest, timelines, "edits[{at}]")
     prove sent.asks_for(parsed, latest, edits)
     if not latest.has_person(parsed.person) and not joining.has(parsed.person) {
       fail bad_input("edits[{at}].person", "isn't a known person")
@@ -159,7 +175,10 @@ fn NewChange.to_change(self, latest: Snapshot) -> Change {
       fail bad_input("edits[{at}].value", "isn't a known person")
     }
 
-    so_far.set(parsed.period, parsed.value)
+    if edit timelines.get((parsed.person, parsed.field)) is some(so_far) {
+      so_far.set(parsed.period, parsed.value)
+    }
+
     edits.push(parsed)
   }
 
@@ -167,7 +186,7 @@ fn NewChange.to_change(self, latest: Snapshot) -> Change {
 }
 
 // `path` is where this edit is in the request's body.
-fn NewEdit.to_edit(self, latest: Snapshot, so_far: Timeline, path: Str) -> Edit {
+fn NewEdit.to_edit(self, latest: Snapshot, so_far: Timelines, path: Str) -> Edit {
   kind = latest.field(@field)?.kind else fail bad_input("{path}.field", "isn't a known field")
   given: Value? = if @value.text() == "null" {
     none
@@ -178,14 +197,14 @@ fn NewEdit.to_edit(self, latest: Snapshot, so_far: Timeline, path: Str) -> Edit 
   Edit { person: @person, field: @field, period: @to_period(so_far, path), value: given }
 }
 
-fn NewEdit.to_period(self, so_far: Timeline, path: Str) -> Period {
+fn NewEdit.to_period(self, so_far: Timelines, path: Str) -> Period {
   from = @from.day_number()
   if @until_next_change {
     if @through is not none {
       fail bad_input("{path}.through", "can't go with `until_next_change`")
     }
 
-    return Period { from, through: so_far.steady_through(from) }
+    return Period { from, through: so_far[(@person, @field)].steady_through(from) }
   }
 
   through = @through?.day_number() else last_day
