@@ -12,8 +12,10 @@ pub spec fn Edit.is_about(self, id: Str, name: Str) -> Bool { @person == id and 
 
 // The value of a person's field on a day after these edits, if it `was` this before them.
 pub spec fn applied(edits: [Edit], person: Str, name: Str, day: Day, was: Value?) -> Value? {
-  // Days that no edit names are left alone.
-  claim result == was or any made in edits { made.is_about(person, name) and made.period.has(day) }
+  // A day is left alone, or has the value of an edit that names it.
+  claim result == was or any made in edits {
+    made.is_about(person, name) and made.period.has(day) and made.value == result
+  }
 
   last = edits.last() else return was
   if last.is_about(person, name) and last.period.has(day) { return last.value }

@@ -1,39 +1,44 @@
 // Finds the timelines that a change affects, and has each rule's own module judge them.
 //
-// A timeline is checked over all of its days, and not just the ones that were edited. Working it
-// out takes about as long as that does, and so no rule has to reason about the edges of an edit.
-import ./change { Change }
+// A value may have gone round everyone, for years. So a change is checked for duplicates only
+// on its own days, and against those who were given its values then.
+import ./change { Change, Edit }
 import ./field { employed, Field }
 import ./field_rules {
-  forbids, form_loop, gains_no_duplicate, is_old_duplicate, is_real, keeps_value, lacks_value,
-  never_lacks, never_loops, obeys, share_value,
+  forbids, form_loop, is_old_duplicate, is_real, keeps_value, lacks_value, never_lacks, never_loops,
+  obeys, share_value,
 }
-import ./period { Day }
+import ./period { all_days, Day, Period }
 import ./reporting { Lines }
 import ./required
 import ./state { Snapshot }
 import ./timeline { Timeline }
-import ./uniqueness
+import ./uniqueness { Holdings, Revision }
 import ./violation { Violation }
 
-// Whether a person obeys these marks, apart from any duplicate that they already had.
-pub spec fn passes(
-  before: Snapshot?,
-  after: Snapshot,
-  name: Str,
-  marks: Field,
-  person: Text,
-) -> Bool {
-  obeys(after, name, marks, person)
-    and (not marks.unique or gains_no_duplicate(before, after, name, person))
+// Whether the edit's value stands on that day, and someone else has it too.
+spec fn is_shared(after: Snapshot, made: Edit, other: Text, day: Day) -> Bool {
+  made.period.has(day)
+    and after.value(made.person, made.field, day) == made.value
+    and share_value(after, made.field, made.person, other, day)
 }
 
-// Whether each edit's person passes the marks of its field, and those whose employment was edited
+// Whether an edit obeys these marks, apart from any duplicate that its person already had.
+spec fn passes(before: Snapshot, after: Snapshot, marks: Field, made: Edit) -> Bool {
+  obeys(after, made.field, marks, made.person) and every other: Text {
+    every day: Day {
+      if marks.unique and is_shared(after, made, other, day) {
+        keeps_value(before, after, made.field, made.person, day)
+      }
+    }
+  }
+}
+
+// Whether each edit passes the marks of its field, and those whose employment was edited
 // have all of the required values.
 pub spec fn is_checked(before: Snapshot, after: Snapshot, change: Change) -> Bool {
   (every made in change.edits {
-    after.definition(made.field) is some(marks)
-      and passes(before, after, made.field, marks, made.person)
+    after.definition(made.field) is some(marks) and passes(before, after, marks, made)
   })
     and every made in change.edits {
       every name: Text {
@@ -54,29 +59,20 @@ pub fn check_change(before: Snapshot, after: Snapshot, change: Change) {
       and not is_old_duplicate(before, after, refusal)
   }
 
-  var edited = Map<Text, Set<Text>>()  // the people whose values were edited, by field
-  for done, made in change.edits {
-    invariant every earlier in change.edits[..done] {
-      edited.get(earlier.field) is some(people) and people.has(earlier.person)
-    }
-
-    edited.get_or_insert(made.field, Set()).add(made.person)
-  }
-
-  for name, people in edited {
+  edited = change.edits.group_by(made => made.field)
+  for name, edits in edited {
     invariant every made in change.edits {
       _rest.has(made.field)
-        or (after.definition(made.field) is some(marks)
-          and passes(before, after, made.field, marks, made.person))
+        or (after.definition(made.field) is some(marks) and passes(before, after, marks, made))
     }
 
     defined = after.field(name) else panic("an edit's field exists")
-    check_field(before, after, name, defined, people.keys())
+    check_edits(before, after, name, defined, edits)
   }
 
   // More days of employment need more values, in fields that the change may not mention.
-  if edited.get(employed) is some(people) {
-    fields = after.fields()
+  if edited.get(employed) is some(edits) {
+    (people, fields) = (people_in(edits), after.fields())
     for name, defined in fields {
       invariant every done: Text {
         if not _rest.has(done) and fields.get(done) is some(marks) and marks.required {
@@ -84,28 +80,69 @@ pub fn check_change(before: Snapshot, after: Snapshot, change: Change) {
         }
       }
 
-      if defined.required { check_required(after, name, people.keys()) }
+      if defined.required { check_required(after, name, people) }
     }
   }
 }
 
-// Fails with a Violation if any of these people break one of the field's rules. A duplicate is let
-// be on the days when both of its values are just as they were `before`.
-pub fn check_field(before: Snapshot?, after: Snapshot, name: Str, defined: Field, people: [Text]) {
+// Fails with a Violation if these edits to one field break one of its rules.
+fn check_edits(before: Snapshot, after: Snapshot, name: Str, marks: Field, edits: [Edit]) {
+  proved require edits.size > 0 and every made in edits { made.field == name }
   claim if succeeds {
-    every person in people { passes(before, after, name, defined, person) }
+    every made in edits { passes(before, after, marks, made) }
   }
 
   claim if fails Violation(refusal) {
     refusal.field == name
-      and forbids(defined, refusal.problem)
+      and forbids(marks, refusal.problem)
       and is_real(after, refusal)
       and not is_old_duplicate(before, after, refusal)
   }
 
-  if defined.required { check_required(after, name, people) }
-  if defined.unique { check_unique(before, after, name, people) }
-  if defined.reporting_line { check_reporting_line(after, name, people) }
+  (people, days) = (people_in(edits), days_in(edits))
+  if marks.required { check_required(after, name, people) }
+  if marks.unique {
+    check_unique(before, after, name, possible_sharers(after, name, edits), days)
+  }
+
+  if marks.reporting_line { check_reporting_line(after, name, people) }
+}
+
+fn people_in(edits: [Edit]) -> List<Text> {
+  claim every made in edits { result.has(made.person) }
+
+  Set.of(edits.map(made => made.person)).keys()
+}
+
+fn days_in(edits: [Edit]) -> Period {
+  proved require edits.size > 0
+  claim every made in edits { result.includes(made.period) }
+
+  var days = edits[0].period
+  for made in edits { days = days.span(made.period) }
+
+  days
+}
+
+// Fails with a Violation if these people break one of the marks among themselves, on any day.
+pub fn check_marks(known: Snapshot, name: Str, marks: Field, people: [Text]) {
+  claim if succeeds {
+    every person in people {
+      obeys(known, name, marks, person) and every other in people {
+        every day: Day {
+          not (marks.unique and share_value(known, name, person, other, day))
+        }
+      }
+    }
+  }
+
+  claim if fails Violation(refusal) {
+    refusal.field == name and forbids(marks, refusal.problem) and is_real(known, refusal)
+  }
+
+  if marks.required { check_required(known, name, people) }
+  if marks.unique { check_unique(none, known, name, Set.of(people), all_days) }
+  if marks.reporting_line { check_reporting_line(known, name, people) }
 }
 
 fn check_required(after: Snapshot, name: Str, people: [Text]) {
@@ -125,10 +162,19 @@ fn check_required(after: Snapshot, name: Str, people: [Text]) {
   }
 }
 
-// Compares these people with each other, and with anyone who may have one of their values.
-fn check_unique(before: Snapshot?, after: Snapshot, name: Str, people: [Text]) {
+// Compares these people with each other, on these days. A duplicate is let be on the days when both
+// of its values are just as they were `before`.
+fn check_unique(before: Snapshot?, after: Snapshot, name: Str, people: Set<Text>, days: Period) {
   claim if succeeds {
-    every person in people { gains_no_duplicate(before, after, name, person) }
+    every person in people {
+      every other in people {
+        every day: Day {
+          if days.has(day) and share_value(after, name, person, other, day) {
+            keeps_value(before, after, name, person, day)
+          }
+        }
+      }
+    }
   }
 
   claim if fails Violation(refusal) {
@@ -138,18 +184,20 @@ fn check_unique(before: Snapshot?, after: Snapshot, name: Str, people: [Text]) {
       and not is_old_duplicate(before, after, refusal)
   }
 
-  ids = possible_sharers(after, name, people).keys()
-  timelines = ids.map(id => after.timeline(id, name))
-  clashes = uniqueness.find_clashes(timelines)
-  earlier = if clashes.is_empty() {
-    []
-  } else {
-    ids.map(id => before?.timeline(id, name) else Timeline())
-  }
+  ids = people.keys()
+  holdings = holdings_of(after, name, ids, days)
+  spec timelines = holdings.timelines
+  var revisions = Map<Text, Revision>()  // for those who are in a clash
+  for clash in holdings.find_clashes() {
+    pair = [ids[clash.one], ids[clash.other]]
+    for id in pair {
+      if not revisions.has(id) {
+        earlier = before?.timeline(id, name) else Timeline()
+        revisions[id] = Revision { before: earlier, after: after.timeline(id, name) }
+      }
+    }
 
-  for clash in clashes {
-    if clash.first_new_day(earlier, timelines) is some(on) {
-      pair = [ids[clash.one], ids[clash.other]]
+    if pair.filter_map(id => revisions[id].first_new_day(clash.period)).min() is some(on) {
       fail Violation { problem: :duplicate_value, field: name, on, people: pair.sorted() }
     }
   }
@@ -157,7 +205,7 @@ fn check_unique(before: Snapshot?, after: Snapshot, name: Str, people: [Text]) {
   prove every one, person in ids {
     every other, sharer in ids {
       every day: Day {
-        if share_value(after, name, person, sharer, day) {
+        if days.has(day) and share_value(after, name, person, sharer, day) {
           keeps_value(before, after, name, person, day)
         }
       }
@@ -167,43 +215,51 @@ fn check_unique(before: Snapshot?, after: Snapshot, name: Str, people: [Text]) {
   }
 }
 
-// Returns these people, and anyone who was ever given one of their values.
-fn possible_sharers(after: Snapshot, name: Str, people: [Text]) -> Set<Text> {
-  claim every person in people { result.has(person) }
-  claim every person in people {
-    every other: Text {
+// This replays one timeline at a time, since all of them together may not fit in memory.
+fn holdings_of(known: Snapshot, name: Str, ids: [Text], days: Period) -> Holdings {
+  claim result.days == days and are_timelines_of(known, name, ids, result.timelines)
+
+  var holdings = Holdings(days)
+  for done, id in ids {
+    invariant holdings.days == days and are_timelines_of(known, name, ids[..done], holdings.timelines)
+
+    holdings.add(known.timeline(id, name))
+  }
+
+  holdings
+}
+
+spec fn are_timelines_of(known: Snapshot, name: Str, ids: [Text], timelines: [Timeline]) -> Bool {
+  timelines.size == ids.size and every at, id in ids {
+    every day: Day { timelines[at].value_on(day) == known.value(id, name, day) }
+  }
+}
+
+// Returns the edits' people, and then anyone else who may have one of their values on the same
+// days.
+fn possible_sharers(after: Snapshot, name: Str, edits: [Edit]) -> Set<Text> {
+  proved require every made in edits { made.field == name }
+  claim every made in edits {
+    result.has(made.person) and every other: Text {
       every day: Day {
-        if share_value(after, name, person, other, day) { result.has(other) }
+        if is_shared(after, made, other, day) { result.has(other) }
       }
     }
   }
 
-  var value_keys = Set<Text>(), involved = Set.of(people)
-  for done, person in people {
-    invariant every earlier in people[..done] {
-      every day: Day {
-        if after.value(earlier, name, day) is some(held) { value_keys.has(held.key()) }
+  var given = Map<Text, Period>()  // the days of each value, by its key
+  for done, made in edits {
+    invariant every earlier in edits[..done] {
+      if earlier.value is some(value) {
+        given.get(value.key()) is some(days) and days.includes(earlier.period)
       }
     }
 
-    stretches = after.timeline(person, name).stretches()
-    value_keys.extend(stretches.map(stretch => stretch.value.key()))
+    key = made.value?.key() else continue
+    given[key] = made.period.span(given.get(key) else made.period)
   }
 
-  for key in value_keys {
-    invariant every person in people { involved.has(person) }
-    invariant every other: Text {
-      every day: Day {
-        if after.value(other, name, day) is some(held) and value_keys.has(held.key()) {
-          _rest.has(held.key()) or involved.has(other)
-        }
-      }
-    }
-
-    involved.add_all(after.people_given(name, key))
-  }
-
-  involved
+  Set.of(people_in(edits)).union(after.possible_holders(name, given))
 }
 
 // A new loop has to pass through someone whose line was edited.

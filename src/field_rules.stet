@@ -42,21 +42,6 @@ pub spec fn keeps_value(
   before is some(earlier) and earlier.value(person, name, day) == after.value(person, name, day)
 }
 
-pub spec fn gains_no_duplicate(
-  before: Snapshot?,
-  after: Snapshot,
-  name: Str,
-  person: Text,
-) -> Bool {
-  every other: Text {
-    every day: Day {
-      if share_value(after, name, person, other, day) {
-        keeps_value(before, after, name, person, day)
-      }
-    }
-  }
-}
-
 pub spec fn never_loops(known: Snapshot, name: Str, person: Text) -> Bool {
   every people: List<Text> {
     every day: Day {

@@ -12,6 +12,21 @@ pub data Period { from: Day, through: Day } where from <= through
 
 pub fn Period.has(self, day: Day) -> Bool { @from <= day <= @through }
 
+pub spec fn Period.includes(self, other: Period) -> Bool {
+  @has(other.from) and @has(other.through)
+}
+
+pub const all_days = Period { from: first_day, through: last_day }
+
+pub fn Period.meets(self, other: Period) -> Bool {
+  @from <= other.through and other.from <= @through
+}
+
+// Returns the shortest period that has the days of both.
+pub fn Period.span(self, other: Period) -> Period {
+  Period { from: min(@from, other.from), through: max(@through, other.through) }
+}
+
 pub fn Period.first_date(self) -> Date { Date.from_day_number(@from) }
 
 // Returns none if the period has no end.

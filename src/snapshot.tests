@@ -145,7 +145,7 @@ test "a field is marked as unique in 100 bytes for each period" {
   var rng = random.new(1)
   state = crowded_office(edit rng, Field { kind: :person })
   tasks.isolated(limits: tasks.Limits { memory: 100 * crowd * dealt_days }, () => {
-    var marked = copy state
-    _ = marked.amend_field(Moment.epoch(), "boss", "boss", Field { kind: :person, unique: true })
+    known = state.latest()
+    checks.check_marks(known, "boss", Field { kind: :person, unique: true }, known.people())
   })
 }

@@ -335,7 +335,7 @@ fn State.add_field_version(
   }
 
   if put_on.required or put_on.unique or put_on.reporting_line {
-    checks.check_field(none, @latest(), name, put_on, @latest().people())
+    checks.check_marks(@latest(), name, put_on, @latest().people())
   }
 
   @check_clock(now, now)

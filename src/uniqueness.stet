@@ -1,8 +1,10 @@
 // The rule for a unique field: no two people have the same value on the same day.
 import ./period { Day, Period }
 import ./timeline { Timeline }
+import ./value { Value }
 
-// Two people, by their positions in a list of timelines, and days on which they share a value.
+// Two people, by the order in which they were added to `Holdings`, and days on which they share a
+// value.
 pub data Clash { one: Size, other: Size, period: Period }
 
 pub spec fn Clash.has(self, holder: Int, day: Day) -> Bool {
@@ -18,9 +20,56 @@ pub spec fn is_clash(timelines: [Timeline], one: Int, other: Int, day: Day) -> B
     and mine.is_duplicate_of(theirs)
 }
 
-// Takes the timelines of different people, for one field. The result covers every day on which each
-// of them shares a value, though not with everyone else who has it, which could be far longer.
-pub fn find_clashes(timelines: [Timeline]) -> List<Clash> {
+// Who has which value when, in one field. It takes far less room than their timelines, since it
+// keeps each value only once, and leaves out the periods that have none of `days`.
+pub type Holdings {
+  pub readonly days: Period,
+  pub readonly timelines: ProofOnly<List<Timeline>> = proof_only([]),
+  holder_count: Size = 0,
+  held: List<Holding> = [],
+  keys: Map<Value, Frozen<Text>> = Map(),
+}
+  claim @holder_count == @timelines.size
+  claim every value, key in @keys { value.key() returns _ and value.key() == key }
+  claim every holding in @held { is_true_of(@timelines, holding) }
+  claim each_holder_in_order(@held)
+  claim has_every_value(@held, @timelines, @days)
+
+pub fn Holdings.new(days: Period) -> Holdings {
+  claim result.days == days and result.timelines.size == 0
+
+  Holdings { days }
+}
+
+// Adds the timeline of one more person.
+pub fn Holdings.add(edit self, values: Timeline) {
+  claim identical(@timelines, old @timelines + [values])
+
+  holder = @holder_count
+  @holder_count += 1
+  @timelines = proof_only(@timelines + [values])
+  stretches = values.stretches()
+  for at, stretch in stretches {
+    // A person's stretches come in order, so each begins after their earlier holdings end.
+    invariant each_holder_in_order(@held)
+    invariant every earlier in @held {
+      earlier.holder < holder
+        or (earlier.holder == holder
+          and at > 0
+          and earlier.period.through <= stretches[at - 1].period.through)
+    }
+
+    if not stretch.period.meets(@days) { continue }
+
+    key = @keys.get_or_insert_by(stretch.value, () => Frozen.of(stretch.value.key()))
+    @held.push(Holding { holder, key, period: stretch.period })
+  }
+}
+
+// The result covers each of `days` on which each person shares a value, though not with everyone
+// else who has it, which could be far longer.
+pub fn Holdings.find_clashes(take self) -> List<Clash> {
+  spec timelines = (old @timelines)
   claim every clash in result {
     clash.one < timelines.size and clash.other < timelines.size and every day: Day {
       if clash.period.has(day) { is_clash(timelines, clash.one, clash.other, day) }
@@ -30,50 +79,44 @@ pub fn find_clashes(timelines: [Timeline]) -> List<Clash> {
   claim every one in 0..timelines.size {
     every other in 0..timelines.size {
       every day: Day {
-        if is_clash(timelines, one, other, day) {
+        if (old @days).has(day) and is_clash(timelines, one, other, day) {
           any clash in result { clash.has(one, day) }
         }
       }
     }
   }
 
-  var holdings = holdings_in(timelines)
+  var holdings = take @held
   holdings.sort_by(holding => holding.order())
   find_overlaps(holdings)
 }
 
-// Returns the first day of a clash on which either person's value isn't the one in `earlier`.
-pub fn Clash.first_new_day(self, earlier: [Timeline], timelines: [Timeline]) -> Day? {
-  require earlier.size == timelines.size, max(@one, @other) < timelines.size
-  claim if result is some(day) { @period.has(day) and @is_new(earlier, timelines, day) }
+// One person's values, before a change and after it.
+pub data Revision { before: Timeline, after: Timeline }
+
+pub fn Revision.is_new(self, day: Day) -> Bool { @before.value_on(day) != @after.value_on(day) }
+
+// Returns the first day of the period on which the value isn't what it was.
+pub fn Revision.first_new_day(self, period: Period) -> Day? {
+  claim if result is some(day) { period.has(day) and @is_new(day) }
   claim if result is none {
-    every day: Day { not (@period.has(day) and @is_new(earlier, timelines, day)) }
+    every day: Day { not (period.has(day) and @is_new(day)) }
   }
 
-  var day = @period.from
+  var day = period.from
   loop {
-    invariant every done: Day {
-      not (@period.from <= done < day and @is_new(earlier, timelines, done))
-    }
+    invariant every done: Day { not (period.from <= done < day and @is_new(done)) }
 
-    if @is_new(earlier, timelines, day) { return day }
+    if @is_new(day) { return day }
 
-    through = min(
-      min(earlier[@one].steady_through(day), timelines[@one].steady_through(day)),
-      min(earlier[@other].steady_through(day), timelines[@other].steady_through(day)),
-    )
-    if through >= @period.through { return none }
+    through = min(@before.steady_through(day), @after.steady_through(day))
+    if through >= period.through { return none }
     day = through + 1
   }
 }
 
-fn Clash.is_new(self, earlier: [Timeline], timelines: [Timeline], day: Day) -> Bool {
-  earlier[@one].value_on(day) != timelines[@one].value_on(day)
-    or earlier[@other].value_on(day) != timelines[@other].value_on(day)
-}
-
 // A period in which someone has a value, of which this is the key.
-data Holding { holder: Size, key: Text, period: Period }
+data Holding { holder: Size, key: Frozen<Text>, period: Period }
 
 fn Holding.order(self) -> (Str, Day) { (@key[..], @period.from) }
 
@@ -98,35 +141,14 @@ spec fn each_holder_in_order(holdings: [Holding]) -> Bool {
   }
 }
 
-fn holdings_in(timelines: [Timeline]) -> List<Holding> {
-  claim every holding in result { is_true_of(timelines, holding) }
-  claim each_holder_in_order(result)
-  claim every holder, values in timelines {
+spec fn has_every_value(holdings: [Holding], timelines: [Timeline], days: Period) -> Bool {
+  every holder, values in timelines {
     every day: Day {
-      if values.value_on(day) is not none {
-        any holding in result { holding.holder == holder and holding.period.has(day) }
+      if days.has(day) and values.value_on(day) is not none {
+        any holding in holdings { holding.holder == holder and holding.period.has(day) }
       }
     }
   }
-
-  var holdings = List<Holding>()
-  for holder, values in timelines {
-    stretches = values.stretches()
-    for at, stretch in stretches {
-      // A person's stretches come in order, so each begins after their earlier holdings end.
-      invariant each_holder_in_order(holdings)
-      invariant every held in holdings {
-        held.holder < holder
-          or (held.holder == holder
-            and at > 0
-            and held.period.through <= stretches[at - 1].period.through)
-      }
-
-      holdings.push(Holding { holder, key: stretch.value.key(), period: stretch.period })
-    }
-  }
-
-  holdings
 }
 
 // Compares each holding with the earlier one that has the same key and ends last. The holdings are

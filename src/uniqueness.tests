@@ -150,7 +150,9 @@ test "the clashes cover just the days on which each person shares a value" {
       values
     })
 
-    clashes = find_clashes(timelines)
+    var holdings = Holdings(Period { from: 0, through: 2 })
+    for values in timelines { holdings.add(values) }
+    clashes = holdings.find_clashes()
     for at, desk in cell {
       (holder, day) = (at / 3, at % 3)
       is_shared = desk > 0 and [0, 1, 2].count(other => cell[3 * other + day] == desk) > 1
@@ -158,4 +160,13 @@ test "the clashes cover just the days on which each person shares a value" {
         == clashes.any(clash => clash.period.has(day) and [clash.one, clash.other].has(holder))
     }
   }
+}
+
+test "when a change gives a taken value to several people, the refusal names the one who has it" {
+  with_server(() => {
+    admin = office_with_unique_desk()
+    expect give_desk(admin, "cy", "2020-01-01..") == "ok"
+    edits = ["ann", "bo"].map(id => set(id, "desk", "2028-01-01..2028-01-01", `"A1"`))
+    expect outcome(enter(admin, edits)) == "duplicate_value desk 2028-01-01 ann,cy"
+  })
 }

@@ -227,6 +227,6 @@ proof fn same_values_obey(after: Snapshot, name: Str, before: Snapshot, former: 
 proof fn strangers_obey(known: Snapshot, name: Str, marks: Field) {
   require has_no_strangers(known)
   claim every person: Text {
-    known.knows_person(person) or checks.passes(none, known, name, marks, person)
+    known.knows_person(person) or field_rules.obeys(known, name, marks, person)
   }
 }
