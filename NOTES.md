@@ -93,7 +93,8 @@
 - A change whose checks take over 5 s of CPU, or a mark's over 20 s, gets 422 and saves nothing.
   Other writes wait meanwhile. One that needs over 256 MiB of memory gets 413.
 - With 1,000 desks dealt to 1,000 staff on each of 1,250 days, an edit for one day is answered within
-  a second, and a whole day's change and the mark `unique` are accepted.
+  a second, and a whole day's change and the mark `unique` are accepted. So it is with a reporting
+  line that's dealt as often.
 - Everyone who is signed in can read every field of every record.
 - An administrator chooses an account's first password, and can't reset it. Nobody can disable
   their own account, or change its role. Accounts are never removed or renamed.

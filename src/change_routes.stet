@@ -123,7 +123,7 @@ fn NewChange.to_change(self, latest: Snapshot) -> Change {
   }
 
   // A history may be long, and an edit that names its own days has no need of it.
-  claim before Snapshot.timeline(_, person, name) {
+  claim before Snapshot.timeline(_, person, name, _) {
     any sent in @edits {
       sent.until_next_change and sent.person == person and sent.field == name
     }

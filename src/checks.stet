@@ -1,12 +1,12 @@
 // Finds the timelines that a change affects, and has each rule's own module judge them.
 //
-// A value may have gone round everyone, for years. So a change is checked for duplicates only
-// on its own days, and against those who were given its values then.
+// Values may have gone round everyone, for years. So a change is checked for duplicates and loops
+// only on the days that it spans, and among those whom its values lead to then.
 import ./change { Change, Edit }
 import ./field { employed, Field }
 import ./field_rules {
-  forbids, form_loop, is_old_duplicate, is_real, keeps_value, lacks_value, never_lacks, never_loops,
-  obeys, share_value,
+  avoids_loops, forbids, form_loop, is_old_duplicate, is_real, keeps_value, lacks_value,
+  never_lacks, obeys, share_value,
 }
 import ./period { all_days, Day, Period }
 import ./reporting { Lines }
@@ -25,13 +25,15 @@ spec fn is_shared(after: Snapshot, made: Edit, other: Text, day: Day) -> Bool {
 
 // Whether an edit obeys these marks, apart from any duplicate that its person already had.
 spec fn passes(before: Snapshot, after: Snapshot, marks: Field, made: Edit) -> Bool {
-  obeys(after, made.field, marks, made.person) and every other: Text {
-    every day: Day {
-      if marks.unique and is_shared(after, made, other, day) {
-        keeps_value(before, after, made.field, made.person, day)
+  (not marks.required or never_lacks(after, made.field, made.person))
+    and (not marks.reporting_line or avoids_loops(after, made.field, made.person, made.period))
+    and every other: Text {
+      every day: Day {
+        if marks.unique and is_shared(after, made, other, day) {
+          keeps_value(before, after, made.field, made.person, day)
+        }
       }
     }
-  }
 }
 
 // Whether each edit passes the marks of its field, and those whose employment was edited
@@ -105,7 +107,7 @@ fn check_edits(before: Snapshot, after: Snapshot, name: Str, marks: Field, edits
     check_unique(before, after, name, possible_sharers(after, name, edits), days)
   }
 
-  if marks.reporting_line { check_reporting_line(after, name, people) }
+  if marks.reporting_line { check_reporting_line(after, name, people, days) }
 }
 
 fn people_in(edits: [Edit]) -> List<Text> {
@@ -142,7 +144,7 @@ pub fn check_marks(known: Snapshot, name: Str, marks: Field, people: [Text]) {
 
   if marks.required { check_required(known, name, people) }
   if marks.unique { check_unique(none, known, name, Set.of(people), all_days) }
-  if marks.reporting_line { check_reporting_line(known, name, people) }
+  if marks.reporting_line { check_reporting_line(known, name, people, all_days) }
 }
 
 fn check_required(after: Snapshot, name: Str, people: [Text]) {
@@ -221,7 +223,8 @@ fn holdings_of(known: Snapshot, name: Str, ids: [Text], days: Period) -> Holding
 
   var holdings = Holdings(days)
   for done, id in ids {
-    invariant holdings.days == days and are_timelines_of(known, name, ids[..done], holdings.timelines)
+    invariant holdings.days == days
+      and are_timelines_of(known, name, ids[..done], holdings.timelines)
 
     holdings.add(known.timeline(id, name))
   }
@@ -262,17 +265,17 @@ fn possible_sharers(after: Snapshot, name: Str, edits: [Edit]) -> Set<Text> {
   Set.of(people_in(edits)).union(after.possible_holders(name, given))
 }
 
-// A new loop has to pass through someone whose line was edited.
-fn check_reporting_line(after: Snapshot, name: Str, people: [Text]) {
+// A new loop has to pass through someone whose line was edited, on a day that was.
+fn check_reporting_line(after: Snapshot, name: Str, people: [Text], days: Period) {
   claim if succeeds {
-    every person in people { never_loops(after, name, person) }
+    every person in people { avoids_loops(after, name, person, days) }
   }
 
   claim if fails Violation(refusal) {
     refusal.field == name and refusal.problem == :reporting_loop and is_real(after, refusal)
   }
 
-  lines = lines_above(after, name, people)
+  lines = lines_above(after, name, people, days)
   for person in people {
     if reporting.find_loop(lines, person) is some(found) {
       fail Violation { problem: :reporting_loop, field: name, on: found.on, people: found.people }
@@ -280,29 +283,30 @@ fn check_reporting_line(after: Snapshot, name: Str, people: [Text]) {
 
     prove every ring: List<Text> {
       every day: Day {
-        if ring.has(person) and form_loop(after, name, ring, day) {
+        if days.has(day) and ring.has(person) and form_loop(after, name, ring, day) {
           reporting.is_loop(lines, ring, day)
         }
       }
     } by {
-      loop_is_in_lines(after, name, lines, person, ring, day)
+      loop_is_in_lines(after, name, days, lines, person, ring, day)
     }
   }
 }
 
-// Returns the timelines of these people, of everyone that they ever report to, and so on up.
-fn lines_above(after: Snapshot, name: Str, people: [Text]) -> Lines {
+// Returns the timelines of these people, of everyone that they report to, and so on up, on these
+// days.
+fn lines_above(after: Snapshot, name: Str, people: [Text], days: Period) -> Lines {
   claim every person in people { result.has(person) }
-  claim are_true_lines(after, name, result, [])
+  claim are_true_lines(after, name, days, result, [])
 
   var lines = Map<Text, Timeline>(), waiting: List<Text> = copy people
   while waiting.pop() is some(person) {
     invariant every id in people { lines.has(id) or waiting.has(id) }
-    invariant are_true_lines(after, name, lines, waiting)
+    invariant are_true_lines(after, name, days, lines, waiting)
 
     if lines.has(person) { continue }
 
-    line = after.timeline(person, name)
+    line = after.timeline(person, name, days)
     waiting.append(managers_in(line))
     lines[person] = line
   }
@@ -323,11 +327,18 @@ fn managers_in(line: Timeline) -> List<Text> {
   managers
 }
 
-// Whether each line has its person's values, and each of their managers has a line or is waiting.
-spec fn are_true_lines(after: Snapshot, name: Str, lines: Lines, waiting: [Text]) -> Bool {
+// Whether each line has its person's values on these days, and each of their managers has a line or
+// is waiting.
+spec fn are_true_lines(
+  after: Snapshot,
+  name: Str,
+  days: Period,
+  lines: Lines,
+  waiting: [Text],
+) -> Bool {
   every person, line in lines {
     every day: Day {
-      line.value_on(day) == after.value(person, name, day)
+      line.value_on(day) == (if days.has(day) { after.value(person, name, day) } else { none })
         and if line.value_on(day) is some(:person(manager)) {
           lines.has(manager) or waiting.has(manager)
         }
@@ -339,13 +350,14 @@ spec fn are_true_lines(after: Snapshot, name: Str, lines: Lines, waiting: [Text]
 proof fn loop_is_in_lines(
   after: Snapshot,
   name: Str,
+  days: Period,
   lines: Lines,
   person: Text,
   people: [Text],
   day: Day,
 ) {
-  require are_true_lines(after, name, lines, []), lines.has(person)
-  require people.has(person), form_loop(after, name, people, day)
+  require are_true_lines(after, name, days, lines, []), lines.has(person)
+  require days.has(day), people.has(person), form_loop(after, name, people, day)
   claim reporting.is_loop(lines, people, day)
 
   if people.find(person) is some(start) {

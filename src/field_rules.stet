@@ -1,6 +1,6 @@
 // Rules 2, 3 and 4 of NOTES.md, as they apply to the whole office. These are only for claims.
 import ./field { employed, Field }
-import ./period { Day }
+import ./period { Day, Period }
 import ./state { Snapshot }
 import ./violation { Problem, Violation }
 
@@ -40,6 +40,14 @@ pub spec fn keeps_value(
   day: Day,
 ) -> Bool {
   before is some(earlier) and earlier.value(person, name, day) == after.value(person, name, day)
+}
+
+pub spec fn avoids_loops(known: Snapshot, name: Str, person: Text, days: Period) -> Bool {
+  every people: List<Text> {
+    every day: Day {
+      not (days.has(day) and people.has(person) and form_loop(known, name, people, day))
+    }
+  }
 }
 
 pub spec fn never_loops(known: Snapshot, name: Str, person: Text) -> Bool {

@@ -22,6 +22,12 @@ pub fn Period.meets(self, other: Period) -> Bool {
   @from <= other.through and other.from <= @through
 }
 
+// Returns the days that are in both periods, if there are any.
+pub fn Period.overlap(self, other: Period) -> Period? {
+  if not @meets(other) { return none }
+  Period { from: max(@from, other.from), through: min(@through, other.through) }
+}
+
 // Returns the shortest period that has the days of both.
 pub fn Period.span(self, other: Period) -> Period {
   Period { from: min(@from, other.from), through: max(@through, other.through) }

@@ -101,9 +101,11 @@ pub fn Snapshot.people(self) -> List<Text> {
 }
 
 // Works out the values of a person's field from its edits. No timeline is stored, so none can
-// disagree with the history.
-pub fn Snapshot.timeline(self, person: Str, name: Str) -> Timeline {
-  claim every day: Day { result.value_on(day) == @value(person, name, day) }
+// disagree with the history. It has no values outside `days`.
+pub fn Snapshot.timeline(self, person: Str, name: Str, days: Period = all_days) -> Timeline {
+  claim every day: Day {
+    result.value_on(day) == if days.has(day) { @value(person, name, day) } else { none }
+  }
 
   var values = Timeline()
   spec var last: EditKey? = none
@@ -124,7 +126,7 @@ pub fn Snapshot.timeline(self, person: Str, name: Str) -> Timeline {
 
     // A day has its value once the edit that decides it has been replayed.
     invariant every day: Day {
-      if @deciding_edit(person, column, day) is some(key) {
+      if days.has(day) and @deciding_edit(person, column, day) is some(key) {
         _rest.rows_left().has(key) or values.value_on(day) == @value(person, name, day)
       } else {
         values.value_on(day) is none
@@ -137,7 +139,7 @@ pub fn Snapshot.timeline(self, person: Str, name: Str) -> Timeline {
     if at.2 > @known_at { break }  // A proof can't follow `through` to a key's third part.
 
     saved = row.value()
-    values.set(saved.period, saved.value)
+    if saved.period.overlap(days) is some(period) { values.set(period, saved.value) }
     spec last = some(at)
   }
 

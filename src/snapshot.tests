@@ -138,7 +138,7 @@ test "under any mark, a day's edits are checked in a little memory, whatever oth
   count = if 0 <= day < dealt_days { crowd } else { each(1, crowd) }
   entered = Change { edits: deal(edit rng, day)[..count] }
   next = state.with_change(Moment.epoch(), "cleo", entered)
-  within_memory(() => checks.check_change(state.latest(), next.latest(), entered))
+  expect within_memory(() => checks.check_change(state.latest(), next.latest(), entered)) == ()
 }
 
 test "a field is marked as unique in 100 bytes for each period" {

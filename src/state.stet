@@ -16,7 +16,7 @@ import ./clock
 import ./field { Field }
 import ./field_rules
 import ./names { Names }
-import ./period { Day, Period }
+import ./period { all_days, Day, Period }
 import ./timeline { Timeline }
 import ./value { Value }
 import ./violation { Violation }

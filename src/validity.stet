@@ -47,16 +47,23 @@ spec fn has_same_values(before: Snapshot, after: Snapshot) -> Bool {
 }
 
 // A gap or a loop among people whose values are unchanged was there before. So if a
-// field's marks were obeyed, it's enough to check those whose values have changed.
+// field's marks were obeyed, it's enough to check the values that have changed.
 proof fn checking_changes_is_enough(before: Snapshot, after: Snapshot, name: Text, marks: Field) {
   require field_rules.all_obey(before, name, marks)
-  require every person: Text {
-    is_unchanged(before, after, person, name) or field_rules.obeys(after, name, marks, person)
+  require every people: List<Text> {
+    every day: Day {
+      if marks.reporting_line and field_rules.form_loop(after, name, people, day) {
+        every person in people {
+          after.value(person, name, day) == before.value(person, name, day)
+        }
+      }
+    }
   }
 
   require every person: Text {
     not marks.required
-      or is_unchanged(before, after, person, field.employed)
+      or (is_unchanged(before, after, person, name)
+        and is_unchanged(before, after, person, field.employed))
       or field_rules.never_lacks(after, name, person)
   }
 
@@ -77,9 +84,6 @@ proof fn checking_changes_is_enough(before: Snapshot, after: Snapshot, name: Tex
         field_rules.form_loop(before, name, people, day)
       }
     }
-  } by {
-    // Anyone whose values changed was checked, so isn't in the loop.
-    prove every person in people { is_unchanged(before, after, person, name) }
   }
 }
 
