@@ -139,3 +139,20 @@ test "whatever fails, an answer that was given is given again" {
     }
   })
 }
+
+// The library takes these routes for writes, since they may seal a time.
+test "whatever fails, a read or a search never says that it may have been done" {
+  path = each("/fields", "/people", "/people/ann/fields/salary", "/history", "/search")
+  with_server(() => {
+    admin = open_office([("salary", "number")])
+    wait(1s)
+    question = "{path}?known_at={now()}"
+    answer = simulate(() => if path == "/search" {
+      admin.post(question, `{"where":[{"field":"salary","is":null}]}`)
+    } else {
+      admin.get(question)
+    })
+
+    expect not answer.contains("unsure") and not answer.contains("may have been done")
+  })
+}
