@@ -79,6 +79,8 @@
   refusal that depends on the fields and people that were known.
 - A read about a time since the last change may have to save that it was asked. It then waits for
   other writes, and fails if the disk can't be written.
+- A read or a search that's cut short, as by a failing disk, gets 500 or 503 `unanswered`. It never
+  says that it may have been done.
 - A `cursor` from another list can't be read, even if that's the history of another person or field,
   or a search with other conditions. A history's cursor stays with its field through a rename, and
   not with the name. Sent with the old name, it gets 400 ahead of the 404, as for any unknown field.

@@ -15,6 +15,7 @@
 //   names that a route doesn't take.
 
 import cores
+import error
 import settings
 import system
 import server/auth
@@ -29,6 +30,7 @@ import ./clock
 import ./clock_routes
 import ./field_routes
 import ./history_routes
+import ./knowledge
 import ./record_routes
 import ./search_routes
 import ./state { database }
@@ -55,6 +57,10 @@ fn sign_in(request: http.SignInRequest) -> auth.SignIn<Text> {
   members.identify_caller(request, database.members())
 }
 
+fn error_response(request: http.Request, failure: error.Error) -> http.Response {
+  clock.coded_errors(request, knowledge.plain_for_reads(request, failure))
+}
+
 // HOST and PORT say where to listen, and DATA is the folder for the data. ADMIN_NAME and
 // ADMIN_PASSWORD make the first administrator.
 pub fn main() {
@@ -73,7 +79,7 @@ pub fn main() {
         port,
         http_config,
         sign_in,
-        clock.coded_errors,
+        error_response,
         add_routes,
         store: database.upkeep(),
       )
