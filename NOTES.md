@@ -87,9 +87,9 @@
   A search's conditions include the names that it sent.
 - What a search looks for has the limits of a value, so a text has at most 1,000 bytes, and a bound
   at most 4 digits after the point.
-- Each page of a search works out everyone's periods. A few million of those are too much for a
-  request, and get 500, as when all 20,000 staff come and go under someone each week for ten years.
-  Searching fewer days gets round that.
+- Each page of a search works out everyone's periods, so its `limit` doesn't help it to fit. A search
+  that takes over 30 s gets 503. If the whole server is short of memory, a large one may get 503, or
+  `too_many_periods` below the limit in README.md.
 - A search's refusal names `through` if that comes without `from`, and a condition's unknown name
   itself, as in `where[0].equals`.
 - A change whose checks take over 5 s of CPU, or a mark's over 20 s, gets 422 and saves nothing.

@@ -102,6 +102,12 @@ the first of those days. The first page also has `total`. A mistake gets 400, wi
 `field`, such as `where[0].is`. That includes a field, a mark or a person that wasn't known at the
 time asked about.
 
+Each page works out everyone's periods, and has 512 MiB for them. If they don't fit, it gets 422
+`too_many_periods`, and you should search fewer days. There's room for 15 million periods with one
+condition, and for 7 million with several. So 20,000 staff can match on one day a week for ten years.
+The limit applies to the periods that each condition finds by itself. With `under`, each period in
+which someone has the same manager, or none, counts as five more.
+
 **What was known.** A search and each `GET` above take `known_on`, a date, for the end of that day in
 UTC, or `known_at`, an RFC 3339 time. A time that hasn't come is refused. With neither, it answers
 from all that's known. Every reply has a `known_at`. Send that, and the same days, to get the same

@@ -212,18 +212,31 @@ fn keep_under(
   found
 }
 
-fn keep_shared(found: Map<Text, Days>, numbers: Map<Text, Size>, under: [Days]) -> Map<Text, Days> {
+// This frees each person's days in `under` as it goes, since two copies of them all may not fit.
+fn keep_shared(
+  found: Map<Text, Days>,
+  numbers: Map<Text, Size>,
+  take under: List<Days>,
+) -> Map<Text, Days> {
+  proved require are_distinct(numbers)
   claim every _, matched in result { not matched.periods.is_empty() }
-  claim every id, _ in found { numbers.get(id) is some(number) and number < under.size }
+  claim every id, _ in found {
+    numbers.get(id) is some(number) and number < (old under).size
+  }
+
   claim every id: Text {
     every day: Day {
-      is_found(result, id, day) == (is_found(found, id, day) and under[numbers[id]].has(day))
+      is_found(result, id, day) == (is_found(found, id, day) and (old under)[numbers[id]].has(day))
     }
   }
 
   var kept = Map<Text, Days>()
   for id, among in found {
-    left = among.intersection(under[numbers[id]])
+    invariant under.size == (old under).size and every other, number in numbers {
+      if _rest.has(other) and number < under.size { identical(under[number], (old under)[number]) }
+    }
+
+    left = among.intersection(replace(edit under[numbers[id]], Days()))
     if not left.periods.is_empty() { kept[id] = left }
   }
 

@@ -2,6 +2,7 @@
 import crc
 import error
 import json { Json, RawJson }
+import tasks
 import time { Date }
 import server/http { Request }
 import server/verbs { Verbs }
@@ -16,8 +17,29 @@ import ./search { Search, Test }
 import ./state { database, State, Paging, Snapshot }
 import ./value { Value }
 
+// The room for a search's periods. README.md says how many that is.
+const max_memory = 512 << 20
+
 pub fn add_routes(edit router: http.Router<Text>) {
-  router.write("POST /search", list_matches)  // It's a `write` because of `Known.seal`.
+  // The request's own limit is higher, so that a search that's stopped can still be refused.
+  router.with(http.Options { memory: max_memory + (64 << 20) }, group => {
+    group.write("POST /search", list_matches)  // It's a `write` because of `Known.seal`.
+  })
+}
+
+// Runs a search, and refuses it if its periods don't fit.
+fn within_memory<Answer: Copy + Owned>(
+  memory: Size,
+  run: concurrent fn() -> Answer fails error.Error,
+) -> Answer {
+  tasks.isolated(limits: tasks.Limits { memory }, run) catch tasks.StopReport(report) {
+    if report.reason == :panic { fail error.other("a search panicked") }
+    if report.reason != :memory or report.out_of_shared_memory {
+      fail error.unavailable("a search was stopped")
+    }
+
+    fail error.new(422, "this has too many periods, so search fewer days", code: "too_many_periods")
+  }
 }
 
 data Searched { on: Date?, from: Date?, through: Date? }
@@ -194,7 +216,7 @@ fn list_matches(
   database.state().check_cursor(:people, among_people)
 
   known_at = known.seal(caller)
-  database.read(request, state => {
+  within_memory(max_memory, () => database.read(request, state => {
     snapshot = state.as_known_at(known_at)
     var wanted = Search {}
     for question in questions { question.add_to(edit wanted, snapshot) }
@@ -209,5 +231,5 @@ fn list_matches(
       people: page.items,
       next: page.next.map(cursor => "{tag}{cursor}"),
     }
-  })
+  }))
 }

@@ -1,3 +1,4 @@
+import sim
 import tasks
 import server/scenarios {
   Reply, TestClient, anonymous, checkpoint, day, kill, move_clock, start, stored_rows, wait,
@@ -350,4 +351,20 @@ test "a mistake is refused, with its place" {
     expect refused_at(admin.post("/search", "\{}")) == "where"
     expect ask(admin, "from=2026-02-01&through=2026-02-01", List.filled(10, fine)).status() == 200
   })
+}
+
+// Returns the number of periods, after holding them all in a megabyte.
+fn hold_periods(count: Size) -> Size {
+  within_memory(1 << 20, () => {
+    var found = Days()
+    for at in 0..count { found.push(Period { from: 2 * at, through: 2 * at }) }
+    found.periods.size
+  })
+}
+
+test "a search is refused for its periods only when they don't fit" {
+  sim.allow_panics(2)
+  expect hold_periods(10_000) == 10_000
+  expect hold_periods(1_000_000) fails error.Error { status: 422, code: "too_many_periods", .. }
+  expect within_memory<Int>(1 << 20, () => panic("a bug")) fails error.Error { status: 500, .. }
 }
