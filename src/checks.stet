@@ -8,7 +8,7 @@ import ./field_rules {
   avoids_loops, forbids, form_loop, is_old_duplicate, is_real, keeps_value, lacks_value,
   never_lacks, obeys, share_value,
 }
-import ./period { all_days, Day, Period }
+import ./period { all_days, Day, last_day, Period }
 import ./reporting { Lines }
 import ./required
 import ./state { Snapshot }
@@ -189,18 +189,24 @@ fn check_unique(before: Snapshot?, after: Snapshot, name: Str, people: Set<Text>
   ids = people.keys()
   holdings = holdings_of(after, name, ids, days)
   spec timelines = holdings.timelines
-  var revisions = Map<Text, Revision>()  // for those who are in a clash
-  for clash in holdings.find_clashes() {
-    pair = [ids[clash.one], ids[clash.other]]
-    for id in pair {
-      if not revisions.has(id) {
-        earlier = before?.timeline(id, name) else Timeline()
-        revisions[id] = Revision { before: earlier, after: after.timeline(id, name) }
+  clashes = holdings.find_clashes()
+  var revisions = Map<Text, Revision>()
+  for done, clash in clashes {
+    invariant are_true_revisions(before, after, name, revisions)
+    invariant every earlier in clashes[..done] {
+      every at, id in ids {
+        every day: Day {
+          if earlier.has(at, day) { keeps_value(before, after, name, id, day) }
+        }
       }
     }
 
-    if pair.filter_map(id => revisions[id].first_new_day(clash.period)).min() is some(on) {
-      fail Violation { problem: :duplicate_value, field: name, on, people: pair.sorted() }
+    (one, other) = (ids[clash.one], ids[clash.other])
+    mine = first_new_day(before, after, name, one, clash.period, edit revisions)
+    theirs = first_new_day(before, after, name, other, clash.period, edit revisions)
+    if mine is not none or theirs is not none {
+      on = min(mine else last_day, theirs else last_day)
+      fail Violation { problem: :duplicate_value, field: name, on, people: [one, other].sorted() }
     }
   }
 
@@ -214,6 +220,55 @@ fn check_unique(before: Snapshot?, after: Snapshot, name: Str, people: Set<Text>
     }
   } by {
     prove uniqueness.is_clash(timelines, one, other, day)
+  }
+}
+
+// Returns the first day of the period on which someone's value isn't what it was `before`. They may
+// be in many clashes, so `revisions` keeps their timelines.
+fn first_new_day(
+  before: Snapshot?,
+  after: Snapshot,
+  name: Str,
+  id: Text,
+  period: Period,
+  edit revisions: Map<Text, Revision>,
+) -> Day? {
+  proved require are_true_revisions(before, after, name, revisions)
+  proved require every day: Day {
+    not period.has(day) or after.value(id, name, day) is not none
+  }
+
+  claim are_true_revisions(before, after, name, revisions)
+  claim if result is some(day) {
+    period.has(day) and not keeps_value(before, after, name, id, day)
+  }
+
+  claim if result is none {
+    every day: Day {
+      not period.has(day) or keeps_value(before, after, name, id, day)
+    }
+  }
+
+  if not revisions.has(id) {
+    earlier = before?.timeline(id, name) else Timeline()
+    revisions[id] = Revision { before: earlier, after: after.timeline(id, name) }
+  }
+
+  revisions[id].first_new_day(period)
+}
+
+spec fn are_true_revisions(
+  before: Snapshot?,
+  after: Snapshot,
+  name: Str,
+  revisions: Map<Text, Revision>,
+) -> Bool {
+  every id, revision in revisions {
+    every day: Day {
+      revision.after.value_on(day) == after.value(id, name, day)
+        and revision.before.value_on(day)
+          == if before is some(earlier) { earlier.value(id, name, day) } else { none }
+    }
   }
 }
 

@@ -59,6 +59,13 @@ pub fn Holdings.add(edit self, values: Timeline) {
           and earlier.period.through <= stretches[at - 1].period.through)
     }
 
+    // Nothing is lost, and each stretch so far is held unless it has none of the days.
+    invariant (old @held).is_prefix_of(@held)
+    invariant every done in stretches[..at] {
+      not done.period.meets(@days)
+        or any holding in @held { holding.holder == holder and holding.period == done.period }
+    }
+
     if not stretch.period.meets(@days) { continue }
 
     key = @keys.get_or_insert_by(stretch.value, () => Frozen.of(stretch.value.key()))

@@ -87,12 +87,50 @@ proof fn checking_changes_is_enough(before: Snapshot, after: Snapshot, name: Tex
   }
 }
 
+// Whether someone's value on a day makes no duplicate or loop that its field's marks forbid.
+spec fn is_sound(known: Snapshot, name: Text, person: Text, day: Day) -> Bool {
+  known.definition(name) is some(marks)
+    and (every other: Text {
+      not (marks.unique and field_rules.share_value(known, name, person, other, day))
+    })
+    and every people: List<Text> {
+      not (marks.reporting_line
+        and people.has(person)
+        and field_rules.form_loop(known, name, people, day))
+    }
+}
+
+// A value that has changed was given by one of the edits, and so was checked.
+proof fn changed_value_is_sound(
+  before: Snapshot,
+  after: Snapshot,
+  entered: Change,
+  person: Text,
+  name: Text,
+  day: Day,
+) {
+  require after.follows_from(before, entered), checks.is_checked(before, after, entered)
+  claim after.value(person, name, day) == before.value(person, name, day)
+    or is_sound(after, name, person, day)
+}
+
 proof fn checked_change_is_valid(before: Snapshot, after: Snapshot, entered: Change) {
   require has_no_strangers(before), field_rules.are_obeyed(before)
   require after.follows_from(before, entered), before.knows_people_in(entered)
   require checks.is_checked(before, after, entered)
   claim has_no_strangers(after) and field_rules.are_obeyed(after)
   claim field_rules.adds_no_duplicate(before, after)
+
+  prove every person: Text {
+    every name: Text {
+      every day: Day {
+        after.value(person, name, day) == before.value(person, name, day)
+          or is_sound(after, name, person, day)
+      }
+    }
+  } by {
+    changed_value_is_sound(before, after, entered, person, name, day)
+  }
 
   prove every name: Text {
     if after.definition(name) is some(marks) { field_rules.all_obey(after, name, marks) }
