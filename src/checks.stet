@@ -75,6 +75,9 @@ pub fn check_change(before: Snapshot, after: Snapshot, change: Change) {
   // More days of employment need more values, in fields that the change may not mention.
   if edited.get(employed) is some(edits) {
     (people, fields) = (people_in(edits), after.fields())
+
+    // These are all of the people whose employment was edited.
+    prove every made in change.edits { made.field != employed or people.has(made.person) }
     for name, defined in fields {
       invariant every done: Text {
         if not _rest.has(done) and fields.get(done) is some(marks) and marks.required {
@@ -277,12 +280,7 @@ fn holdings_of(known: Snapshot, name: Str, ids: [Text], days: Period) -> Holding
   claim result.days == days and are_timelines_of(known, name, ids, result.timelines)
 
   var holdings = Holdings(days)
-  for done, id in ids {
-    invariant holdings.days == days
-      and are_timelines_of(known, name, ids[..done], holdings.timelines)
-
-    holdings.add(known.timeline(id, name))
-  }
+  for id in ids { holdings.add(known.timeline(id, name)) }
 
   holdings
 }
