@@ -1,9 +1,7 @@
 # Notes
 
 ## Open questions
-- Should a read about a time before a rename use the new name? The ticket says that a field goes by
-  its new name "everywhere", but that would change earlier answers, against rules 5 and 10 and
-  SPEC.md. So such a read takes and shows the names of that time, in the history too.
+None.
 
 ## Rules that must always hold
 1. A field has at most one value on any day, and a change alters only the days that it names.
@@ -100,4 +98,5 @@
 - Everyone who is signed in can read every field of every record.
 - An administrator chooses an account's first password, and can't reset it. Nobody can disable
   their own account, or change its role. Accounts are never removed or renamed.
-- An account's name has at most 64 bytes and no slash, and its case doesn't count.
+- An account's name has at most 64 bytes and no slash, and its case doesn't count. It may look like
+  an email address, but nothing is sent there.

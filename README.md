@@ -79,7 +79,12 @@ change's edits apply in order and are checked together, so two people can swap a
 
 **Duplicates.** Texts are compared without the characters that can't be seen, and with any run of
 white space as one space. Case, spaces at the ends and how an accent was typed don't count either. A
-value is still stored and shown just as it was sent.
+value is still stored and shown just as it was sent. That comparison has limits:
+- Case follows Unicode's default rules, and not one language's, so "YILMAZ" isn't "Yılmaz".
+- Letters of different scripts are different, even if they look alike, as Latin "c" and Cyrillic "с"
+  do. That goes for account names too.
+- A symbol that's drawn empty, such as U+2800, counts as seen. So it makes two texts differ, and a
+  text of just that isn't blank.
 
 **Refusals.** A broken rule gets 409, and nothing is saved. `error` is `missing_value`,
 `duplicate_value` or `reporting_loop`, and `field_name`, `on` and `people` give one case of it.
@@ -199,6 +204,10 @@ Checked on every call:
   clerks and administrators save changes (7, 8).
 
 Only tested, besides what's named above:
+- That an administrator can disable or demote any other account, whatever its name, in saved data
+  too (14).
+- That a `PATCH` checks only the marks that it puts on, and `unique` whenever that's sent as true.
+- That a read or a search that's cut short never says that it may have been done.
 - That a list's pages leave nothing out and come in order, and the order of fields.
 - Reading a search's conditions and days, its refusals, its `total`, and which day's `values` it shows.
 - Reading values and marks from JSON, writing replies, which texts are blank, and that a
@@ -222,4 +231,8 @@ Only tested, besides what's named above:
   100,000 edits to one field.
 - That it gives a page of a search within two seconds, for 20,000 staff with ten changes to each
   field over ten years. That includes ten conditions at once, and a reporting line 20,000 deep, which
-  it also renames.
+  it also renames, and whose other marks it changes, each within a second.
+- That after 1,250 days of dealing 1,000 desks to 1,000 staff, it puts on `unique`, accepts a whole
+  day's change, and answers an edit for one day within a second.
+- That it gives the page of a search with 10 million periods, and refuses one with 36 million. The
+  limits under Searches are worked out from the size of a period.

@@ -72,3 +72,9 @@ test "whatever the character, it counts as a space, as nothing, or as what can b
     }
   }
 }
+
+test "the comparison of texts has the limits that README.md gives" {
+  expect not are_duplicates("YILMAZ", "Yılmaz") and are_duplicates("YILMAZ", "Yilmaz")
+  expect not are_duplicates("cleo", "\u{441}leo")
+  expect not are_duplicates("A1", "A1\u{2800}") and echo(:text, "\"\u{2800}\"") is not none
+}
