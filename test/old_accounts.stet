@@ -24,7 +24,7 @@ fn main() {
 
   expect_reply(eve, "PATCH", "/accounts/eve@example.com", `{"disabled":true}`, "403 own_account")
   expect_reply(admin, "PATCH", "/accounts/eve@example.com", `{"disabled":true}`, "200")
-  expect_reply(eve, "PATCH", "/accounts/admin", `{"disabled":true}`, "401 session_ended")
+  expect_reply(eve, "PATCH", "/accounts/admin", `{"disabled":true}`, "401 bad_key")
   login: Literal = `{"name":"eve@example.com","password":"a long password"}`
   expect_reply(admin, "POST", "/login", login, "403 shut_out")
 
