@@ -1,5 +1,7 @@
 import server/scenarios { anonymous, wait }
-import ./office { hire, new_account, open_office, periods, set, with_server }
+import ./office {
+  edit_json, hire, new_account, open_office, periods, set, set_until_next_change, with_server,
+}
 
 with scenarios
 
@@ -77,18 +79,17 @@ test "a clerk enters changes, an auditor only reads, and a stranger does neither
   })
 }
 
-fn until_next_change(from: Str, salary: Int) -> Text {
-  set("ann", "salary", "{from}..", "{salary}").replace(`"through":null`, `"until_next_change":true`)
-}
-
 test "a backdated edit replaces what's scheduled, unless it stops at the next change" {
   with_server(() => {
     admin = open_office([("salary", "number")])
     changes: [[Text]] = [
-      [until_next_change("2026-01-01", 50)],
+      [set_until_next_change("ann", "salary", "2026-01-01", "50")],
       [set("ann", "salary", "2028-01-01..", "60")],
-      [until_next_change("2027-03-01", 55)],
-      [set("ann", "salary", "2025-06-01..2025-06-30", "45"), until_next_change("2025-01-01", 40)],
+      [set_until_next_change("ann", "salary", "2027-03-01", "55")],
+      [
+        set("ann", "salary", "2025-06-01..2025-06-30", "45"),
+        set_until_next_change("ann", "salary", "2025-01-01", "40"),
+      ],
     ]
     for edits in changes { expect office.enter(admin, edits).status() == 201 }
 
@@ -103,8 +104,8 @@ test "a backdated edit replaces what's scheduled, unless it stops at the next ch
     _ = office.enter(admin, [set("ann", "salary", "2025-06-01..", "40")])
     expect periods(admin.get("/people/ann/fields/salary")) == ["2025-01-01.. 40"]
 
-    both_ends =
-      until_next_change("2027-01-01", 1).replace(`"until`, `"through":"2027-02-01","until`)
+    ends = `"through":"2027-02-01","until_next_change":true`
+    both_ends = edit_json("ann", "salary", "2027-01-01", ends, "1")
     expect office.enter(admin, [both_ends]).text_at("field") == "edits[0].through"
   })
 }

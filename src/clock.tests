@@ -1,16 +1,14 @@
 import random
 import tasks
 import time
-import server/scenarios {
-  Reply, TestClient, checkpoint, day, kill, move_clock, power_loss, start, stored_rows,
-}
-import ./office { enter, hire, new_account, open_office, set, signed_in, with_server }
+import server/scenarios { Reply, TestClient, day, kill, move_clock, power_loss, start, stored_rows }
+import ./office { ask, enter, hire, new_account, open_office, set, signed_in, when, with_server }
 
 with scenarios
 
 fn at(text: Str) -> Moment { time.parse(text) else panic("the test gives a time") }
 
-fn set_clock(to: Moment) { move_clock(to - Moment.from_ms(checkpoint().at)) }
+fn set_clock(to: Moment) { move_clock(to - office.now()) }
 
 // Returns an administrator's client, since a session doesn't last for months.
 fn restart_at(now: Str) -> TestClient {
@@ -68,20 +66,18 @@ test "a change is refused once the clock is over 60 days past the latest time" {
   })
 }
 
-const without_desk = `{"where":[{"field":"desk","is":null}]}`
-
 test "a clock that's years ahead stops only what would move the latest time" {
   with_server(() => {
     open_january_office()
     admin = restart_at("2037-01-06T12:00:00Z")
-    saved = stored_rows()
+    (saved, without_desk) = (stored_rows(), [when("desk", "is", "null")])
     for reply in [
       give_desk(admin),
       admin.post("/fields", `{"name":"room","kind":"text"}`),
       admin.patch("/fields/desk", `{"unique":true}`),
       admin.patch("/fields/desk", `{"name":"seat"}`),
       admin.get("/people/ann?known_on=2030-01-01"),
-      admin.post("/search?known_at=2030-01-01T00:00:00Z", without_desk),
+      ask(admin, "known_at=2030-01-01T00:00:00Z", without_desk),
     ] {
       expect verdict(reply) == "clock_unconfirmed 2037-01-06"
     }
@@ -89,7 +85,7 @@ test "a clock that's years ahead stops only what would move the latest time" {
     expect verdict(confirm(admin, "2027-01-07")) == "clock_differs 2037-01-06"
     expect stored_rows() == saved
 
-    expect admin.post("/search", without_desk).int_at("total") == 3
+    expect ask(admin, "", without_desk).int_at("total") == 3
     expect admin.get("/people/ann").status() == 200
     expect admin.get("/people/ann?known_at=2027-01-06T12:00:00Z").status() == 200
     expect admin.get("/people/ann?known_on=2038-01-01").text_at("error") == "not_yet_known"
@@ -166,7 +162,7 @@ test "however the clock moves, the latest time only jumps when an administrator 
   with_server(() => {
     var admin = signed_in("admin"), latest = Moment.epoch(), has_records = false, fields = 0
     for step in 0..40 {
-      now = Moment.from_ms(checkpoint().at)
+      now = office.now()
       (today, limit) = (time.date(now), latest + day * 60)
       unconfirmed = "clock_unconfirmed {today}"
       match rng.below(7) {

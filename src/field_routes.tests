@@ -2,7 +2,10 @@ import json
 import tasks
 import time
 import server/scenarios { TestClient, anonymous, kill, start, stored_rows }
-import ./office { enter, new_account, outcome, periods, rename, set, signed_in, with_server }
+import ./office {
+  ask, enter, new_account, outcome, periods, rename, set, set_until_next_change, signed_in, when,
+  with_server,
+}
 
 with scenarios
 
@@ -75,10 +78,6 @@ fn office_with_a_slip() -> (TestClient, TestClient) {
   (admin, cleo)
 }
 
-fn search(client: TestClient, condition: Str, known: Str = "") -> scenarios.Reply {
-  client.post("/search?on=2026-01-01&{known}", "\{\"where\":[{condition}]}")
-}
-
 fn anns_values(client: TestClient, on: Str = "2026-01-01") -> Text {
   client.get("/people/ann?on={on}").json_at("values")
 }
@@ -112,11 +111,11 @@ test "paths, edits and searches take the new name, and not the old one" {
   with_server(() => {
     (admin, cleo) = office_with_a_slip()
     _ = rename(admin, "deks", "desk")
-    found = search(cleo, `{"field":"desk","is":"b1"}`)
+    found = ask(cleo, "on=2026-01-01", [when("desk", "is", `"b1"`)])
     expect found.int_at("total") == 1 and found.text_at("people.0.id") == "bo"
 
     for (reply, place) in [
-      (search(cleo, `{"field":"deks","is":"b1"}`), "where[0].field"),
+      (ask(cleo, "on=2026-01-01", [when("deks", "is", `"b1"`)]), "where[0].field"),
       (enter(cleo, [set("ann", "deks", "2028-01-01..", `"A3"`)]), "edits[0].field"),
     ] {
       expect reply.status() == 400 and reply.text_at("field") == place
@@ -126,8 +125,7 @@ test "paths, edits and searches take the new name, and not the old one" {
     expect cleo.get("/people/ann/fields/deks/history").status() == 404
     expect rename(admin, "deks", "seat").status() == 404
 
-    moved = set("ann", "desk", "2028-01-01..", `"A3"`)
-      .replace(`"through":null`, `"until_next_change":true`)
+    moved = set_until_next_change("ann", "desk", "2028-01-01", `"A3"`)
     expect enter(cleo, [moved]).status() == 201
     expect periods(cleo.get("/people/ann/fields/desk"))
       == [`2025-01-01..2027-12-31 "A1"`, `2028-01-01..2029-12-31 "A3"`, `2030-01-01.. "A2"`]
@@ -145,7 +143,7 @@ test "a renamed field's rules still apply, and its refusals use the new name" {
     expect outcome(enter(cleo, [set("ann", "manager", "2026-01-01..", `"bo"`)]))
       == "reporting_loop manager 2026-01-01 ann,bo"
 
-    found = search(cleo, `{"field":"manager","under":"ann"}`)
+    found = ask(cleo, "on=2026-01-01", [when("manager", "under", `"ann"`)])
     expect found.int_at("total") == 1 and found.text_at("people.0.id") == "bo"
     expect found.json_at("people.0.values") == `{"desk":"B1","manager":"ann"}`
   })
@@ -239,7 +237,7 @@ fn answers(client: TestClient, known_at: Str) -> List<Text> {
   for name in ["deks", "desk"] {
     bodies.push(client.get("/people/ann/fields/{name}?{known}").body)
     bodies.push(client.get("/people/ann/fields/{name}/history?limit=1&{known}").body)
-    bodies.push(search(client, "\{\"field\":\"{name}\",\"is\":\"b1\"}", known).body)
+    bodies.push(ask(client, "on=2026-01-01&{known}", [when(name, "is", `"b1"`)]).body)
   }
 
   bodies

@@ -1,6 +1,6 @@
 import tasks
-import server/scenarios { Reply, TestClient, checkpoint, set_disk_fault, stored_rows, wait }
-import ./office { enter, new_account, open_office, rename, set, with_server }
+import server/scenarios { Reply, TestClient, set_disk_fault, stored_rows, wait }
+import ./office { enter, new_account, now, open_office, rename, set, with_server }
 
 with scenarios
 
@@ -72,7 +72,7 @@ test "a cursor stays with its field through a rename, and not with the name" {
 
     wait(1s)
     saved = stored_rows()
-    for known in ["", "known_at={Moment.from_ms(checkpoint().at)}"] {
+    for known in ["", "known_at={now()}"] {
       expect anns_history(admin, "pay", "{cursor}&{known}").text_at("field") == "cursor"
     }
 
@@ -84,7 +84,7 @@ test "a cursor is refused if its name goes to another field while the read waits
   with_server(() => {
     (admin, page) = office_in_mid_history()
     set_disk_fault(:slow(5s))
-    options = "cursor={page.text_at("next")}&known_at={Moment.from_ms(checkpoint().at) + 1s}"
+    options = "cursor={page.text_at("next")}&known_at={now() + 1s}"
     (_, _, reply) = tasks.all(
       () => rename(admin, "pay", "salary"),
       () => {

@@ -1,16 +1,14 @@
 import tasks
 import server/scenarios {
-  Reply, TestClient, checkpoint, day, move_clock, power_loss, set_disk_fault, start, wait,
+  Reply, TestClient, day, move_clock, power_loss, set_disk_fault, start, wait,
 }
-import ./office { enter, hire, open_office, periods, set, with_server }
+import ./office { ask, enter, hire, now, open_office, periods, set, when, with_server }
 
 with scenarios
 
 fn set_salary(clerk: TestClient, days: Str, salary: Int) -> Reply {
   enter(clerk, [set("ann", "salary", days, "{salary}")])
 }
-
-fn now() -> Moment { Moment.from_ms(checkpoint().at) }
 
 test "an auditor asks what was true on one date, as the office knew it on another" {
   with_server(() => {
@@ -146,11 +144,11 @@ test "whatever fails, a read or a search never says that it may have been done" 
   with_server(() => {
     admin = open_office([("salary", "number")])
     wait(1s)
-    question = "{path}?known_at={now()}"
+    known = "known_at={now()}"
     answer = simulate(() => if path == "/search" {
-      admin.post(question, `{"where":[{"field":"salary","is":null}]}`)
+      ask(admin, known, [when("salary", "is", "null")])
     } else {
-      admin.get(question)
+      admin.get("{path}?{known}")
     })
 
     if answer.end is :status(_) {

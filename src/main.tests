@@ -8,7 +8,9 @@ import server/scenarios { Reply, TestClient }
 import ./model { Model }
 import ./model_answers { expect_answers }
 import ./model_search { expect_search }
-import ./office { hire, new_account, open_office, set, with_server }
+import ./office {
+  ask, hire, new_account, open_office, set, set_until_next_change, when, with_server,
+}
 
 with scenarios
 
@@ -81,14 +83,13 @@ fn set_up_customer(name: Str) -> Customer {
   unmarked = json.object().put("unique", false).put("reporting_line", false)
   _ = admin.patch("/fields/{name}_date", unmarked.put("name", "{name}_day").finish())
   _ = hire(clerk, [name, boss], [set(name, field, "2027-01-01..2027-12-31", json.quote(boss))])
-  away = set(name, "employed", "2027-01-01..", "false")
-    .replace(`"through":null`, `"until_next_change":true`)
+  away = set_until_next_change(name, "employed", "2027-01-01", "false")
   _ = clerk.post("/changes", "\{\"reason\":\"{name} is away\",\"edits\":[{away}]}")
   for path in ["", "/fields/{field}", "/fields/{field}/history"] {
     _ = auditor.get("/people/{name}{path}")
   }
 
-  _ = auditor.post("/search", "\{\"where\":[\{\"field\":\"{field}\",\"is_not\":\"{boss}\"}]}")
+  _ = ask(auditor, "", [when(field, "is_not", json.quote(boss))])
 
   Customer {
     people: [admin, clerk, auditor],

@@ -4,12 +4,13 @@ import random { Rng }
 import server/scenarios { TestClient }
 import ./model { dates, Mark, Model, Name, Person, Sample }
 import ./model_answers { Record, record_of }
+import ./office { ask, when }
 
 // `operand` is none for a null.
 data Asked { name: Name, test: Text, operand: Sample? }
 
 fn Asked.to_json(self, expected: Model) -> Text {
-  "\{\"field\":\"{expected.label(@name)}\",\"{@test}\":{@operand?.sent else "null"}}"
+  when(expected.label(@name), @test, @operand?.sent else "null")
 }
 
 table tests_for(name: Name) -> Str {
@@ -105,16 +106,16 @@ fn MatchShown.text(self) -> Text {
 // `known` is the part of the query that says which time of knowledge it's about.
 pub fn expect_search(expected: Model, client: TestClient, known: Str, edit rng: Rng) {
   conditions = List.filled_by(1 + rng.below(3), _ => Asked.draw(edit rng, expected))
-  body = "\{\"where\":[{conditions.map(asked => asked.to_json(expected)).join(",")}]}"
+  sent = conditions.map(asked => asked.to_json(expected))
   from = rng.below(4) - 1
   through = if rng.below(2) == 0 { dates.size - 1 } else { from + rng.below(4 - from) }
   end = if through == dates.size - 1 { "" } else { "&through={last_date(through)}" }
   limit = 1 + rng.below(4)
-  target = "/search?from={first_date(from)}{end}&limit={limit}&{known}"
+  query = "from={first_date(from)}{end}&limit={limit}&{known}"
 
   for at, asked in conditions {
     if asked.mistake(expected) is some(part) {
-      reply = client.post(target, body)
+      reply = ask(client, query, sent)
       expect reply.status() == 400 and reply.text_at("field") == "where[{at}].{part}"
       return
     }
@@ -125,7 +126,7 @@ pub fn expect_search(expected: Model, client: TestClient, known: Str, edit rng: 
     .filter_map(person => match_of(expected, person, conditions, from, through))
   var listed = List<Text>(), cursor = ""
   loop {
-    page = json.decode<MatchesPage>(client.post("{target}&cursor={cursor}", body).body)
+    page = json.decode<MatchesPage>(ask(client, "{query}&cursor={cursor}", sent).body)
     expect page.total == if cursor.is_empty() { some(wanted.size) } else { none }
     expect page.people.size == min(limit, wanted.size - listed.size)
     listed.append(page.people.map(shown => shown.text()))

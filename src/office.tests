@@ -1,12 +1,15 @@
 // Helpers for tests that run the real server on a simulated network, disk and clock. The clock
 // starts on 2027-03-01, just after 09:00.
 import json
-import server/scenarios { Reply, TestClient, anonymous, as_user }
+import server/scenarios { Reply, TestClient, anonymous, as_user, checkpoint }
 import ./main
 
 pub fn with_server(scene: fn()) {
   scenarios.run(main.main, settings: ["ADMIN_NAME=admin", "ADMIN_PASSWORD=admin password"], scene)
 }
+
+// Returns the time on the server's clock.
+pub fn now() -> Moment { Moment.from_ms(checkpoint().at) }
 
 pub fn try_login(name: Str) -> Reply {
   sent = name.percent_encode()
@@ -45,8 +48,18 @@ pub fn rename(admin: TestClient, name: Str, new_name: Str) -> Reply {
 pub fn set(person: Str, field: Str, days: Str, value: Str) -> Text {
   (from, rest) = days.cut_text("..")
   through = if rest is some(last) and not last.is_empty() { json.quote(last) } else { "null" }
+  edit_json(person, field, from, "\"through\":{through}", value)
+}
+
+// The same, for an edit that stops before the next change.
+pub fn set_until_next_change(person: Str, field: Str, from: Str, value: Str) -> Text {
+  edit_json(person, field, from, `"until_next_change":true`, value)
+}
+
+// `end` has the JSON members that say where the edit ends.
+pub fn edit_json(person: Str, field: Str, from: Str, end: Str, value: Str) -> Text {
   about = "\"person\":{json.quote(person)},\"field\":{json.quote(field)}"
-  "\{{about},\"from\":{json.quote(from)},\"through\":{through},\"value\":{value}}"
+  "\{{about},\"from\":{json.quote(from)},{end},\"value\":{value}}"
 }
 
 pub fn hire(clerk: TestClient, new_people: [Text], edits: [Text]) -> Reply {
@@ -57,6 +70,18 @@ pub fn hire(clerk: TestClient, new_people: [Text], edits: [Text]) -> Reply {
 }
 
 pub fn enter(clerk: TestClient, edits: [Text]) -> Reply { hire(clerk, [], edits) }
+
+// Returns the JSON of a search's condition. `operand` is JSON.
+pub fn when(name: Str, test: Str, operand: Str) -> Text {
+  "\{\"field\":\"{name}\",\"{test}\":{operand}}"
+}
+
+pub fn search_json(conditions: [Text]) -> Text { "\{\"where\":[{conditions.join(",")}]}" }
+
+// Sends a search. `query` is the part of its address after the question mark.
+pub fn ask(client: TestClient, query: Str, conditions: [Text]) -> Reply {
+  client.post("/search?{query}", search_json(conditions))
+}
 
 // Returns the periods in a timeline's reply, each as "FROM..THROUGH VALUE".
 pub fn periods(reply: Reply) -> List<Text> {

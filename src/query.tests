@@ -2,7 +2,7 @@ import time
 import server/scenarios {
   Reply, TestClient, anonymous, day, move_clock, served_routes, stored_rows,
 }
-import ./office { enter, new_account, open_office, set, with_server }
+import ./office { enter, new_account, open_office, search_json, set, when, with_server }
 
 with scenarios
 
@@ -57,8 +57,8 @@ fn office_with_history() -> TestClient {
   admin
 }
 
-fn body_for(method: Str, target: Str) -> Str {
-  if target.starts_with("/search") { return `{"where":[{"field":"employed","is":null}]}` }
+fn body_for(method: Str, target: Str) -> Text {
+  if target.starts_with("/search") { return search_json([when("employed", "is", "null")]) }
   if method == "GET" { "" } else { "\{}" }
 }
 

@@ -1,9 +1,11 @@
 import sim
 import tasks
 import server/scenarios {
-  Reply, TestClient, anonymous, checkpoint, day, kill, move_clock, start, stored_rows, wait,
+  Reply, TestClient, anonymous, day, kill, move_clock, start, stored_rows, wait,
 }
-import ./office { enter, hire, new_account, open_office, set, signed_in, with_server }
+import ./office {
+  ask, enter, hire, new_account, now, open_office, set, signed_in, when, with_server,
+}
 
 with scenarios
 
@@ -48,15 +50,6 @@ fn office_of_five() -> (TestClient, Text) {
   )
 
   (admin, hired.text_at("recorded_at"))
-}
-
-// Returns the JSON of a condition. `operand` is JSON.
-fn when(name: Str, test: Str, operand: Str) -> Text {
-  "\{\"field\":\"{name}\",\"{test}\":{operand}}"
-}
-
-fn ask(client: TestClient, target: Str, conditions: [Text]) -> Reply {
-  client.post("/search?{target}", "\{\"where\":[{conditions.join(",")}]}")
 }
 
 fn ids(reply: Reply) -> List<Text> {
@@ -254,12 +247,15 @@ test "whatever fails, a search that races changes gives its answer again" {
   with_server(() => {
     (admin, _) = office_of_five()
     wait(1s)
-    (now, under_ann) = (Moment.from_ms(checkpoint().at), [when("manager", "under", `"ann"`)])
+    (known_at, under_ann) = (now(), [when("manager", "under", `"ann"`)])
     moves = ["cy", "ed"].map(id => set(id, "manager", "2026-06-01..", `"di"`))
     (_, answers) = simulate(
       () => tasks.all(
         () => tasks.map_index(2, at => enter(admin, [moves[at]])),
-        () => [ask(admin, "{in_2026}&known_at={now}", under_ann), ask(admin, in_2026, under_ann)],
+        () => [
+          ask(admin, "{in_2026}&known_at={known_at}", under_ann),
+          ask(admin, in_2026, under_ann),
+        ],
       )
     )
 
