@@ -1,7 +1,9 @@
 import json
 import tasks
 import server/scenarios { anonymous, kill, start }
-import ./office { enter, try_login, new_account, open_office, set, signed_in, with_server }
+import ./office {
+  enter, try_login, new_account, open_marked_office, open_office, set, signed_in, with_server,
+}
 
 with scenarios
 
@@ -42,6 +44,18 @@ test "a disabled account is shut out until it's enabled" {
 
     expect admin.patch("/accounts/cleo", `{"disabled":false}`).status() == 200
     expect anonymous().post("/login", login).status() == 200
+  })
+}
+
+test "logging out ends just that session, even after a restart" {
+  with_server(() => {
+    (first, second) = (open_marked_office(), signed_in("admin"))
+    expect second.post("/logout", "").status() == 204
+    for _ in 0..2 {
+      expect second.get("/fields").status() == 401 and first.get("/fields").status() == 200
+      kill()
+      start([])
+    }
   })
 }
 

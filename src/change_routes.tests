@@ -1,6 +1,7 @@
 import server/scenarios { anonymous, wait }
 import ./office {
-  edit_json, hire, new_account, open_office, periods, set, set_until_next_change, with_server,
+  edit_json, hire, new_account, open_marked_office, open_office, outcome, periods, set,
+  set_until_next_change, with_server,
 }
 
 with scenarios
@@ -66,6 +67,40 @@ test "one bad edit refuses the whole change, and the reply says which" {
   })
 }
 
+test "a change with several mistakes is refused for the first, in a fixed order" {
+  with_server(() => {
+    (admin, backward) = (open_marked_office(), "2026-01-01..2025-01-01")
+    all_wrong = set("zed", "room", backward, "7")
+    for (bad, part) in [
+      (all_wrong, "field"),
+      (set("zed", "desk", backward, "7"), "value"),
+      (set("zed", "desk", backward, `"B1"`), "through"),
+      (set("zed", "desk", "2026-01-01..", `"B1"`), "person"),
+      (set_until_next_change("zed", "desk", "2026-01-01", `"B1"`), "person"),
+      (set("zed", "manager", backward, `"zed"`), "through"),
+      (set("zed", "manager", "2026-01-01..", `"zed"`), "person"),
+    ] {
+      reply = office.enter(admin, [bad])
+      expect reply.status() == 400 and reply.text_at("field") == "edits[0].{part}"
+    }
+
+    reply = hire(admin, ["ann"], [all_wrong])
+    expect reply.status() == 409 and reply.text_at("error") == "person_exists"
+  })
+}
+
+test "a change that breaks rules in two fields is refused for the one that it edits first" {
+  with_server(() => {
+    admin = open_marked_office()
+    duplicate = set("bo", "desk", "2027-01-01..", `"a1"`)
+    looped = set("ann", "manager", "2026-01-01..", `"cy"`)
+    expect outcome(office.enter(admin, [duplicate, looped]))
+      == "duplicate_value desk 2027-01-01 ann,bo"
+    expect outcome(office.enter(admin, [looped, duplicate]))
+      == "reporting_loop manager 2026-01-01 ann,cy,bo"
+  })
+}
+
 test "a clerk enters changes, an auditor only reads, and a stranger does neither" {
   with_server(() => {
     _ = open_office([("desk", "text")])
@@ -107,6 +142,23 @@ test "a backdated edit replaces what's scheduled, unless it stops at the next ch
     ends = `"through":"2027-02-01","until_next_change":true`
     both_ends = edit_json("ann", "salary", "2027-01-01", ends, "1")
     expect office.enter(admin, [both_ends]).text_at("field") == "edits[0].through"
+  })
+}
+
+test "an edit until the next change counts the earlier edits of its own change" {
+  with_server(() => {
+    admin = open_marked_office()
+    edits = [
+      set("di", "grade", "2027-01-01..", "3"),
+      set_until_next_change("di", "grade", "2026-01-01", "2"),
+      set_until_next_change("di", "grade", "2026-07-01", "null"),
+    ]
+    expect hire(admin, ["di"], edits).status() == 201
+    expect periods(admin.get("/people/di/fields/grade"))
+      == ["2026-01-01..2026-06-30 2", "2027-01-01.. 3"]
+
+    history = admin.get("/people/di/fields/grade/history")
+    for at in [1, 2] { expect history.text_at("edits.{at}.through") == "2026-12-31" }
   })
 }
 

@@ -3,8 +3,8 @@ import tasks
 import time
 import server/scenarios { TestClient, anonymous, kill, start, stored_rows }
 import ./office {
-  ask, enter, new_account, outcome, periods, rename, set, set_until_next_change, signed_in, when,
-  with_server,
+  ask, enter, new_account, open_marked_office, outcome, periods, rename, set, set_until_next_change,
+  signed_in, when, with_server,
 }
 
 with scenarios
@@ -52,6 +52,22 @@ test "fields are listed as they were known, and `employed` is always one" {
 
 fn names(reply: scenarios.Reply) -> List<Text> {
   List.filled_by(reply.int_at("fields.size"), at => reply.text_at("fields.{at}.name"))
+}
+
+test "a mark can't be null or unsuited, and an empty `PATCH` is recorded but alters nothing" {
+  with_server(() => {
+    admin = open_marked_office()
+    fields = admin.get("/fields").json_at("fields")
+    refused = admin.patch("/fields/desk", `{"unique":null}`)
+    expect refused.status() == 400 and refused.text_at("field") == "unique"
+    expect admin.patch("/fields/desk", `{"reporting_line":true}`).status() == 400
+
+    amended = admin.patch("/fields/desk", "\{}")
+    expect amended.status() == 200 and amended.json_at("unique") == "true"
+    listed = admin.get("/fields")
+    expect listed.json_at("fields") == fields
+    expect listed.text_at("known_at") == amended.text_at("recorded_at")
+  })
 }
 
 // Returns an administrator's client and a clerk's.

@@ -34,6 +34,27 @@ pub fn open_office(fields: [(Str, Str)]) -> TestClient {
   admin
 }
 
+// Returns an administrator's client, for an office in which `desk` is a unique text, `grade` is a
+// number, and `manager` and `mentor` are reporting lines. From 2025, Ann has desk A1, Bo's manager
+// is Ann, and Cy's is Bo.
+pub fn open_marked_office() -> TestClient {
+  admin = open_office([("grade", "number")])
+  for defined in [
+    `{"name":"desk","kind":"text","unique":true}`,
+    `{"name":"manager","kind":"person","reporting_line":true}`,
+    `{"name":"mentor","kind":"person","reporting_line":true}`,
+  ] {
+    expect admin.post("/fields", defined).status() == 201
+  }
+
+  expect enter(admin, [
+    set("ann", "desk", "2025-01-01..", `"A1"`),
+    set("bo", "manager", "2025-01-01..", `"ann"`),
+    set("cy", "manager", "2025-01-01..", `"bo"`),
+  ]).status() == 201
+  admin
+}
+
 fn define(admin: TestClient, name: Str, kind: Str) {
   body = json.object().put("name", name).put("kind", kind).finish()
   expect admin.post("/fields", body).status() == 201

@@ -4,7 +4,8 @@ import server/scenarios {
   Reply, TestClient, anonymous, day, kill, move_clock, start, stored_rows, wait,
 }
 import ./office {
-  ask, enter, hire, new_account, now, open_office, set, signed_in, when, with_server,
+  ask, enter, hire, new_account, now, open_marked_office, open_office, set, signed_in, when,
+  with_server,
 }
 
 with scenarios
@@ -180,6 +181,21 @@ test "someone is under another on the days when every link between them is in fo
     expect enter(admin, [set("cy", "employed", "2025-01-01..", "false")]).status() == 201
     both = [when("employed", "is", "true"), under_ann, when("manager", "under", `"bo"`)]
     expect matches(ask(admin, in_2026, both)) == ["di 2026-02-01..2026-03-31"]
+  })
+}
+
+test "each reporting line is checked and followed by itself" {
+  with_server(() => {
+    admin = open_marked_office()
+    expect enter(admin, [
+      set("ann", "mentor", "2026-03-01..2026-05-31", `"cy"`),
+      set("bo", "mentor", "2026-05-01..", `"ann"`),
+    ]).status() == 201
+
+    reply =
+      ask(admin, in_2026, [when("manager", "under", `"ann"`), when("mentor", "under", `"cy"`)])
+    expect reply.int_at("total") == 1 and matches(reply) == ["bo 2026-05-01..2026-05-31"]
+    expect reply.json_at("people.0.values") == `{"manager":"ann","mentor":"ann"}`
   })
 }
 

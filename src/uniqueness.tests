@@ -1,6 +1,8 @@
 import tasks
 import server/scenarios { TestClient }
-import ./office { enter, new_account, open_office, outcome, periods, set, with_server }
+import ./office {
+  enter, new_account, open_marked_office, open_office, outcome, periods, set, with_server,
+}
 
 with scenarios
 
@@ -47,6 +49,16 @@ test "a value that was corrected away is free, and two people can swap in one ch
 
     both = [set("ann", "desk", "2029-01-01..", `"C3"`), set("cy", "desk", "2029-05-01..", `"C3"`)]
     expect outcome(enter(admin, both)) == "duplicate_value desk 2029-05-01 ann,cy"
+  })
+}
+
+test "a value isn't taken to last through the days between a change's edits" {
+  with_server(() => {
+    edits = [
+      set("bo", "desk", "2024-01-01..2024-12-31", `"A1"`),
+      set("bo", "desk", "2030-01-01..", `"B1"`),
+    ]
+    expect enter(open_marked_office(), edits).status() == 201
   })
 }
 
