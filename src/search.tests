@@ -1,21 +1,11 @@
-type FewDays = Int where 0 <= it < 8
-data Stroke { one_end: FewDays, other_end: FewDays, value: Bool? }
-
-fn drawn(strokes: [Stroke]) -> Timeline {
-  var values = Timeline()
-  for Stroke { one_end, other_end, value } in strokes {
-    period = Period { from: min(one_end, other_end), through: max(one_end, other_end) }
-    values.set(period, value.map(flag => Value.boolean(flag)))
-  }
-
-  values
-}
+import ./strokes { Stroke, timeline_of }
 
 test "the days that pass two tests come in periods that are as long as they can be" (
   one: List<Stroke>,
   other: List<Stroke>,
 ) {
-  (first, second, all) = (drawn(one), drawn(other), Days.of(Period { from: 1, through: 8 }))
+  (first, second, all) =
+    (timeline_of(one), timeline_of(other), Days.of(Period { from: 1, through: 8 }))
   among = passing_days(first, all, [:lacks_key(none)])
   found = passing_days(second, among, [:lacks_key("true")])
 

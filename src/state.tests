@@ -1,6 +1,14 @@
 // These tests break each rule in `State.rules` on purpose. The routes never do, so nothing else
 // would notice if a rule were weakened or removed.
+import ./bare_office { desk_for }
 import ./violation { Problem }
+
+// Other modules' tests can't see inside a State, so they make one by these two.
+pub fn empty_state() -> State { State {} }
+
+pub fn with_unchecked_change(state: State, entered: Change) -> State {
+  state.with_change(Moment.epoch(), "cleo", entered)
+}
 
 fn at(seconds: u8) -> Moment { Moment.from_seconds(seconds) }
 
@@ -126,15 +134,6 @@ test "an office has at most 1,000 fields, counting `employed`" {
   _ = state.define_field(at(6), "last", text_field)
   _ = state.amend_field(at(6), "last", "renamed", text_field)
   expect state.define_field(at(7), "extra", text_field) fails error.Error { status: 409, .. }
-}
-
-fn desk_for(person: Str, from: Day, through: Day, desk: Text?) -> Edit {
-  Edit {
-    person,
-    field: "desk",
-    period: Period { from, through },
-    value: desk.map(text => Value.text(text)),
-  }
 }
 
 // Returns "ok", or else the day and the people of a duplicate. Ann has "D 1" on days 0 to 30, and

@@ -1,5 +1,6 @@
 import random
 import tasks
+import ./strokes { Stroke, timeline_of }
 
 fn days(from: Day, through: Day) -> Period { Period { from, through } }
 
@@ -27,18 +28,13 @@ test "a value can reach both ends of the calendar" {
   expect timeline.stretches() == [stretch(first_day + 1, last_day - 1, "a")]
 }
 
-type FewDays = Int where 0 <= it < 8
-data Stroke { one_end: FewDays, other_end: FewDays, value: Bool? }
-
 test "a timeline agrees with a list of days, and its stretches are as long as they can be" (
-  strokes: List<Stroke>,
+  drawn: List<Stroke>,
 ) {
-  var timeline = Timeline(), model = List<Value?>.filled(9, none)
-  for Stroke { one_end, other_end, value } in strokes {
-    period = days(min(one_end, other_end), max(one_end, other_end))
-    given = value.map(flag => Value.boolean(flag))
-    timeline.set(period, given)
-    for day in period.from..=period.through { model[day] = given }
+  timeline = timeline_of(drawn)
+  var model = List<Value?>.filled(9, none)
+  for stroke in drawn {
+    for day in stroke.period().from..=stroke.period().through { model[day] = stroke.value() }
   }
 
   for day in 0..9 {
