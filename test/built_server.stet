@@ -1,6 +1,7 @@
-// What the scripts share. Each is run in an empty folder, with the program's path in PROGRAM, a
-// free port in PORT, and its address in URL.
+// How the scripts start and stop the server. Each is run in an empty folder, with the program's
+// path in PROGRAM, a free port in PORT, and its address in URL.
 import exec
+import io
 import json { Json }
 import settings
 import web
@@ -21,6 +22,17 @@ pub fn start() -> exec.Child {
   :started(server) = exec.start(program, options) else panic("the server didn't start")
   if Exec.stream(server, :output)?.next() is none { panic("the server didn't start") }
   server
+}
+
+// Starts it on the files that an earlier program saved, each with its name.
+pub fn start_on(saved: [(Str, [u8])]) -> exec.Child {
+  io.make_folders("data")
+  for (name, bytes) in saved { io.save("data/{name}", bytes) }
+  start()
+}
+
+pub fn stop(take server: exec.Child) {
+  if exec.stop(server, :term, 10s) is not :exited(0) { panic("the server didn't stop cleanly") }
 }
 
 data Session is Json { token: Text }

@@ -1,63 +1,51 @@
 // A check that the built server searches 20,000 staff, with ten years of changes each, in time, and
 // that it marks and renames the deepest of their reporting lines.
-import exec
-import json { Json, RawJson }
+import json { Json }
 import random
 import tasks
-import time { Date }
 import web
 import ./built_server
+import ./requests { add_people, date, Edit, enter, expect_amendment, max_edits, numbered_ids }
 
 const staff_count = 20_000
-const max_edits = 1_000
 const depts: List<Text> = ["Sales", "Legal", "Research and Development", "Opérations"]
 
-data Edit is Json { person: Text, field: Text, from: Date, value: RawJson }
-data Change is Json { new_people: List<Text> = [], edits: List<Edit> = [] }
-
 // Everyone has values from the first day of 2017, which change on a day of their own each year.
-fn add_values(api: web.Client, name: Str, value_for: fn(Int) -> RawJson) {
+fn add_values<Value: Json>(api: web.Client, name: Str, value_for: fn(Int) -> Value) {
   var rng = random.new(1)
-  first_day = (Date.of(2017, 1, 1) else panic("it's a date")).day_number()
   for first in 1..staff_count by max_edits / 10 {
     var edits = List<Edit>()
     for id in first..min(first + max_edits / 10, staff_count) {
       for year in 0..10 {
-        from =
-          Date.from_day_number(first_day + year * 365 + if year > 0 { rng.below(365) } else { 0 })
-        edits.push(Edit { person: "p{id}", field: name, from, value: value_for(id) })
+        from = date(year * 365 + if year > 0 { rng.below(365) } else { 0 })
+        edits.push(Edit("p{id}", name, from, value_for(id)))
       }
     }
 
-    _ = api.post("/changes", :json(json.encode(Change { edits })))
+    _ = enter(api, edits)
   }
 }
 
 // The head of the office is p0. The line `manager` is a tree, and `mentor` is one long chain.
 fn add_staff(api: web.Client) {
-  for first in 0..staff_count by max_edits {
-    new_people = List.filled_by(max_edits, at => "p{first + at}")
-    _ = api.post("/changes", :json(json.encode(Change { new_people })))
-  }
-
+  add_people(api, numbered_ids(staff_count))
   _ = api.post("/fields", :json(`{"name":"dept","kind":"text"}`))
   _ = api.post("/fields", :json(`{"name":"salary","kind":"number"}`))
   _ = api.post("/fields", :json(`{"name":"manager","kind":"person","reporting_line":true}`))
   var rng = random.new(2)
-  add_values(api, "dept", _ => json.encode_raw(depts[rng.below(depts.size)]))
-  add_values(api, "salary", _ => json.encode_raw(30_000 + rng.below(60_000)))
-  add_values(api, "manager", id => json.encode_raw("p{rng.below(1 + id / 8)}"))
+  add_values(api, "dept", _ => copy depts[rng.below(depts.size)])
+  add_values(api, "salary", _ => 30_000 + rng.below(60_000))
+  add_values(api, "manager", id => "p{rng.below(1 + id / 8)}")
 
   // It's linked from the bottom up, so that the check for loops never has far to climb.
   _ = api.post("/fields", :json(`{"name":"mentor","kind":"person","reporting_line":true}`))
-  from = Date.of(2017, 1, 1) else panic("it's a date")
   for done in 1..staff_count by 100 {
     edits = List.filled_by(min(100, staff_count - done), at => {
       id = staff_count - done - at
-      Edit { person: "p{id}", field: "mentor", from, value: json.encode_raw("p{id - 1}") }
+      Edit("p{id}", "mentor", date(0), "p{id - 1}")
     })
 
-    _ = api.post("/changes", :json(json.encode(Change { edits })))
+    _ = enter(api, edits)
   }
 }
 
@@ -88,12 +76,12 @@ data Fields is Json { fields: List<Field> }
 
 fn expect_amended(api: web.Client, name: Str, body: Literal) {
   began = Clock.monotonic()
-  _ = api.request("/fields/{name}", web.Request { method: "PATCH", body: :json(body) })
+  expect_amendment(api, name, body, "200")
   if Clock.monotonic() - began >= 1s { panic("amending a field took over a second") }
 }
 
 fn main() {
-  var server = built_server.start()
+  server = built_server.start()
   api = built_server.sign_in()
   add_staff(api)
 
@@ -131,5 +119,5 @@ fn main() {
     panic("the pages are wrong")
   }
 
-  if exec.stop(server, :term, 10s) is not :exited(0) { panic("the server didn't stop cleanly") }
+  built_server.stop(server)
 }
