@@ -1,0 +1,2 @@
+
+807354981 6024 14 2 4132
