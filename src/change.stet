@@ -21,3 +21,20 @@ pub spec fn applied(edits: [Edit], person: Str, name: Str, day: Day, was: Value?
   if last.is_about(person, name) and last.period.has(day) { return last.value }
   applied(edits[..edits.size - 1], person, name, day, was)
 }
+
+pub fn people_in(edits: [Edit]) -> List<Text> {
+  claim every made in edits { result.has(made.person) }
+
+  Set.of(edits.map(made => made.person)).keys()
+}
+
+// Returns the shortest period that has all of their days.
+pub fn days_in(edits: [Edit]) -> Period {
+  proved require edits.size > 0
+  claim every made in edits { result.includes(made.period) }
+
+  var days = edits[0].period
+  for made in edits { days = days.span(made.period) }
+
+  days
+}

@@ -2,38 +2,25 @@
 //
 // Values may have gone round everyone, for years. So a change is checked for duplicates and loops
 // only on the days that it spans, and among those whom its values lead to then.
-import ./change { Change, Edit }
+import ./change { Change, days_in, Edit, people_in }
 import ./field { employed, Field }
 import ./field_rules {
-  avoids_loops, forbids, form_loop, is_old_duplicate, is_real, keeps_value, lacks_value,
-  never_lacks, obeys, share_value,
+  avoids_loops, forbids, form_loop, is_old_duplicate, is_real, lacks_value, never_lacks, obeys,
+  share_value,
 }
-import ./period { all_days, Day, last_day, Period }
+import ./period { all_days, Day, Period }
 import ./reporting { Lines }
 import ./required
 import ./state { Snapshot }
 import ./timeline { Timeline }
-import ./uniqueness { Holdings, Revision }
+import ./uniqueness
 import ./violation { Violation }
-
-// Whether the edit's value stands on that day, and someone else has it too.
-spec fn is_shared(after: Snapshot, made: Edit, other: Text, day: Day) -> Bool {
-  made.period.has(day)
-    and after.value(made.person, made.field, day) == made.value
-    and share_value(after, made.field, made.person, other, day)
-}
 
 // Whether an edit obeys these marks, apart from any duplicate that its person already had.
 spec fn passes(before: Snapshot, after: Snapshot, marks: Field, made: Edit) -> Bool {
   (not marks.required or never_lacks(after, made.field, made.person))
     and (not marks.reporting_line or avoids_loops(after, made.field, made.person, made.period))
-    and every other: Text {
-      every day: Day {
-        if marks.unique and is_shared(after, made, other, day) {
-          keeps_value(before, after, made.field, made.person, day)
-        }
-      }
-    }
+    and (not marks.unique or uniqueness.gives_no_duplicate(before, after, made))
 }
 
 // Whether each edit passes the marks of its field, and those whose employment was edited
@@ -106,27 +93,8 @@ fn check_edits(before: Snapshot, after: Snapshot, name: Str, marks: Field, edits
 
   (people, days) = (people_in(edits), days_in(edits))
   if marks.required { check_required(after, name, people) }
-  if marks.unique {
-    check_unique(before, after, name, possible_sharers(after, name, edits), days)
-  }
-
+  if marks.unique { uniqueness.check_edits(before, after, name, edits) }
   if marks.reporting_line { check_reporting_line(after, name, people, days) }
-}
-
-fn people_in(edits: [Edit]) -> List<Text> {
-  claim every made in edits { result.has(made.person) }
-
-  Set.of(edits.map(made => made.person)).keys()
-}
-
-fn days_in(edits: [Edit]) -> Period {
-  proved require edits.size > 0
-  claim every made in edits { result.includes(made.period) }
-
-  var days = edits[0].period
-  for made in edits { days = days.span(made.period) }
-
-  days
 }
 
 // Fails with a Violation if these people break one of the marks among themselves, on any day.
@@ -146,7 +114,7 @@ pub fn check_marks(known: Snapshot, name: Str, marks: Field, people: [Text]) {
   }
 
   if marks.required { check_required(known, name, people) }
-  if marks.unique { check_unique(none, known, name, Set.of(people), all_days) }
+  if marks.unique { uniqueness.check_mark(known, name, people) }
   if marks.reporting_line { check_reporting_line(known, name, people, all_days) }
 }
 
@@ -165,157 +133,6 @@ fn check_required(after: Snapshot, name: Str, people: [Text]) {
       fail Violation { problem: :missing_value, field: name, on, people: [copy person] }
     }
   }
-}
-
-// Compares these people with each other, on these days. A duplicate is let be on the days when both
-// of its values are just as they were `before`.
-fn check_unique(before: Snapshot?, after: Snapshot, name: Str, people: Set<Text>, days: Period) {
-  claim if succeeds {
-    every person in people {
-      every other in people {
-        every day: Day {
-          if days.has(day) and share_value(after, name, person, other, day) {
-            keeps_value(before, after, name, person, day)
-          }
-        }
-      }
-    }
-  }
-
-  claim if fails Violation(refusal) {
-    refusal.field == name
-      and refusal.problem == :duplicate_value
-      and is_real(after, refusal)
-      and not is_old_duplicate(before, after, refusal)
-  }
-
-  ids = people.keys()
-  holdings = holdings_of(after, name, ids, days)
-  spec timelines = holdings.timelines
-  clashes = holdings.find_clashes()
-  var revisions = Map<Text, Revision>()
-  for done, clash in clashes {
-    invariant are_true_revisions(before, after, name, revisions)
-    invariant every earlier in clashes[..done] {
-      every at, id in ids {
-        every day: Day {
-          if earlier.has(at, day) { keeps_value(before, after, name, id, day) }
-        }
-      }
-    }
-
-    (one, other) = (ids[clash.one], ids[clash.other])
-    mine = first_new_day(before, after, name, one, clash.period, edit revisions)
-    theirs = first_new_day(before, after, name, other, clash.period, edit revisions)
-    if mine is not none or theirs is not none {
-      on = min(mine else last_day, theirs else last_day)
-      fail Violation { problem: :duplicate_value, field: name, on, people: [one, other].sorted() }
-    }
-  }
-
-  prove every one, person in ids {
-    every other, sharer in ids {
-      every day: Day {
-        if days.has(day) and share_value(after, name, person, sharer, day) {
-          keeps_value(before, after, name, person, day)
-        }
-      }
-    }
-  } by {
-    prove uniqueness.is_clash(timelines, one, other, day)
-  }
-}
-
-// Returns the first day of the period on which someone's value isn't what it was `before`. They may
-// be in many clashes, so `revisions` keeps their timelines.
-fn first_new_day(
-  before: Snapshot?,
-  after: Snapshot,
-  name: Str,
-  id: Text,
-  period: Period,
-  edit revisions: Map<Text, Revision>,
-) -> Day? {
-  proved require are_true_revisions(before, after, name, revisions)
-  proved require every day: Day {
-    not period.has(day) or after.value(id, name, day) is not none
-  }
-
-  claim are_true_revisions(before, after, name, revisions)
-  claim if result is some(day) {
-    period.has(day) and not keeps_value(before, after, name, id, day)
-  }
-
-  claim if result is none {
-    every day: Day {
-      not period.has(day) or keeps_value(before, after, name, id, day)
-    }
-  }
-
-  if not revisions.has(id) {
-    earlier = before?.timeline(id, name) else Timeline()
-    revisions[id] = Revision { before: earlier, after: after.timeline(id, name) }
-  }
-
-  revisions[id].first_new_day(period)
-}
-
-spec fn are_true_revisions(
-  before: Snapshot?,
-  after: Snapshot,
-  name: Str,
-  revisions: Map<Text, Revision>,
-) -> Bool {
-  every id, revision in revisions {
-    every day: Day {
-      revision.after.value_on(day) == after.value(id, name, day)
-        and revision.before.value_on(day)
-          == if before is some(earlier) { earlier.value(id, name, day) } else { none }
-    }
-  }
-}
-
-// This replays one timeline at a time, since all of them together may not fit in memory.
-fn holdings_of(known: Snapshot, name: Str, ids: [Text], days: Period) -> Holdings {
-  claim result.days == days and are_timelines_of(known, name, ids, result.timelines)
-
-  var holdings = Holdings(days)
-  for id in ids { holdings.add(known.timeline(id, name)) }
-
-  holdings
-}
-
-spec fn are_timelines_of(known: Snapshot, name: Str, ids: [Text], timelines: [Timeline]) -> Bool {
-  timelines.size == ids.size and every at, id in ids {
-    every day: Day { timelines[at].value_on(day) == known.value(id, name, day) }
-  }
-}
-
-// Returns the edits' people, and then anyone else who may have one of their values on the same
-// days.
-fn possible_sharers(after: Snapshot, name: Str, edits: [Edit]) -> Set<Text> {
-  proved require every made in edits { made.field == name }
-  claim every made in edits {
-    result.has(made.person) and every other: Text {
-      every day: Day {
-        if is_shared(after, made, other, day) { result.has(other) }
-      }
-    }
-  }
-
-  var given = Map<Text, Period>()  // the days of each value, by its key
-  for done, made in edits {
-    invariant every earlier in edits[..done] {
-      if earlier.value is some(value) {
-        given.get(value.key()) is some(days) and days.includes(earlier.period)
-      }
-    }
-
-    key = made.value?.key() else continue
-    given[key] = made.period.span(given.get(key) else made.period)
-  }
-
-  Set.of(people_in(edits)).union(after.possible_holders(name, given))
 }
 
 // A new loop has to pass through someone whose line was edited, on a day that was.

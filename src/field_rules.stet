@@ -31,15 +31,15 @@ pub spec fn never_lacks(known: Snapshot, name: Str, person: Text) -> Bool {
   every day: Day { not lacks_value(known, name, person, day) }
 }
 
-// Whether someone already had this very value on that day. With no `before`, nobody did.
+// Whether someone already had this very value on that day.
 pub spec fn keeps_value(
-  before: Snapshot?,
+  before: Snapshot,
   after: Snapshot,
   name: Str,
   person: Str,
   day: Day,
 ) -> Bool {
-  before is some(earlier) and earlier.value(person, name, day) == after.value(person, name, day)
+  before.value(person, name, day) == after.value(person, name, day)
 }
 
 pub spec fn avoids_loops(known: Snapshot, name: Str, person: Text, days: Period) -> Bool {
@@ -128,7 +128,7 @@ pub spec fn is_real(known: Snapshot, refusal: Violation) -> Bool {
 }
 
 // Whether a refusal is for a duplicate that was there before, just as it is.
-pub spec fn is_old_duplicate(before: Snapshot?, after: Snapshot, refusal: Violation) -> Bool {
+pub spec fn is_old_duplicate(before: Snapshot, after: Snapshot, refusal: Violation) -> Bool {
   refusal.problem == :duplicate_value and every person in refusal.people {
     keeps_value(before, after, refusal.field, person, refusal.on)
   }

@@ -3,6 +3,7 @@
 // - period, value, field and change are the vocabulary.
 // - timeline holds the values of one person's field over all days. required, uniqueness and
 //   reporting each judge timelines by one rule, and checks finds the ones that they have to see.
+//   uniqueness finds its own, with value_index, and compares them in holdings.
 // - state stores every edit, and never alters one. Its part snapshot reads them as they were known
 //   at some time, and knowledge makes sure that such a time is settled. names says what each field
 //   was called then. clock has the refusals for a clock that may be wrong.

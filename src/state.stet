@@ -2,7 +2,7 @@
 //
 // Rows are only ever added, and each is stamped with the time at which it was recorded. So what the
 // office knew at some time is just the rows that were recorded by then.
-part meaning, snapshot, validity
+part meaning, snapshot, validity, value_index
 
 import error
 import time { Date }

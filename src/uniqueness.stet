@@ -1,110 +1,202 @@
 // The rule for a unique field: no two people have the same value on the same day.
-import ./period { Day, Period }
+//
+// Saved data may hold texts that weren't duplicates when they were entered. So there are two
+// checks: a mark is refused for any duplicate, and a change only for one that it makes or alters.
+import ./change { days_in, Edit, people_in }
+import ./field_rules { is_old_duplicate, is_real, keeps_value, share_value }
+import ./holdings { Clash, Holdings, is_clash }
+import ./period { all_days, Day, last_day, Period }
+import ./state { Snapshot }
 import ./timeline { Timeline }
-import ./value { Value }
+import ./violation { Violation }
 
-// Two people, by the order in which they were added to `Holdings`, and days on which they share a
-// value.
-pub data Clash { one: Size, other: Size, period: Period }
-
-pub spec fn Clash.has(self, holder: Int, day: Day) -> Bool {
-  (@one == holder or @other == holder) and @period.has(day)
-}
-
-pub spec fn is_clash(timelines: [Timeline], one: Int, other: Int, day: Day) -> Bool {
-  0 <= one < timelines.size
-    and 0 <= other < timelines.size
-    and one != other
-    and timelines[one].value_on(day) is some(mine)
-    and timelines[other].value_on(day) is some(theirs)
-    and mine.is_duplicate_of(theirs)
-}
-
-// Who has which value when, in one field. It takes far less room than their timelines, since it
-// keeps each value only once, and leaves out the periods that have none of `days`.
-pub type Holdings {
-  pub readonly days: Period,
-  pub readonly timelines: ProofOnly<List<Timeline>> = proof_only([]),
-  holder_count: Size = 0,
-  held: List<Holding> = [],
-  keys: Map<Value, Frozen<Text>> = Map(),
-}
-  claim @holder_count == @timelines.size
-  claim every value, key in @keys { value.key() returns _ and value.key() == key }
-  claim every holding in @held { is_true_of(@timelines, holding) }
-  claim each_holder_in_order(@held)
-  claim has_every_value(@held, @timelines, @days)
-
-pub fn Holdings.new(days: Period) -> Holdings {
-  claim result.days == days and result.timelines.size == 0
-
-  Holdings { days }
-}
-
-// Adds the timeline of one more person.
-pub fn Holdings.add(edit self, values: Timeline) {
-  claim identical(@timelines, old @timelines + [values])
-
-  holder = @holder_count
-  @holder_count += 1
-  @timelines = proof_only(@timelines + [values])
-  stretches = values.stretches()
-  for at, stretch in stretches {
-    // A person's stretches come in order, so each begins after their earlier holdings end.
-    invariant each_holder_in_order(@held)
-    invariant every earlier in @held {
-      earlier.holder < holder
-        or (earlier.holder == holder
-          and at > 0
-          and earlier.period.through <= stretches[at - 1].period.through)
-    }
-
-    // Nothing is lost, and each stretch so far is held unless it has none of the days.
-    invariant (old @held).is_prefix_of(@held)
-    invariant every done in stretches[..at] {
-      not done.period.meets(@days)
-        or any holding in @held { holding.holder == holder and holding.period == done.period }
-    }
-
-    if not stretch.period.meets(@days) { continue }
-
-    key = @keys.get_or_insert_by(stretch.value, () => Frozen.of(stretch.value.key()))
-    @held.push(Holding { holder, key, period: stretch.period })
-  }
-}
-
-// The result covers each of `days` on which each person shares a value, though not with everyone
-// else who has it, which could be far longer.
-pub fn Holdings.find_clashes(take self) -> List<Clash> {
-  spec timelines = (old @timelines)
-  claim every clash in result {
-    clash.one < timelines.size and clash.other < timelines.size and every day: Day {
-      if clash.period.has(day) { is_clash(timelines, clash.one, clash.other, day) }
+// Fails with a Violation if two of these people share a value on any day.
+pub fn check_mark(known: Snapshot, name: Str, people: [Text]) {
+  claim if succeeds {
+    every person in people {
+      every other in people {
+        every day: Day { not share_value(known, name, person, other, day) }
+      }
     }
   }
 
-  claim every one in 0..timelines.size {
-    every other in 0..timelines.size {
+  claim if fails Violation(refusal) {
+    refusal.field == name and refusal.problem == :duplicate_value and is_real(known, refusal)
+  }
+
+  ids = Set.of(people).keys()
+  if clashes_among(known, name, ids, all_days).first() is some(clash) {
+    fail duplicate(name, ids[clash.one], ids[clash.other], clash.period.from)
+  }
+}
+
+// Whether the edit's value stands on that day, and someone else has it too.
+spec fn is_shared(after: Snapshot, made: Edit, other: Text, day: Day) -> Bool {
+  made.period.has(day)
+    and after.value(made.person, made.field, day) == made.value
+    and share_value(after, made.field, made.person, other, day)
+}
+
+// Whether the edit's person shares its value only on days when they already had it.
+pub spec fn gives_no_duplicate(before: Snapshot, after: Snapshot, made: Edit) -> Bool {
+  every other: Text {
+    every day: Day {
+      if is_shared(after, made, other, day) {
+        keeps_value(before, after, made.field, made.person, day)
+      }
+    }
+  }
+}
+
+// Fails with a Violation if these edits to one field, which `after` includes, have made a
+// duplicate. One is let be on the days when both of its values are just as they were `before`.
+pub fn check_edits(before: Snapshot, after: Snapshot, name: Str, edits: [Edit]) {
+  proved require edits.size > 0 and every made in edits { made.field == name }
+  claim if succeeds {
+    every made in edits { gives_no_duplicate(before, after, made) }
+  }
+
+  claim if fails Violation(refusal) {
+    refusal.field == name
+      and refusal.problem == :duplicate_value
+      and is_real(after, refusal)
+      and not is_old_duplicate(before, after, refusal)
+  }
+
+  ids = possible_sharers(after, name, edits).keys()
+  clashes = clashes_among(after, name, ids, days_in(edits))
+  var revisions = Map<Text, Revision>()  // Someone may be in many clashes.
+  for done, clash in clashes {
+    invariant every id, revision in revisions { revision.is_of(before, after, name, id) }
+    invariant every earlier in clashes[..done] {
+      every at, id in ids {
+        every day: Day {
+          if earlier.has(at, day) { keeps_value(before, after, name, id, day) }
+        }
+      }
+    }
+
+    (one, other) = (ids[clash.one], ids[clash.other])
+    if not revisions.has(one) { revisions[one] = Revision(before, after, name, one) }
+    if not revisions.has(other) { revisions[other] = Revision(before, after, name, other) }
+
+    mine = revisions[one].first_new_day(clash.period)
+    theirs = revisions[other].first_new_day(clash.period)
+    if mine is not none or theirs is not none {
+      fail duplicate(name, one, other, min(mine else last_day, theirs else last_day))
+    }
+  }
+}
+
+fn duplicate(name: Str, one: Text, other: Text, on: Day) -> Violation {
+  Violation { problem: :duplicate_value, field: name, on, people: [one, other].sorted() }
+}
+
+// Returns the edits' people, and then anyone else who may have one of their values on the same
+// days.
+fn possible_sharers(after: Snapshot, name: Str, edits: [Edit]) -> Set<Text> {
+  proved require every made in edits { made.field == name }
+  claim every made in edits {
+    result.has(made.person) and every other: Text {
       every day: Day {
-        if (old @days).has(day) and is_clash(timelines, one, other, day) {
+        if is_shared(after, made, other, day) { result.has(other) }
+      }
+    }
+  }
+
+  var given = Map<Text, Period>()  // the days of each value, by its key
+  for done, made in edits {
+    invariant every earlier in edits[..done] {
+      if earlier.value is some(value) {
+        given.get(value.key()) is some(days) and days.includes(earlier.period)
+      }
+    }
+
+    key = made.value?.key() else continue
+    given[key] = made.period.span(given.get(key) else made.period)
+  }
+
+  Set.of(people_in(edits)).union(after.possible_holders(name, given))
+}
+
+// Returns clashes that cover each of `days` on which one of these people shares a value with
+// another. It knows them by their places in `ids`.
+fn clashes_among(known: Snapshot, name: Str, ids: [Text], days: Period) -> List<Clash> {
+  proved require every later in 0..ids.size {
+    every earlier in 0..later { ids[earlier] != ids[later] }
+  }
+
+  claim every clash in result {
+    clash.one < ids.size and clash.other < ids.size and every day: Day {
+      if clash.period.has(day) {
+        share_value(known, name, ids[clash.one], ids[clash.other], day)
+      }
+    }
+  }
+
+  claim every one, person in ids {
+    every sharer in ids {
+      every day: Day {
+        if days.has(day) and share_value(known, name, person, sharer, day) {
           any clash in result { clash.has(one, day) }
         }
       }
     }
   }
 
-  var holdings = take @held
-  holdings.sort_by(holding => holding.order())
-  find_overlaps(holdings)
+  held = holdings_of(known, name, ids, days)
+  spec timelines = held.timelines
+  prove every one, person in ids {
+    every other, sharer in ids {
+      every day: Day {
+        share_value(known, name, person, sharer, day) == is_clash(timelines, one, other, day)
+      }
+    }
+  }
+
+  held.find_clashes()
+}
+
+// This replays one timeline at a time, since all of them together may not fit in memory.
+//
+// It replays all of their days, so that a period that reaches into `days` keeps its real first day.
+// That's how a refusal comes to name whoever had the value first. Cut to `days`, their period would
+// tie with those of the people who are being given it.
+fn holdings_of(known: Snapshot, name: Str, ids: [Text], days: Period) -> Holdings {
+  claim result.days == days and are_timelines_of(known, name, ids, result.timelines)
+
+  var holdings = Holdings(days)
+  for id in ids { holdings.add(known.timeline(id, name)) }
+
+  holdings
+}
+
+spec fn are_timelines_of(known: Snapshot, name: Str, ids: [Text], timelines: [Timeline]) -> Bool {
+  timelines.size == ids.size and every at, id in ids {
+    every day: Day { timelines[at].value_on(day) == known.value(id, name, day) }
+  }
 }
 
 // One person's values, before a change and after it.
-pub data Revision { before: Timeline, after: Timeline }
+data Revision { before: Timeline, after: Timeline }
 
-pub fn Revision.is_new(self, day: Day) -> Bool { @before.value_on(day) != @after.value_on(day) }
+fn Revision.new(before: Snapshot, after: Snapshot, name: Str, id: Str) -> Revision {
+  claim result.is_of(before, after, name, id)
+
+  Revision { before: before.timeline(id, name), after: after.timeline(id, name) }
+}
+
+spec fn Revision.is_of(self, before: Snapshot, after: Snapshot, name: Str, id: Str) -> Bool {
+  every day: Day {
+    @before.value_on(day) == before.value(id, name, day)
+      and @after.value_on(day) == after.value(id, name, day)
+  }
+}
+
+fn Revision.is_new(self, day: Day) -> Bool { @before.value_on(day) != @after.value_on(day) }
 
 // Returns the first day of the period on which the value isn't what it was.
-pub fn Revision.first_new_day(self, period: Period) -> Day? {
+fn Revision.first_new_day(self, period: Period) -> Day? {
   claim if result is some(day) { period.has(day) and @is_new(day) }
   claim if result is none {
     every day: Day { not (period.has(day) and @is_new(day)) }
@@ -119,102 +211,5 @@ pub fn Revision.first_new_day(self, period: Period) -> Day? {
     through = min(@before.steady_through(day), @after.steady_through(day))
     if through >= period.through { return none }
     day = through + 1
-  }
-}
-
-// A period in which someone has a value, of which this is the key.
-data Holding { holder: Size, key: Frozen<Text>, period: Period }
-
-fn Holding.order(self) -> (Str, Day) { (@key[..], @period.from) }
-
-spec fn is_true_of(timelines: [Timeline], holding: Holding) -> Bool {
-  holding.holder < timelines.size and every day: Day {
-    if holding.period.has(day) {
-      timelines[holding.holder].value_on(day) is some(value)
-        and value.key() returns _
-        and value.key() == holding.key
-    }
-  }
-}
-
-// So two holdings that overlap belong to different people.
-spec fn each_holder_in_order(holdings: [Holding]) -> Bool {
-  every later in 0..holdings.size {
-    every earlier in 0..later {
-      if holdings[earlier].holder == holdings[later].holder {
-        holdings[earlier].period.through < holdings[later].period.from
-      }
-    }
-  }
-}
-
-spec fn has_every_value(holdings: [Holding], timelines: [Timeline], days: Period) -> Bool {
-  every holder, values in timelines {
-    every day: Day {
-      if days.has(day) and values.value_on(day) is not none {
-        any holding in holdings { holding.holder == holder and holding.period.has(day) }
-      }
-    }
-  }
-}
-
-// Compares each holding with the earlier one that has the same key and ends last. The holdings are
-// sorted, so on any day that it overlaps an earlier one, it overlaps that one.
-fn find_overlaps(holdings: [Holding]) -> List<Clash> {
-  proved require every later in 0..holdings.size {
-    every earlier in 0..later { not (holdings[later].order() < holdings[earlier].order()) }
-  }
-
-  claim every clash in result { is_overlap(holdings, clash) }
-  claim covers_overlaps(holdings, holdings.size, result)
-
-  var clashes = List<Clash>(), ends_last = 0
-  for at in 1..holdings.size {
-    invariant 0 <= ends_last < at
-    invariant if holdings.size > 0 { holdings[ends_last].key == holdings[at - 1].key }
-    invariant every done in 0..min(at, holdings.size) {
-      if holdings[done].key == holdings[ends_last].key {
-        holdings[done].period.through <= holdings[ends_last].period.through
-      }
-    }
-
-    (earlier, later) = (holdings[ends_last], holdings[at])
-    if earlier.key == later.key and later.period.from <= earlier.period.through {
-      through = min(earlier.period.through, later.period.through)
-      period = Period { from: later.period.from, through }
-      clashes.push(Clash { one: earlier.holder, other: later.holder, period })
-    }
-
-    if earlier.key != later.key or earlier.period.through < later.period.through { ends_last = at }
-  }
-
-  clashes
-}
-
-spec fn Holding.overlaps(self, other: Holding, day: Day) -> Bool {
-  @key == other.key and @period.has(day) and other.period.has(day)
-}
-
-spec fn is_overlap(holdings: [Holding], clash: Clash) -> Bool {
-  any later in 0..holdings.size {
-    any earlier in 0..later {
-      (holdings[earlier].holder, holdings[later].holder) == (clash.one, clash.other)
-        and holdings[earlier].overlaps(holdings[later], clash.period.from)
-        and holdings[earlier].overlaps(holdings[later], clash.period.through)
-    }
-  }
-}
-
-// Wherever two of the first `count` holdings overlap, each of their holders is in a clash.
-spec fn covers_overlaps(holdings: [Holding], count: Int, clashes: [Clash]) -> Bool {
-  every later in 0..min(count, holdings.size) {
-    every earlier in 0..later {
-      every day: Day {
-        if holdings[earlier].overlaps(holdings[later], day) {
-          (any clash in clashes { clash.has(holdings[earlier].holder, day) })
-            and any clash in clashes { clash.has(holdings[later].holder, day) }
-        }
-      }
-    }
   }
 }
