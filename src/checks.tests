@@ -2,6 +2,7 @@
 import random
 import tasks
 import ./bare_office { desk_for, grow, Growth, small_office, within_memory }
+import ./period { Period }
 import ./state { empty_state, State, with_unchecked_change }
 
 test "a change is checked in a little memory, however often its values were corrected" {

@@ -42,7 +42,8 @@ pub spec fn keeps_value(
   before.value(person, name, day) == after.value(person, name, day)
 }
 
-pub spec fn avoids_loops(known: Snapshot, name: Str, person: Text, days: Period) -> Bool {
+// Whether someone is in no loop on these days.
+pub spec fn never_loops_during(known: Snapshot, name: Str, person: Text, days: Period) -> Bool {
   every people: List<Text> {
     every day: Day {
       not (days.has(day) and people.has(person) and form_loop(known, name, people, day))
@@ -50,6 +51,7 @@ pub spec fn avoids_loops(known: Snapshot, name: Str, person: Text, days: Period)
   }
 }
 
+// The same, on all days.
 pub spec fn never_loops(known: Snapshot, name: Str, person: Text) -> Bool {
   every people: List<Text> {
     every day: Day {

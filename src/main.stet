@@ -1,12 +1,13 @@
 // A service for staff records whose values have effective dates. NOTES.md lists its rules.
 //
 // - period, value, field and change are the vocabulary.
-// - timeline holds the values of one person's field over all days. required, uniqueness and
-//   reporting each judge timelines by one rule, and checks finds the ones that they have to see.
-//   uniqueness finds its own, with value_index, and compares them in holdings.
+// - timeline holds the values of one person's field over all days.
+// - required, uniqueness and reporting each check one rule, and checks says which of them a change
+//   or a mark needs. holdings compares timelines for uniqueness.
 // - state stores every edit, and never alters one. Its part snapshot reads them as they were known
 //   at some time, and knowledge makes sure that such a time is settled. names says what each field
-//   was called then. clock has the refusals for a clock that may be wrong.
+//   was called then, and the part value_index who may have a value. clock has the refusals for a
+//   clock that may be wrong.
 // - search finds people by their values in a snapshot. days is a set of days, and chart works out
 //   who is under someone.
 // - Four files are only for proofs. meaning says what the rows mean, field_rules states the three
