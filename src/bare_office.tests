@@ -1,7 +1,7 @@
 // Helpers for tests that work on a State, with no server around it.
 import tasks
 import ./change { Change, Edit }
-import ./field { Field }
+import ./field { Amendment, Field }
 import ./period { Day, Period }
 import ./state { empty_state, State }
 import ./value { Value }
@@ -46,7 +46,7 @@ pub fn grow(edit state: State, growth: Growth) {
         :other_person => entered.edits.push(desk_for("bo", 0, 9, "B2"))
         :new_people => entered.new_people.push("p{row}")
         :new_marks => {
-          _ = state.amend_field(Moment.epoch(), "desk", "desk", Field { kind: :text })
+          _ = state.amend_field(Moment.epoch(), "desk", Amendment { unique: false })
         }
         :new_names => {
           (name, new_name): (Text, Text) = if row % 2 == 0 {
@@ -55,7 +55,7 @@ pub fn grow(edit state: State, growth: Growth) {
             ("d{row - 1}", "desk")
           }
 
-          _ = state.amend_field(Moment.epoch(), name, new_name, Field { kind: :text })
+          _ = state.amend_field(Moment.epoch(), name, Amendment { name: new_name, unique: false })
         }
       }
     }

@@ -4,9 +4,9 @@
 // Values may have gone round everyone, for years. So a change is checked for duplicates and loops
 // only on the days that it spans, and among those whom its values lead to then.
 import ./change { Change, days_in, Edit, people_in }
-import ./field { employed, Field }
+import ./field { employed, Field, Marks }
 import ./field_rules {
-  forbids, is_old_duplicate, is_real, never_lacks, never_loops_during, obeys, share_value,
+  forbids, is_old_duplicate, is_real, never_lacks, never_loops, never_loops_during, share_value,
 }
 import ./period { all_days, Day }
 import ./reporting
@@ -99,23 +99,46 @@ fn check_edits(before: Snapshot, after: Snapshot, name: Str, marks: Field, edits
   if marks.reporting_line { reporting.check(after, name, people, days_in(edits)) }
 }
 
-// Fails with a Violation if these people break one of the marks among themselves, on any day.
-pub fn check_marks(known: Snapshot, name: Str, marks: Field, people: [Text]) {
-  claim if succeeds {
-    every person in people {
-      obeys(known, name, marks, person) and every other in people {
-        every day: Day {
-          not (marks.unique and share_value(known, name, person, other, day))
-        }
-      }
+// Fails with a Violation if anyone's record breaks one of these marks, on any day.
+pub fn check_marks(known: Snapshot, name: Str, marks: Marks) {
+  claim if succeeds and marks.required {
+    every person: Text {
+      not known.knows_person(person) or never_lacks(known, name, person)
+    }
+  }
+
+  claim if succeeds and marks.unique { records_share_nothing(known, name) }
+  claim if succeeds and marks.reporting_line {
+    every person: Text {
+      not known.knows_person(person) or never_loops(known, name, person)
     }
   }
 
   claim if fails Violation(refusal) {
-    refusal.field == name and forbids(marks, refusal.problem) and is_real(known, refusal)
+    refusal.field == name and is_real(known, refusal) and match refusal.problem {
+      :missing_value => marks.required
+      :duplicate_value => marks.unique
+      :reporting_loop => marks.reporting_line
+    }
   }
 
+  if marks == Marks {} { return }
+
+  people = known.people()
   if marks.required { required.check(known, name, people) }
   if marks.unique { uniqueness.check_mark(known, name, people) }
   if marks.reporting_line { reporting.check(known, name, people, all_days) }
+}
+
+// Whether no two people who have records ever share a value of this field.
+pub spec fn records_share_nothing(known: Snapshot, name: Str) -> Bool {
+  every one: Text {
+    every other: Text {
+      every day: Day {
+        not (known.knows_person(one)
+          and known.knows_person(other)
+          and share_value(known, name, one, other, day))
+      }
+    }
+  }
 }

@@ -60,7 +60,6 @@ test "a field is marked as unique in 100 bytes for each period" {
   var rng = random.new(1)
   state = crowded_office(edit rng, Field { kind: :person })
   tasks.isolated(limits: tasks.Limits { memory: 100 * crowd * dealt_days }, () => {
-    known = state.latest()
-    check_marks(known, "boss", Field { kind: :person, unique: true }, known.people())
+    check_marks(state.latest(), "boss", Marks { unique: true })
   })
 }

@@ -1,10 +1,9 @@
 // The routes that define, mark, rename and list fields.
-import error
 import json { Json }
 import server/http { Created, Reply, Request, Response }
 import server/verbs { Verbs }
 import ./access { Administrator, Auditor }
-import ./field { Field, FieldName, Kind }
+import ./field { Amendment, Field, FieldName, Kind }
 import ./knowledge { Known }
 import ./query { NoQuery, Only }
 import ./state { database, State }
@@ -78,10 +77,6 @@ fn define(caller: Administrator, _: NoQuery, request: Request, new: NewField) ->
   })
 }
 
-// A name or a mark that's left out stays as it is.
-data Amendment { name: FieldName?, required: Bool?, unique: Bool?, reporting_line: Bool? }
-Amendment is Json { null_is_none = false }
-
 fn amend(
   caller: Administrator,
   _: NoQuery,
@@ -90,25 +85,12 @@ fn amend(
   sent: Amendment,
 ) -> Response {
   database.write(request, caller, (state, tx) => {
-    was = error.found(state.latest().field(name))
-    new_name: Str = sent.name else name
-    marked = Field {
-      kind: was.kind,
-      required: sent.required else was.required,
-      unique: sent.unique else was.unique,
-      reporting_line: sent.reporting_line else was.reporting_line,
-    }
-
-    recorded_at = state.amend_field(
-      tx.now,
-      name,
-      new_name,
-      marked,
-      leaves_unique_alone: sent.unique is none,
-    ) catch Violation(broken) {
+    recorded_at = state.amend_field(tx.now, name, sent) catch Violation(broken) {
       return broken.to_response()
     }
 
-    http.json_of(200, FieldReply(new_name, marked, recorded_at))
+    new_name = sent.name_after(name)
+    amended = state.latest().field(new_name) else panic("it has just been saved")
+    http.json_of(200, FieldReply(new_name, amended, recorded_at))
   })
 }

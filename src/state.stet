@@ -13,7 +13,7 @@ import ./access { Role }
 import ./change { Change, Edit }
 import ./checks
 import ./clock
-import ./field { Field }
+import ./field { Amendment, Field }
 import ./field_rules
 import ./names { Names }
 import ./period { all_days, Day, Period }
@@ -135,57 +135,76 @@ pub fn State.define_field(edit self, now: Moment, name: Str, defined: Field) -> 
     }
   }
 
+  claim if (old self).is_valid() { @validly_follows(old self) }
+  claim not jumps(old self, @sealed_through)
+  claim if fails { identical(self, old self) }
+  claim if fails Violation(refusal) {
+    refusal.field == name
+      and field_rules.forbids(defined, refusal.problem)
+      and field_rules.is_real(@latest(), refusal)
+  }
+
   @check_name_is_free(name)
   if @latest().fields().size >= max_fields {
     fail error.conflict("an office has at most {max_fields} fields", code: "too_many_fields")
   }
 
-  @add_field_version(now, name, defined, leaves_unique_alone: false)
+  defined.check_kind()
+  checks.check_marks(@latest(), name, defined.marks())
+  @check_clock(now, now)
+  @add_field_version(now, name, defined)
 }
 
-// Changes a field's name and rules together. The rules apply to all days, so every record has to
-// obey those that are put on. A field that's already unique may hold old duplicates, so it's
-// checked for those again, unless `leaves_unique_alone`.
-pub fn State.amend_field(
-  edit self,
-  now: Moment,
-  name: Str,
-  new_name: Str,
-  marked: Field,
-  leaves_unique_alone: Bool = false,
-) -> Moment {
+// Changes a field's name and marks together. Marks apply to all days, so every record has to obey
+// those that are put on.
+pub fn State.amend_field(edit self, now: Moment, name: Str, sent: Amendment) -> Moment {
+  // The field keeps its kind, and each mark that isn't sent.
   claim if succeeds and (old self).is_well_formed() {
-    (old self).latest().definition(name)?.kind == marked.kind
-      and @latest().definition(new_name) == some(marked)
+    (old self).latest().definition(name) is some(earlier)
+      and @latest().definition(sent.name_after(name)) == some(sent.applied_to(earlier))
   }
 
   // A rename never takes another field's name, and it frees the old one.
-  claim if succeeds and (old self).is_well_formed() and new_name != name {
-    (old self).latest().definition(new_name) is none and @latest().definition(name) is none
+  claim if succeeds and (old self).is_well_formed() and sent.name_after(name) != name {
+    (old self).latest().definition(sent.name_after(name)) is none
+      and @latest().definition(name) is none
   }
 
   // Rule 12: the field keeps its values, and every other field stays just as it was.
   claim if succeeds and (old self).is_valid() {
-    has_values_of(@latest(), new_name, (old self).latest(), name) and every other: Text {
-      if other != name and other != new_name {
-        @latest().definition(other) == (old self).latest().definition(other)
-          and has_values_of(@latest(), other, (old self).latest(), other)
+    has_values_of(@latest(), sent.name_after(name), (old self).latest(), name)
+      and every other: Text {
+        if other != name and other != sent.name_after(name) {
+          @latest().definition(other) == (old self).latest().definition(other)
+            and has_values_of(@latest(), other, (old self).latest(), other)
+        }
       }
-    }
   }
 
   claim identical(@edits, old @edits) and identical(@people, old @people)
-  claim if fails { identical(self, old self) }
-  claim if fails Violation(refusal) { refusal.field == name }
   claim if (old self).is_valid() { @validly_follows(old self) }
+  claim not jumps(old self, @sealed_through)
+  claim if fails { identical(self, old self) }
+  claim if fails Violation(refusal) {
+    refusal.field == name
+      and @latest().definition(name) is some(earlier)
+      and field_rules.forbids(sent.applied_to(earlier), refusal.problem)
+      and field_rules.is_real(@latest(), refusal)
+  }
 
-  if @latest().field(name)?.kind != marked.kind { panic("a field keeps its kind") }
+  was = error.found(@latest().field(name))
   if name == field.employed {
     fail error.conflict("that field is built in", code: "built_in")
   }
 
+  new_name = sent.name_after(name)
   if new_name != name { @check_name_is_free(new_name) }
-  recorded_at = @add_field_version(now, name, marked, leaves_unique_alone)
+
+  amended = sent.applied_to(was)
+  amended.check_kind()
+  checks.check_marks(@latest(), name, sent.marks_to_check(was))
+  @check_clock(now, now)
+  recorded_at = @add_field_version(now, name, amended)
   if new_name != name {
     spec unrenamed = self
     @names.swap(name, new_name, recorded_at)
@@ -291,20 +310,16 @@ fn State.with_change(self, now: Moment, by: Str, entered: Change) -> State {
   next
 }
 
-fn State.add_field_version(
-  edit self,
-  now: Moment,
-  name: Str,
-  version: Field,
-  leaves_unique_alone: Bool,
-) -> Moment {
+// Saves a version of a field that has been checked.
+fn State.add_field_version(edit self, now: Moment, name: Str, version: Field) -> Moment {
+  proved require if @is_valid() { @latest().admits(name, version) }
+  proved require not jumps(self, now)
   claim if (old self).is_valid() { @validly_follows(old self) }
-  claim if fails { identical(self, old self) }
-  claim if succeeds { result == @sealed_through }
+  claim result == @sealed_through
   claim if (old self).is_valid() { has_same_values((old self).latest(), @latest()) }
   claim not jumps(old self, @sealed_through)
   claim identical(@edits, old @edits) and identical(@people, old @people)
-  claim if succeeds and (old self).is_well_formed() and name != field.employed {
+  claim if (old self).is_well_formed() and name != field.employed {
     @latest().definition(name) == some(version)
   }
 
@@ -314,31 +329,6 @@ fn State.add_field_version(
     }
   }
 
-  claim if fails Violation(refusal) {
-    refusal.field == name
-      and field_rules.forbids(version, refusal.problem)
-      and field_rules.is_real(@latest(), refusal)
-  }
-
-  error.check(
-    version.kind == :person or not version.reporting_line,
-    "only a field of people can be a reporting line",
-  )
-
-  // Marks that stay are obeyed already, and checking one again can hold up other writes for long.
-  was = @latest().field(name) else Field { kind: version.kind }
-  put_on = Field {
-    kind: version.kind,
-    required: version.required and not was.required,
-    unique: version.unique and not (was.unique and leaves_unique_alone),
-    reporting_line: version.reporting_line and not was.reporting_line,
-  }
-
-  if put_on.required or put_on.unique or put_on.reporting_line {
-    checks.check_marks(@latest(), name, put_on, @latest().people())
-  }
-
-  @check_clock(now, now)
   column = @latest().column_of(name)
   recorded_at = @next_stamp(now)
   @fields.insert((column, recorded_at), version)

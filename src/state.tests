@@ -1,6 +1,7 @@
 // These tests break each rule in `State.rules` on purpose. The routes never do, so nothing else
 // would notice if a rule were weakened or removed.
 import ./bare_office { desk_for }
+import ./field { FieldName }
 import ./violation { Problem }
 
 // Other modules' tests can't see inside a State, so they make one by these two.
@@ -132,7 +133,7 @@ test "an office has at most 1,000 fields, counting `employed`" {
   var state = State { sealed_through: at(5) }
   for number in 0..998 { state.fields.put(("f{number}", at(5)), text_field) }
   _ = state.define_field(at(6), "last", text_field)
-  _ = state.amend_field(at(6), "last", "renamed", text_field)
+  _ = state.amend_field(at(6), "last", Amendment { name: "renamed" })
   expect state.define_field(at(7), "extra", text_field) fails error.Error { status: 409, .. }
 }
 
@@ -190,9 +191,8 @@ fn marked(problems: [Problem]) -> Field {
 // The records break all three rules, and were saved with no check. So a refusal shows each check
 // that's made, however quick it is.
 test "only a mark that's put on is checked, or `unique` when it's asked for again" {
-  (was, wanted) =
-    (Problem.all.filter(_ => each(false, true)), Problem.all.filter(_ => each(false, true)))
-  (new_name, leaves_unique_alone) = (each("boss", "lead"), each(false, true))
+  was = Problem.all.filter(_ => each(false, true))
+  sent = Problem.all.map(_ => each<Bool?>(none, false, true))
 
   var state = State {}
   _ = state.define_field(at(1), "boss", marked(was))
@@ -206,17 +206,18 @@ test "only a mark that's put on is checked, or `unique` when it's asked for agai
     ],
   })
 
-  checked = wanted.filter(problem => {
-    not was.has(problem) or (problem == :duplicate_value and not leaves_unique_alone)
+  checked = Problem.all.filter(problem => {
+    sent[Int(problem)] == true and (not was.has(problem) or problem == :duplicate_value)
   })
 
-  _ = state.amend_field(
-    at(3),
-    "boss",
-    new_name,
-    marked(wanted),
-    leaves_unique_alone,
-  ) catch Violation(refusal) {
+  amendment = Amendment {
+    name: each<FieldName?>(none, "boss", "lead"),
+    required: sent[Int(Problem.missing_value)],
+    unique: sent[Int(Problem.duplicate_value)],
+    reporting_line: sent[Int(Problem.reporting_loop)],
+  }
+
+  _ = state.amend_field(at(3), "boss", amendment) catch Violation(refusal) {
     expect checked.first() == refusal.problem
     return
   }

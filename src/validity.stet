@@ -148,6 +148,17 @@ pub spec fn Snapshot.knows_people_in(self, entered: Change) -> Bool {
   }
 }
 
+// Whether the records obey this version of a field. One that's already unique may keep old
+// duplicates.
+spec fn Snapshot.admits(self, name: Str, version: Field) -> Bool {
+  (every person: Text {
+    not @knows_person(person) or field_rules.obeys(self, name, version, person)
+  })
+    and (not version.unique
+      or field_rules.is_unique(self, name)
+      or checks.records_share_nothing(self, name))
+}
+
 // Sealing more time, or adding a version of a field, leaves the values alone. So it's enough that
 // the old values obey the new marks.
 proof fn same_edits_stay_valid(before: State, after: State) {
