@@ -7,6 +7,7 @@ import server/verbs { Verbs }
 import ./access { Clerk }
 import ./change { Change, Edit }
 import ./field { FieldName }
+import ./input
 import ./period { Day, last_day, Period }
 import ./query { bad_input, NoQuery }
 import ./state { database, Snapshot }
@@ -167,12 +168,9 @@ fn NewChange.to_change(self, latest: Snapshot) -> Change {
 
     parsed = sent.to_edit(latest, timelines, "edits[{at}]")
     prove sent.asks_for(parsed, latest, edits)
-    if not latest.has_person(parsed.person) and not joining.has(parsed.person) {
-      fail bad_input("edits[{at}].person", "isn't a known person")
-    }
-
-    if parsed.value is some(:person(id)) and not latest.has_person(id) and not joining.has(id) {
-      fail bad_input("edits[{at}].value", "isn't a known person")
+    input.check_person(parsed.person, latest, "edits[{at}].person", joining)
+    if parsed.value is some(:person(id)) {
+      input.check_person(id, latest, "edits[{at}].value", joining)
     }
 
     if edit timelines.get((parsed.person, parsed.field)) is some(so_far) {
@@ -188,26 +186,16 @@ fn NewChange.to_change(self, latest: Snapshot) -> Change {
 // `path` is where this edit is in the request's body.
 fn NewEdit.to_edit(self, latest: Snapshot, so_far: Timelines, path: Str) -> Edit {
   kind = latest.field(@field)?.kind else fail bad_input("{path}.field", "isn't a known field")
-  given: Value? = if @value.text() == "null" {
-    none
-  } else {
-    Value.from_json(kind, @value) else fail bad_input("{path}.value", value.expected_json(kind))
-  }
-
+  given = input.read_value_or_null(kind, @value, "{path}.value")
   Edit { person: @person, field: @field, period: @to_period(so_far, path), value: given }
 }
 
 fn NewEdit.to_period(self, so_far: Timelines, path: Str) -> Period {
-  from = @from.day_number()
-  if @until_next_change {
-    if @through is not none {
-      fail bad_input("{path}.through", "can't go with `until_next_change`")
-    }
-
-    return Period { from, through: so_far[(@person, @field)].steady_through(from) }
+  if not @until_next_change { return input.read_period(@from, @through, "{path}.through") }
+  if @through is not none {
+    fail bad_input("{path}.through", "can't go with `until_next_change`")
   }
 
-  through = @through?.day_number() else last_day
-  if through < from { fail bad_input("{path}.through", "can't be before `from`") }
-  Period { from, through }
+  from = @from.day_number()
+  Period { from, through: so_far[(@person, @field)].steady_through(from) }
 }

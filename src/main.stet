@@ -14,7 +14,7 @@
 //   rules for a whole office, and validity shows that each kind of change keeps them.
 //   search_meaning says what a search should find.
 // - accounts and the *_routes modules are the API. access has its roles, and query refuses the
-//   names that a route doesn't take.
+//   names that a route doesn't take. input reads what both a change and a search send.
 
 import cores
 import error

@@ -9,8 +9,9 @@ import server/verbs { Verbs }
 import ./access { Auditor }
 import ./days { Days }
 import ./field { Field, FieldName, Kind }
+import ./input
 import ./knowledge { Known }
-import ./period { last_day, Period }
+import ./period { Period }
 import ./query { bad_input, Only }
 import ./record_routes { values_json }
 import ./search { Search, Test }
@@ -50,15 +51,11 @@ fn Searched.to_period(self, today: Date) -> Period {
     fail bad_input("on", "can't go with `from` or `through`")
   }
 
-  first = @from else {
-    if @through is not none { fail bad_input("through", "can't go without `from`") }
-    day = (@on else today).day_number()
-    return Period { from: day, through: day }
-  }
+  if @from is some(first) { return input.read_period(first, @through, "through") }
+  if @through is not none { fail bad_input("through", "can't go without `from`") }
 
-  through = @through?.day_number() else last_day
-  if through < first.day_number() { fail bad_input("through", "can't be before `from`") }
-  Period { from: first.day_number(), through }
+  day = (@on else today).day_number()
+  Period { from: day, through: day }
 }
 
 // A test that's left out is none, and one that's null isn't.
@@ -121,7 +118,7 @@ fn SentCondition.to_question(self, path: Str) -> Question {
 // Fails unless the field was known, and the test suited it.
 fn Question.add_to(self, edit wanted: Search, known: Snapshot) {
   defined = known.field(@field) else fail bad_input("{@path}.field", "isn't a known field")
-  if not suits(@test, defined) { fail @refusal("doesn't suit the field") }
+  if not suits(@test, defined) { fail bad_input(@place(), "doesn't suit the field") }
 
   test: Test = match @test {
     :equals => :has_key(@key(known, defined.kind))
@@ -137,18 +134,19 @@ fn Question.add_to(self, edit wanted: Search, known: Snapshot) {
 
 // Returns none for a null.
 fn Question.key(self, known: Snapshot, kind: Kind) -> Text? {
-  if @operand.text() == "null" { none } else { @value(known, kind).key() }
+  given = try input.read_value_or_null(kind, @operand, @place())
+  if given is :person(id) { input.check_person(id, known, @place()) }
+  given.key()
 }
 
 fn Question.value(self, known: Snapshot, kind: Kind) -> Value {
-  given = Value.from_json(kind, @operand) else fail @refusal(value.expected_json(kind))
-  if given is :person(id) and not known.has_person(id) { fail @refusal("isn't a known person") }
+  given = input.read_value(kind, @operand, @place())
+  if given is :person(id) { input.check_person(id, known, @place()) }
   given
 }
 
-fn Question.refusal(self, problem: Literal) -> error.Error {
-  bad_input("{@path}.{@test.label}", problem)
-}
+// Returns where the operand is in the request's body.
+fn Question.place(self) -> Text { "{@path}.{@test.label}" }
 
 // A search's cursor is one for the list of people, after a tag that tells it from other lists'.
 fn cursor_tag(questions: [Question]) -> Text {
