@@ -16,6 +16,7 @@ import ./value { PersonId, Value, Words }
 import ./violation { Violation }
 
 const max_edits = 1_000
+const max_new_people = 1_000
 
 pub fn add_routes(edit router: http.Router<Text>) {
   // There's room for the most edits, each with the longest text, and time to check them.
@@ -33,7 +34,7 @@ data NewEdit is Json {
   value: RawJson,
 }
 
-type NewPeople = List<PersonId> where it.size <= max_edits, "must have at most 1,000 ids"
+type NewPeople = List<PersonId> where it.size <= max_new_people, "must have at most 1,000 ids"
 type NewEdits = List<NewEdit> where it.size <= max_edits, "must have at most 1,000 edits"
 data NewChange is Json { new_people: NewPeople = [], edits: NewEdits = [], reason: Words? }
 
@@ -94,17 +95,6 @@ spec fn value_so_far(
   change.applied(earlier, person, name, day, latest.value(person, name, day))
 }
 
-// By person and field.
-type Timelines = Map<(Text, Text), Timeline>
-
-spec fn are_up_to_date(timelines: Timelines, latest: Snapshot, earlier: [Edit]) -> Bool {
-  every key, values in timelines {
-    every day: Day {
-      values.value_on(day) == value_so_far(latest, earlier, key.0, key.1, day)
-    }
-  }
-}
-
 // Fails unless each edit is about a person and a field that exist, with a value of the right kind.
 fn NewChange.to_change(self, latest: Snapshot) -> Change {
   claim if succeeds { latest.knows_people_in(result) }
@@ -130,6 +120,19 @@ fn NewChange.to_change(self, latest: Snapshot) -> Change {
     }
   }
 
+  joining = @admit_people(latest)
+  edits = @read_edits(latest, joining)
+  Change { new_people: joining.keys(), edits, reason: @reason }
+}
+
+// Returns the new people's ids, and fails if one is in use.
+fn NewChange.admit_people(self, latest: Snapshot) -> Set<Text> {
+  claim if succeeds {
+    every id: Text {
+      result.has(id) == any sent in @new_people { sent == id }
+    }
+  }
+
   var joining = Set<Text>()
   for at, id in @new_people {
     invariant every other: Text {
@@ -144,13 +147,69 @@ fn NewChange.to_change(self, latest: Snapshot) -> Change {
     }
   }
 
-  // The values of each field that has an `until_next_change`, with this change's edits so far.
-  var timelines: Timelines = Map()
+  joining
+}
+
+// Reads the edits in order, since one with `until_next_change` depends on those before it.
+fn NewChange.read_edits(self, latest: Snapshot, joining: Set<Text>) -> List<Edit> {
+  claim if succeeds {
+    every made in result { latest.knows_person(made.person) or joining.has(made.person) }
+  }
+
+  claim if succeeds {
+    result.size == @edits.size
+      and every at, made in result { @edits[at].asks_for(made, latest, result[..at]) }
+  }
+
+  claim if succeeds {
+    every at, made in result { @edits[at].gives(made, latest) }
+  }
+
+  var timelines = @load_timelines(latest), edits = List<Edit>()
   for at, sent in @edits {
-    invariant every earlier in @edits[..at] {
-      not earlier.until_next_change or timelines.has((earlier.person, earlier.field))
+    invariant edits.size == at
+    invariant every done, made in edits { @edits[done].asks_for(made, latest, edits[..done]) }
+    invariant every done, made in edits { @edits[done].gives(made, latest) }
+    invariant are_up_to_date(timelines, latest, edits)
+    invariant every other in @edits { other.has_timeline_in(timelines) }
+
+    path = "edits[{at}]"
+    parsed = sent.to_edit(latest, timelines, path)
+    prove sent.asks_for(parsed, latest, edits)
+    check_people(parsed, latest, joining, path)
+    if edit timelines.get((parsed.person, parsed.field)) is some(so_far) {
+      so_far.set(parsed.period, parsed.value)
     }
 
+    edits.push(parsed)
+  }
+
+  edits
+}
+
+// The values that `until_next_change` is measured against, by person and field.
+type Timelines = Map<(Text, Text), Timeline>
+
+spec fn are_up_to_date(timelines: Timelines, latest: Snapshot, earlier: [Edit]) -> Bool {
+  every key, values in timelines {
+    every day: Day {
+      values.value_on(day) == value_so_far(latest, earlier, key.0, key.1, day)
+    }
+  }
+}
+
+// Only an edit with `until_next_change` needs one.
+spec fn NewEdit.has_timeline_in(self, timelines: Timelines) -> Bool {
+  not @until_next_change or timelines.has((@person, @field))
+}
+
+fn NewChange.load_timelines(self, latest: Snapshot) -> Timelines {
+  claim are_up_to_date(result, latest, [])
+  claim every sent in @edits { sent.has_timeline_in(result) }
+
+  var timelines: Timelines = Map()
+  for at, sent in @edits {
+    invariant every earlier in @edits[..at] { earlier.has_timeline_in(timelines) }
     invariant are_up_to_date(timelines, latest, [])
 
     key: (Text, Text) = (sent.person, sent.field)
@@ -159,38 +218,21 @@ fn NewChange.to_change(self, latest: Snapshot) -> Change {
     }
   }
 
-  var edits = List<Edit>()
-  for at, sent in @edits {
-    invariant edits.size == at
-    invariant every done, made in edits { @edits[done].asks_for(made, latest, edits[..done]) }
-    invariant every done, made in edits { @edits[done].gives(made, latest) }
-    invariant are_up_to_date(timelines, latest, edits)
-
-    parsed = sent.to_edit(latest, timelines, "edits[{at}]")
-    prove sent.asks_for(parsed, latest, edits)
-    input.check_person(parsed.person, latest, "edits[{at}].person", joining)
-    if parsed.value is some(:person(id)) {
-      input.check_person(id, latest, "edits[{at}].value", joining)
-    }
-
-    if edit timelines.get((parsed.person, parsed.field)) is some(so_far) {
-      so_far.set(parsed.period, parsed.value)
-    }
-
-    edits.push(parsed)
-  }
-
-  Change { new_people: joining.keys(), edits, reason: @reason }
+  timelines
 }
 
 // `path` is where this edit is in the request's body.
 fn NewEdit.to_edit(self, latest: Snapshot, so_far: Timelines, path: Str) -> Edit {
+  proved require @has_timeline_in(so_far)
+
   kind = latest.field(@field)?.kind else fail bad_input("{path}.field", "isn't a known field")
   given = input.read_value_or_null(kind, @value, "{path}.value")
   Edit { person: @person, field: @field, period: @to_period(so_far, path), value: given }
 }
 
 fn NewEdit.to_period(self, so_far: Timelines, path: Str) -> Period {
+  proved require @has_timeline_in(so_far)
+
   if not @until_next_change { return input.read_period(@from, @through, "{path}.through") }
   if @through is not none {
     fail bad_input("{path}.through", "can't go with `until_next_change`")
@@ -198,4 +240,10 @@ fn NewEdit.to_period(self, so_far: Timelines, path: Str) -> Period {
 
   from = @from.day_number()
   Period { from, through: so_far[(@person, @field)].steady_through(from) }
+}
+
+// Fails unless the edit's person is known, and so is anyone whom its value names.
+fn check_people(made: Edit, latest: Snapshot, joining: Set<Text>, path: Str) {
+  input.check_person(made.person, latest, "{path}.person", joining)
+  if made.value is some(:person(id)) { input.check_person(id, latest, "{path}.value", joining) }
 }
