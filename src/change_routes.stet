@@ -9,7 +9,8 @@ import ./change { Change, Edit }
 import ./field { FieldName }
 import ./input
 import ./period { Day, last_day, Period }
-import ./query { bad_input, NoQuery }
+import ./query { NoQuery }
+import ./refusals { bad_input }
 import ./state { database, Snapshot }
 import ./timeline { Timeline }
 import ./value { PersonId, Value, Words }
@@ -49,7 +50,7 @@ fn enter(clerk: Clerk, _: NoQuery, request: Request, new: NewChange) -> Response
       author.name,
       new.to_change(state.latest()),
     ) catch Violation(broken) {
-      return broken.to_response()
+      return refusals.of_violation(broken)
     }
 
     Created(Recorded { recorded_at }).respond()

@@ -6,6 +6,7 @@ import ./access { Administrator, Auditor }
 import ./field { Amendment, Field, FieldName, Kind }
 import ./knowledge { Known }
 import ./query { NoQuery, Only }
+import ./refusals
 import ./state { database, State }
 import ./violation { Violation }
 
@@ -70,7 +71,7 @@ fn define(caller: Administrator, _: NoQuery, request: Request, new: NewField) ->
     }
 
     recorded_at = state.define_field(tx.now, new.name, defined) catch Violation(broken) {
-      return broken.to_response()
+      return refusals.of_violation(broken)
     }
 
     Created(FieldReply(new.name, defined, recorded_at)).respond()
@@ -86,7 +87,7 @@ fn amend(
 ) -> Response {
   database.write(request, caller, (state, tx) => {
     recorded_at = state.amend_field(tx.now, name, sent) catch Violation(broken) {
-      return broken.to_response()
+      return refusals.of_violation(broken)
     }
 
     new_name = sent.name_after(name)

@@ -4,7 +4,7 @@ import json { RawJson }
 import time { Date }
 import ./field { Kind }
 import ./period { last_day, Period }
-import ./query { bad_input }
+import ./refusals { bad_input }
 import ./state { Snapshot }
 import ./value { Value }
 

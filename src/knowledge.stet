@@ -48,16 +48,6 @@ pub fn Known.seal(self, caller: Auditor) -> Moment {
   asked
 }
 
-// The library takes a read for a write, since it may seal a time. So of one that's cut short, it
-// would say "it may have been done", though there's nothing for its caller to check.
-pub fn plain_for_reads(request: http.Request, take failure: error.Error) -> error.Error {
-  is_read = request.method is "GET" | "HEAD" or request.path == "/search"
-  if not is_read or failure.had_no_effect() { return failure }
-
-  unanswered = error.new(if failure.status == 500 { 500 } else { 503 }, code: "unanswered")
-  error.with_client_message(unanswered, "this couldn't be answered, and it changed no record")
-}
-
 pub fn Known.moment(self) -> Moment? {
   @known_at else @known_on.map(date => date.start_of_day() + 24h - 1us)
 }

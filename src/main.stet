@@ -15,6 +15,7 @@
 //   search_meaning says what a search should find.
 // - accounts and the *_routes modules are the API. access has its roles, and query refuses the
 //   names that a route doesn't take. input reads what both a change and a search send.
+// - refusals turns failures and violations into replies.
 
 import cores
 import error
@@ -28,12 +29,11 @@ import server/saved_state
 import ./access { Role }
 import ./accounts
 import ./change_routes
-import ./clock
 import ./clock_routes
 import ./field_routes
 import ./history_routes
-import ./knowledge
 import ./record_routes
+import ./refusals
 import ./search_routes
 import ./state { database }
 
@@ -60,7 +60,8 @@ fn sign_in(request: http.SignInRequest) -> auth.SignIn<Text> {
 }
 
 fn error_response(request: http.Request, failure: error.Error) -> http.Response {
-  clock.coded_errors(request, knowledge.plain_for_reads(request, failure))
+  is_read = request.method is "GET" | "HEAD" or search_routes.is_search(request)
+  refusals.of_failure(request, is_read, failure)
 }
 
 // HOST and PORT say where to listen, and DATA is the folder for the data. ADMIN_NAME and

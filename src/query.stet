@@ -1,8 +1,8 @@
 // Which names a request's query may have. The library would ignore any others.
-import error
 import format
 import url
 import server/http
+import ./refusals { bad_input }
 
 pub data Nothing is http.Query {}
 
@@ -25,9 +25,4 @@ pub Only<A: http.Query, B: http.Query, C: http.Query> is http.Input {
 
 fn names_in<T: http.Query>() -> List<Str> {
   format.names_of<T, http.InQuery>() catch _ { panic("a query is a record") }
-}
-
-// `path` is a query's name, or a place in the request's body.
-pub fn bad_input(path: Str, problem: Literal) -> error.Error {
-  error.with_field(error.bad_request("{problem}"), path)
 }

@@ -12,8 +12,9 @@ import ./field { Field, FieldName, Kind }
 import ./input
 import ./knowledge { Known }
 import ./period { Period }
-import ./query { bad_input, Only }
+import ./query { Only }
 import ./record_routes { values_json }
+import ./refusals { bad_input }
 import ./search { Search, Test }
 import ./state { database, State, Paging, Snapshot }
 import ./value { Value }
@@ -27,6 +28,9 @@ pub fn add_routes(edit router: http.Router<Text>) {
     group.write("POST /search", list_matches)  // It's a `write` because of `Known.seal`.
   })
 }
+
+// Whether a request is for that route, which only reads although it's a POST.
+pub fn is_search(request: Request) -> Bool { request.path == "/search" }
 
 // Runs a search, and refuses it if its periods don't fit.
 fn within_memory<Answer: Copy + Owned>(

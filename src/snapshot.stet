@@ -208,7 +208,7 @@ pub fn State.check_cursor(self, list: PagedList, paging: Paging) {
   }
 
   if not is_read {
-    fail error.with_field(error.bad_request("must be the `next` of a page of this list"), "cursor")
+    fail bad_input("cursor", "must be the `next` of a page of this list")
   }
 }
 

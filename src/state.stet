@@ -17,6 +17,7 @@ import ./field { Amendment, Field }
 import ./field_rules
 import ./names { Names }
 import ./period { all_days, Day, Period }
+import ./refusals { bad_input }
 import ./timeline { Timeline }
 import ./value { Value }
 import ./violation { Violation }
