@@ -1,21 +1,22 @@
 // A service for staff records whose values have effective dates. NOTES.md lists its rules.
 //
-// - period, value, field and change are the vocabulary.
+// - period, value, field, change and violation are the vocabulary.
 // - timeline holds the values of one person's field over all days.
 // - required, uniqueness and reporting each check one rule, and checks says which of them a change
 //   or a mark needs. holdings compares timelines for uniqueness.
 // - state stores every edit, and never alters one. Its part snapshot reads them as they were known
-//   at some time, and knowledge makes sure that such a time is settled. names says what each field
-//   was called then, and the part value_index who may have a value. clock has the refusals for a
-//   clock that may be wrong.
+//   at some time, value_index looks up who may have a value, and paging has the lists' cursors.
+//   names says what each field was called at each time.
+// - knowledge makes sure that the time that a read asks about is settled, and clock says how far a
+//   clock is believed.
 // - search finds people by their values in a snapshot. days is a set of days, and chart works out
 //   who is under someone.
 // - Four files are only for proofs. meaning says what the rows mean, field_rules states the three
 //   rules for a whole office, and validity shows that each kind of change keeps them.
 //   search_meaning says what a search should find.
-// - accounts and the *_routes modules are the API. access has its roles, and query refuses the
-//   names that a route doesn't take. input reads what both a change and a search send.
-// - refusals turns failures and violations into replies.
+// - accounts and the *_routes modules are the API. access has its roles, query refuses the names
+//   that a route doesn't take, and input reads what both a change and a search send. refusals
+//   turns every failure and violation into a reply.
 
 import cores
 import error

@@ -7,7 +7,8 @@ import server/verbs { Verbs }
 import ./access { Auditor }
 import ./knowledge { Known }
 import ./query { Only }
-import ./state { database, State, Paging, Snapshot }
+import ./state { database, State, Paging }
+import ./value { values_json }
 
 // These are added with `write` because of `Known.seal`.
 pub fn add_routes(edit router: http.Router<Text>) {
@@ -20,11 +21,6 @@ data OnDay { on: Date? }
 OnDay is http.Query { null_is_none = false }
 
 fn OnDay.date(self) -> Date { @on else time.date(Clock.now()) }
-
-pub fn values_json(snapshot: Snapshot, id: Str, on: Date) -> Map<Text, RawJson> {
-  values = snapshot.values_on(id, on.day_number())
-  Map.of_pairs(values.map((name, value) => (copy name, value.to_json())))
-}
 
 data RecordReply is Json { id: Text, on: Date, known_at: Moment, values: Map<Text, RawJson> }
 
@@ -42,7 +38,7 @@ fn show_record(
   database.read(request, state => {
     snapshot = state.as_known_at(known_at)
     if not snapshot.has_person(id) { fail error.not_found() }
-    RecordReply { id, on, known_at, values: values_json(snapshot, id, on) }
+    RecordReply { id, on, known_at, values: values_json(snapshot.values_on(id, on.day_number())) }
   })
 }
 
@@ -64,8 +60,10 @@ fn list_records(
   (on, known_at) = (day.date(), known.seal(caller))
   database.read(request, state => {
     snapshot = state.as_known_at(known_at)
-    page =
-      snapshot.people_page(paging, id => ListedRecord { id, values: values_json(snapshot, id, on) })
+    page = snapshot.people_page(paging, id => {
+      ListedRecord { id, values: values_json(snapshot.values_on(id, on.day_number())) }
+    })
+
     RecordsReply { on, known_at, people: page.items, next: page.next }
   })
 }

@@ -1,5 +1,4 @@
 // The route that finds people by their values.
-import crc
 import error
 import json { Json, RawJson }
 import tasks
@@ -13,11 +12,10 @@ import ./input
 import ./knowledge { Known }
 import ./period { Period }
 import ./query { Only }
-import ./record_routes { values_json }
 import ./refusals { bad_input }
 import ./search { Search, Test }
-import ./state { database, State, Paging, Snapshot }
-import ./value { Value }
+import ./state { database, State, Paging, SearchTag, Snapshot }
+import ./value { Value, values_json }
 
 // The room for a search's periods. README.md says how many that is.
 const max_memory = 512 << 20
@@ -152,22 +150,8 @@ fn Question.value(self, known: Snapshot, kind: Kind) -> Value {
 // Returns where the operand is in the request's body.
 fn Question.place(self) -> Text { "{@path}.{@test.label}" }
 
-// A search's cursor is one for the list of people, after a tag that tells it from other lists'.
-fn cursor_tag(questions: [Question]) -> Text {
-  lines = questions.map(asked => "{asked.field} {asked.test.label} {asked.operand.text()}\n")
-  "{crc.crc32(0, lines.join("")).hex(8)}-"
-}
-
-fn without_tag(paging: Paging, tag: Str) -> Paging {
-  if paging.cursor.is_empty() { return paging }
-
-  rest = paging.cursor.strip_prefix(tag) else ""
-  if rest.is_empty() {
-    fail bad_input("cursor", "must be the `next` of a page of this search")
-  }
-
-  Paging { ..paging, cursor: rest }
-}
+// This goes into each cursor's tag, so a change to it would refuse the cursors that clients hold.
+fn Question.line(self) -> Text { "{@field} {@test.label} {@operand.text()}\n" }
 
 data PeriodReply { from: Date, through: Date? }
 PeriodReply is Json { writes_null = true }
@@ -179,7 +163,7 @@ fn Match.new(known: Snapshot, id: Str, matched: Days) -> Match {
     PeriodReply { from: period.first_date(), through: period.last_date() }
   })
 
-  Match { id, periods, values: values_json(known, id, periods[0].from) }
+  Match { id, periods, values: values_json(known.values_on(id, matched.periods[0].from)) }
 }
 
 data MatchesReply {
@@ -213,8 +197,8 @@ fn list_matches(
   searched = asked.to_period(time.date(Clock.now()))
   questions =
     List.filled_by(sent.conditions.size, at => sent.conditions[at].to_question("where[{at}]"))
-  tag = cursor_tag(questions)
-  among_people = without_tag(paging, tag)
+  tag = SearchTag(questions.map(question => question.line()).join(""))
+  among_people = tag.remove_from(paging)
   database.state().check_cursor(:people, among_people)
 
   known_at = known.seal(caller)
@@ -231,7 +215,7 @@ fn list_matches(
       through: searched.last_date(),
       total: if paging.cursor.is_empty() { some(some(found.size)) } else { none },
       people: page.items,
-      next: page.next.map(cursor => "{tag}{cursor}"),
+      next: page.next.map(cursor => tag.add_to(cursor)),
     }
   }))
 }

@@ -2,8 +2,9 @@
 //
 // Rows are only ever added, and each is stamped with the time at which it was recorded. So what the
 // office knew at some time is just the rows that were recorded by then.
-part meaning, snapshot, validity, value_index
+part meaning, paging, snapshot, validity, value_index
 
+import crc
 import error
 import time { Date }
 import server/http

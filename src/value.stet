@@ -59,6 +59,11 @@ pub fn Value.to_json(self) -> RawJson {
   }
 }
 
+// Returns a record's values as a reply shows them, by their fields' names.
+pub fn values_json(values: Map<Text, Value>) -> Map<Text, RawJson> {
+  Map.of_pairs(values.map((name, value) => (copy name, value.to_json())))
+}
+
 // Only two numbers, or two dates, are ever in order.
 pub fn Value.is_at_most(self, other: Value) -> Bool {
   (self is :number(number) and other is :number(limit) and number <= limit)
