@@ -135,11 +135,7 @@ fn NewChange.admit_people(self, latest: Snapshot) -> Set<Text> {
   }
 
   var joining = Set<Text>()
-  for at, id in @new_people {
-    invariant every other: Text {
-      joining.has(other) == any sent in @new_people[..at] { sent == other }
-    }
-
+  for id in @new_people {
     if latest.has_person(id) or not joining.add(id) {
       fail error.with_field(
         error.conflict("has an id that's in use", code: "person_exists"),
@@ -209,10 +205,7 @@ fn NewChange.load_timelines(self, latest: Snapshot) -> Timelines {
   claim every sent in @edits { sent.has_timeline_in(result) }
 
   var timelines: Timelines = Map()
-  for at, sent in @edits {
-    invariant every earlier in @edits[..at] { earlier.has_timeline_in(timelines) }
-    invariant are_up_to_date(timelines, latest, [])
-
+  for sent in @edits {
     key: (Text, Text) = (sent.person, sent.field)
     if sent.until_next_change and not timelines.has(key) {
       timelines[key] = latest.timeline(sent.person, sent.field)

@@ -11,7 +11,7 @@ pub spec fn Clash.has(self, holder: Int, day: Day) -> Bool {
   (@one == holder or @other == holder) and @period.has(day)
 }
 
-pub spec fn is_clash(timelines: [Timeline], one: Int, other: Int, day: Day) -> Bool {
+spec fn is_clash(timelines: [Timeline], one: Int, other: Int, day: Day) -> Bool {
   0 <= one < timelines.size
     and 0 <= other < timelines.size
     and one != other

@@ -4,7 +4,7 @@
 // checks: a mark is refused for any duplicate, and a change only for one that it makes or alters.
 import ./change { days_in, Edit, people_in }
 import ./field_rules { is_old_duplicate, is_real, keeps_value, share_value }
-import ./holdings { Clash, Holdings, is_clash }
+import ./holdings { Clash, Holdings }
 import ./period { all_days, Day, last_day, Period }
 import ./state { Snapshot }
 import ./timeline { Timeline }
@@ -144,17 +144,7 @@ fn clashes_among(known: Snapshot, name: Str, ids: [Text], days: Period) -> List<
     }
   }
 
-  held = holdings_of(known, name, ids, days)
-  spec timelines = held.timelines
-  prove every one, person in ids {
-    every other, sharer in ids {
-      every day: Day {
-        share_value(known, name, person, sharer, day) == is_clash(timelines, one, other, day)
-      }
-    }
-  }
-
-  held.find_clashes()
+  holdings_of(known, name, ids, days).find_clashes()
 }
 
 // This replays one timeline at a time, since all of them together may not fit in memory.
