@@ -63,14 +63,16 @@ A clerk may also do what an auditor may, and an administrator may do everything.
 
 **Fields.** A `kind` is `text`, `number`, `date`, `boolean` or `person`, and only the last can be a
 reporting line. The built-in boolean field `employed` says on which days required fields are
-required. If a reporting line is required, the head of the office needs a manager too. So end the
-line at the top with a record, such as the board, that is never employed.
+required. So a field can't be marked as required until former staff have values too. If a reporting
+line is required, the head of the office needs a manager as well. So end the line at the top with a
+record, such as the board, that is never employed.
 
 **Renames.** A renamed field keeps its kind, marks, values and edits, and goes by its new name
 everywhere, even in the history of earlier edits. But a read or a search about a time before the
 rename takes and shows the name of that time, since earlier answers never change. The old name is
-free for a rename or a new field. A name that's in use gets 409 `field_exists`, and renaming
-`employed` gets 409 `built_in`. If a mark that's sent with a name is refused, the field keeps its name.
+free for a rename, or for a new field, which has no values or history. A name that's in use gets 409
+`field_exists`, and renaming `employed` gets 409 `built_in`. A name and marks that are sent together
+are saved together or not at all, and a refusal uses the name that the field keeps.
 
 **Edits.** Each has a `person`, a `field`, a `from` date and a `value`, which is null to clear it. It
 covers the days from `from` to `through`, both included. With `"until_next_change": true` it stops
@@ -108,10 +110,10 @@ the first of those days. The first page also has `total`. A mistake gets 400, wi
 time asked about.
 
 Each page works out everyone's periods, and has 512 MiB for them. If they don't fit, it gets 422
-`too_many_periods`, and you should search fewer days. There's room for 15 million periods with one
-condition, and for 7 million with several. So 20,000 staff can match on one day a week for ten years.
-The limit applies to the periods that each condition finds by itself. With `under`, each period in
-which someone has the same manager, or none, counts as five more.
+`too_many_periods`. A smaller `limit` doesn't help, so search fewer days. There's room for 15 million
+periods with one condition, and for 7 million with several. So 20,000 staff can match on one day a
+week for ten years. The limit applies to the periods that each condition finds by itself. With
+`under`, each period in which someone has the same manager, or none, counts as five more.
 
 **What was known.** A search and each `GET` above take `known_on`, a date, for the end of that day in
 UTC, or `known_at`, an RFC 3339 time. A time that hasn't come is refused. With neither, it answers
@@ -125,7 +127,9 @@ time that has come, and is more than 60 days past it. If the clock is wrong, set
 office was just quiet, an administrator sends today's date in UTC to `POST /clock`, which moves the
 latest time up to now, and never back. Any date but the clock's gets 409 `clock_differs`, also with
 `today`. An office with no field and no change is never refused. So a clock that's ahead by 60 days
-or less, or wrong from the first day, isn't caught.
+or less, or wrong from the first day, isn't caught. And each read may move the latest time by up to
+60 days. So while the clock says 2037, an auditor who asks about one month after another can take it
+there for good, with no confirmation.
 
 **Lists** of people, matches and edits take `limit`, up to 200, and `cursor`, the last page's `next`.
 Send the first page's `known_at` and days too, and all the pages agree. Large records end a page
@@ -151,10 +155,10 @@ Proved:
   has changed. That it then survives a crash is only tested.
 - **Defining a field never replaces one.** A new field has no values, even if another once had its
   name.
-- **Renaming or marking a field alters no value (12),** on any day, and no other field. It adds no
+- **Renaming or marking a field alters no value (11),** on any day, and no other field. It adds no
   edit, and if it's refused, nothing has changed. That the field keeps the marks that the `PATCH`
   leaves out, and that its history follows it to the new name, is only tested.
-- **No two fields have the same name at once (13).** A rename takes only a free name, and frees the
+- **No two fields have the same name at once (12).** A rename takes only a free name, and frees the
   old one.
 - **The whole office obeys its marks (2, 3, 4).** Whatever any route saves, there is no reporting
   loop and no missing required value, for anyone on any date. An office that has no duplicates in its
@@ -171,12 +175,12 @@ Proved:
 - **Earlier answers stand (5).** No route alters or removes what was recorded, records anything at a
   sealed time, or unseals a time. So after any number of changes, a sealed time has the same people,
   fields, names, marks, values, periods and edits. A read seals no later time than it asks about.
-- **A search finds just the right people and days (9, 10).** Someone is found on a day just when
+- **A search finds just the right people and days (5, 9).** Someone is found on a day just when
   they had a record, the day was searched, and every condition holds of that day's values. Their
   periods are in order and as long as they can be, and nobody is found with none. At a sealed time,
   the same conditions hold of the same people and days after any number of changes. Cutting what's
   found into pages is only tested.
-- **A search alters no record, value or field (11).**
+- **A search alters no record, value or field (10).**
 - **No one request moves the latest time by more than 60 days (8),** once a field has been defined
   or a change entered, unless it confirms the clock. But several reads can, by 60 days each.
   Confirming succeeds just when the date is the clock's, and moves the latest time up to now, never
@@ -190,7 +194,7 @@ Where the proofs stop:
   that it was sent, records the caller as the author, and replies with the result.
 - They take the store's word for its own operations, and don't cover a request that panics or runs
   out of time or memory. So a change that breaks no rule may still be refused as too much work.
-- They start from data that obeys rules 3, 4 and 13. A new office does, and every route keeps it so,
+- They start from data that obeys rules 3, 4 and 12. A new office does, and every route keeps it so,
   but saved data isn't checked again when the server starts. It may also hold look-alike texts from
   before those counted as duplicates.
 - Which values count as the same, in a unique field or a search, is only tested.
@@ -198,14 +202,14 @@ Where the proofs stop:
   proved of each state as it's saved, but no proof joins the two.
 
 Checked on every call:
-- A field keeps its kind when it's marked or renamed (12).
+- A field keeps its kind when it's marked or renamed (11).
 - A read only uses a time that is sealed.
 - Only administrators save fields or move the latest time by more than 60 days at once, and only
   clerks and administrators save changes (7, 8).
 
 Only tested, besides what's named above:
 - That an administrator can disable or demote any other account, whatever its name, in saved data
-  too (14).
+  too (13).
 - That a `PATCH` checks only the marks that it puts on, and `unique` whenever that's sent as true.
 - That a read or a search that's cut short never says that it may have been done.
 - That a list's pages leave nothing out and come in order, and the order of fields.

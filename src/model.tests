@@ -1,5 +1,6 @@
-// A plain model of the server, which is written from the rules in NOTES.md and shares no code with
-// it. It keeps a value for every day of a short calendar, and tests every rule on every day.
+// A plain model of the server, which is written from the rules in NOTES.md and README.md, and
+// shares no code with it. It keeps a value for every day of a short calendar, and tests every rule
+// on every day.
 import json
 import random { Rng }
 import server/scenarios { Reply, TestClient, kill, move_clock, start }

@@ -116,7 +116,7 @@ pub spec fn swapped(text: Str, one: Str, other: Str) -> Text {
   if text == one { other } else if text == other { one } else { text }
 }
 
-// Rule 13: at every time, no two columns have the same name, and no two names the same column.
+// Rule 12: at every time, no two columns have the same name, and no two names the same column.
 pub spec fn Names.agree(self) -> Bool {
   every at: Moment {
     every text: Text {

@@ -74,7 +74,7 @@ pub spec fn is_found(found: Map<Text, Days>, id: Text, day: Day) -> Bool {
   found.get(id) is some(matched) and matched.has(day)
 }
 
-// Rule 10: a search about a sealed time means the same in every later state.
+// Rule 5: a search about a sealed time means the same in every later state.
 pub proof fn searches_never_change(
   earlier: State,
   later: State,

@@ -188,7 +188,7 @@ fn list_matches(
 ) -> MatchesReply {
   claim before State.as_known_at(_, at) { last Known.seal returned sealed and at == sealed }
 
-  // Rule 11. These are the only ways to add a row.
+  // Rule 10. These are the only ways to add a row.
   claim State.record never called
     and State.define_field never called
     and State.amend_field never called

@@ -172,7 +172,7 @@ pub fn State.amend_field(edit self, now: Moment, name: Str, sent: Amendment) -> 
       and @latest().definition(name) is none
   }
 
-  // Rule 12: the field keeps its values, and every other field stays just as it was.
+  // Rule 11: the field keeps its values, and every other field stays just as it was.
   claim if succeeds and (old self).is_valid() {
     has_values_of(@latest(), sent.name_after(name), (old self).latest(), name)
       and every other: Text {
