@@ -7,10 +7,10 @@ import server/verbs { Verbs }
 import ./access { Clerk }
 import ./change { Change, Edit }
 import ./field { FieldName }
-import ./input
+import ./input { Place }
 import ./period { Day, last_day, Period }
 import ./query { NoQuery }
-import ./refusals { bad_input }
+import ./refusals
 import ./state { database, Snapshot }
 import ./timeline { Timeline }
 import ./value { PersonId, Value, Words }
@@ -219,17 +219,21 @@ fn NewChange.load_timelines(self, latest: Snapshot) -> Timelines {
 fn NewEdit.to_edit(self, latest: Snapshot, so_far: Timelines, path: Str) -> Edit {
   proved require @has_timeline_in(so_far)
 
-  kind = latest.field(@field)?.kind else fail bad_input("{path}.field", "isn't a known field")
-  given = input.read_value_or_null(kind, @value, "{path}.value")
+  kind = latest.field(@field)?.kind
+    else fail Place { path, name: "field" }.refusal("isn't a known field")
+  given = input.read_value_or_null(kind, @value, Place { path, name: "value" })
   Edit { person: @person, field: @field, period: @to_period(so_far, path), value: given }
 }
 
 fn NewEdit.to_period(self, so_far: Timelines, path: Str) -> Period {
   proved require @has_timeline_in(so_far)
 
-  if not @until_next_change { return input.read_period(@from, @through, "{path}.through") }
+  if not @until_next_change {
+    return input.read_period(@from, @through, Place { path, name: "through" })
+  }
+
   if @through is not none {
-    fail bad_input("{path}.through", "can't go with `until_next_change`")
+    fail Place { path, name: "through" }.refusal("can't go with `until_next_change`")
   }
 
   from = @from.day_number()
@@ -238,6 +242,8 @@ fn NewEdit.to_period(self, so_far: Timelines, path: Str) -> Period {
 
 // Fails unless the edit's person is known, and so is anyone whom its value names.
 fn check_people(made: Edit, latest: Snapshot, joining: Set<Text>, path: Str) {
-  input.check_person(made.person, latest, "{path}.person", joining)
-  if made.value is some(:person(id)) { input.check_person(id, latest, "{path}.value", joining) }
+  input.check_person(made.person, latest, Place { path, name: "person" }, joining)
+  if made.value is some(:person(id)) {
+    input.check_person(id, latest, Place { path, name: "value" }, joining)
+  }
 }

@@ -8,7 +8,7 @@ import server/verbs { Verbs }
 import ./access { Auditor }
 import ./days { Days }
 import ./field { Field, FieldName, Kind }
-import ./input
+import ./input { Place }
 import ./knowledge { Known }
 import ./period { Period }
 import ./query { Only }
@@ -53,7 +53,10 @@ fn Searched.to_period(self, today: Date) -> Period {
     fail bad_input("on", "can't go with `from` or `through`")
   }
 
-  if @from is some(first) { return input.read_period(first, @through, "through") }
+  if @from is some(first) {
+    return input.read_period(first, @through, Place { name: "through" })
+  }
+
   if @through is not none { fail bad_input("through", "can't go without `from`") }
 
   day = (@on else today).day_number()
@@ -120,7 +123,7 @@ fn SentCondition.to_question(self, path: Str) -> Question {
 // Fails unless the field was known, and the test suited it.
 fn Question.add_to(self, edit wanted: Search, known: Snapshot) {
   defined = known.field(@field) else fail bad_input("{@path}.field", "isn't a known field")
-  if not suits(@test, defined) { fail bad_input(@place(), "doesn't suit the field") }
+  if not suits(@test, defined) { fail @place().refusal("doesn't suit the field") }
 
   test: Test = match @test {
     :equals => :has_key(@key(known, defined.kind))
@@ -148,7 +151,7 @@ fn Question.value(self, known: Snapshot, kind: Kind) -> Value {
 }
 
 // Returns where the operand is in the request's body.
-fn Question.place(self) -> Text { "{@path}.{@test.label}" }
+fn Question.place(self) -> Place { Place { path: @path, name: @test.label } }
 
 // This goes into each cursor's tag, so a change to it would refuse the cursors that clients hold.
 fn Question.line(self) -> Text { "{@field} {@test.label} {@operand.text()}\n" }
